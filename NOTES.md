@@ -1,0 +1,55 @@
+# Notes
+
+## Open questions
+The brief is silent on these. Each says what the app does today.
+
+- **Should a session have to be vouched for?** The app takes a member's word. Someone could make a
+  session up, read the break's ratings, and delete it. Their name is on it while it's there.
+- **Does a member whose year has run out still get a forecast there?** Yes, since they've
+  contributed, but from their own sessions alone, and it says so.
+- **What if fewer than three sessions match?** The forecast uses the one or two that there are, and
+  says so. With none, the break isn't ranked. Wind and tide are never stretched to find more.
+- **What if the closest swell isn't close?** It's still used. The forecast warns when one of its
+  sessions is a metre or more from today's swell.
+- **Who is a member?** Whoever a captain or an admin has invited. If anyone could join, a stranger
+  could read the club's ratings by making up a session.
+
+## Rules that must always hold
+Who sees what:
+- I see other members' sessions at a break only while I have a session of my own there from the past
+  year. Until then I learn nothing of them: no rating, note, average or count, and no forecast that
+  they've shaped. That goes for captains and admins too.
+- I can always see my own sessions.
+- Someone who isn't signed in sees nothing of the club.
+
+Who does what:
+- Only I can log, change or delete a session of mine.
+- Only a captain or an admin adds, edits or retires a break, or sets the club's time zone.
+- A break is never deleted, so nobody loses their sessions there.
+- Nobody logs a session that hasn't started yet, or adds one to a retired break.
+- I can't have two sessions that start at the same time, so the same surf isn't counted twice.
+
+Forecasts:
+- I get a forecast only for the breaks where I've logged a session.
+- A forecast uses the three sessions closest to today's swell, among those that I may see with
+  today's wind and tide. Of two that are equally close, it takes the newer.
+- The sessions shown under a forecast are the ones that it was worked out from.
+- A break never ranks below one with a lower forecast.
+
+## Other rules
+- The past year goes by the day that I surfed, and not the day that I logged it. A session on
+  9 January keeps its break open through the next 8 January, and one on 29 February through the next
+  28 February.
+- Deleting a session, or moving it to another break or date, takes away the access that it gave.
+- Old sessions still count in forecasts, and so do those of members who have left or lapsed.
+- Dates and times are the club's, wherever I am. The time zone is Sydney's until a captain changes it.
+- Swell is the open-water height in metres, from 0 to 20 in tenths. Wind is one of eight compass
+  points that it blows from, or calm. Tide is low, mid or high. A rating is one to five stars.
+- A session's date is in 1950 or later, which catches a mistyped year.
+- Newer means surfed later, by date and then time. If those are the same, it means logged later.
+- A forecast is the plain average of its sessions' ratings. Of two breaks with the same forecast,
+  the one with more sessions behind it comes first, then the one whose swells were closer, and then
+  they go by name.
+- No two breaks have the same name, whatever its capitals or spacing.
+- A retired break gets no forecast. Its sessions can still be read under the same rule, and their
+  authors can still correct or delete them. A captain can bring it back.
