@@ -1,6 +1,7 @@
 // The club's list of breaks, which its captains keep.
-import calls
+import calls { Edit, Seen }
 import server/backend { Staff, Tx, User }
+import ./access
 import ./ids
 import ./state { Spot, State }
 
@@ -8,19 +9,44 @@ pub type SpotDetails = state.SpotDetails
 
 pub data ListedSpot { key id: Text, details: SpotDetails, is_retired: Bool }
 
-// Gives every break, in the order of their names.
-export query list(_: User, db: State) -> List<ListedSpot> {
-  db.spots.all_by(it => it.name).map(row => {
-    spot = row.value()
-    ListedSpot { id: row.key(), details: spot.details, is_retired: spot.is_retired }
-  })
+fn listed(id: Str, spot: Spot) -> ListedSpot {
+  ListedSpot { id, details: spot.details, is_retired: spot.is_retired }
 }
+
+pub fn by_name(db: State) -> List<ListedSpot> {
+  db.spots.all_by(it => it.name).map(row => listed(row.key(), row.value()))
+}
+
+export query list(_: User, db: State) -> List<ListedSpot> { by_name(db) }
+
+// This has the same breaks as `list`, but turns members away from the captains' screen.
+export query to_manage(_: Staff, db: State) -> List<ListedSpot> { by_name(db) }
 
 export mutation add(_: Staff, edit db: State, edit tx: Tx, details: SpotDetails) -> Text {
   id = ids.new_id(edit tx)
   check_name_is_free(db, id, details.name)
   db.spots.insert(id, Spot { details })
   id
+}
+
+export mutation update(
+  _: Staff,
+  edit db: State,
+  id: Text,
+  change: Edit<SpotDetails>,
+) -> SpotDetails {
+  saved = access.spot(db, id)
+  details = change.over(saved.details)
+  check_name_is_free(db, id, details.name)
+  db.spots.put(id, Spot { ..saved, details })
+  details
+}
+
+export mutation set_retired(_: Staff, edit db: State, seen: Seen<ListedSpot>, is_retired: Bool) {
+  id = seen.value.id
+  saved = access.spot(db, id)
+  seen.check_unchanged(listed(id, saved))
+  db.spots.put(id, Spot { ..saved, is_retired })
 }
 
 fn check_name_is_free(db: State, id: Str, name: Str) {

@@ -1,6 +1,6 @@
 import test_tabs { css }
 import server/scenarios { TestClient, anonymous }
-import ./account { joined }
+import ./account { joined, signed_in }
 import ./main { play }
 import ./people { invited }
 
@@ -9,6 +9,20 @@ pub fn captain() -> TestClient { invited("cap", :captain).0 }
 // Returns the new break's id.
 pub fn add_spot(client: TestClient, name: Str) -> Text {
   client.send(Server.spots.add(SpotDetails { name }))
+}
+
+fn find_spot(client: TestClient, id: Str) -> ListedSpot {
+  client.send(Server.spots.list()).first_where(spot => spot.id == id) else panic("not listed")
+}
+
+pub fn retire(client: TestClient, id: Str) {
+  client.send(Server.spots.set_retired(Seen.of(find_spot(client, id)), true))
+}
+
+fn rename(client: TestClient, id: Str, name: Str) {
+  _ = client.send(Server.spots.update(id, Edit.of(find_spot(client, id).details, SpotDetails {
+    name,
+  })))
 }
 
 test "only a captain adds a break, and only members see the list" with scenarios {
@@ -37,5 +51,62 @@ test "a member sees the breaks in the order of their names" with scenarios, test
     for name in ["The Point", "bombie", "Main Beach"] { _ = add_spot(cap, name) }
     tab.reload()
     expect tab.texts(css("main h2")) == ["bombie", "Main Beach", "The Point"]
+  })
+}
+
+test "a break can keep its own name, but can't take a retired one's" with scenarios {
+  play(() => {
+    cap = captain()
+    (point, reef) = (add_spot(cap, "The Point"), add_spot(cap, "The Reef"))
+    retire(cap, reef)
+    rename(cap, point, "THE POINT")
+    expect rename(cap, point, "the reef") fails e
+      and e.message == "The club already has a retired break called The Reef."
+  })
+}
+
+test "a member isn't offered the captain's screen, and is refused its calls"
+    with scenarios, test_tabs {
+  play(() => {
+    (ann, point) = (joined("ann"), add_spot(captain(), "The Point"))
+    expect rename(ann, point, "Ann's Point") fails e and e.kind is :forbidden
+    expect retire(ann, point) fails e and e.kind is :forbidden
+    tab = ann.open_tab("/")
+    expect not tab.is_visible("Club")
+    tab.visit("/club")
+    expect not tab.is_visible("Add a break")
+  })
+}
+
+test "a captain adds a break, edits it, retires it and brings it back" with scenarios, test_tabs {
+  play(() => {
+    tab = captain().open_tab("/club")
+    tab.click("Add a break")
+    tab.type("Name", "The Pont")
+    tab.click("Save")
+    tab.click("Edit The Pont")
+    tab.type("Name", "The Point")
+    tab.type("Description", "A long right.")
+    tab.click("Save")
+    expect tab.texts(css("li strong")) == ["The Point"] and tab.is_visible("A long right.")
+
+    tab.click("Retire The Point")
+    tab.click("Retire it")
+    expect tab.is_visible("Retired")
+    tab.click("Bring back The Point")
+    expect not tab.is_visible("Retired")
+  })
+}
+
+test "one captain doesn't undo another's change from an old screen" with scenarios {
+  play(() => {
+    (cap, admin) = (captain(), signed_in("admin"))
+    point = add_spot(cap, "The Point")
+    seen = find_spot(cap, point)
+    rename(admin, point, "North Point")
+    late_edit = Edit.of(seen.details, SpotDetails { name: "South Point" })
+    expect cap.send(Server.spots.update(point, late_edit)) fails e and e.code == "changed_elsewhere"
+    expect cap.send(Server.spots.set_retired(Seen.of(seen), true)) fails e
+      and e.code == "changed_elsewhere"
   })
 }

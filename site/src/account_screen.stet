@@ -3,14 +3,9 @@ import ../../src/account
 import ./layout { Field, Shell }
 
 view AccountScreen() at "/account" in Shell {
-  live is_captain = await Server.account.is_captain()
   var is_changed = false
 
   <title>"Your account"</title>
-  <nav class="row">
-    <a href="/">"Back"</a>
-    if @is_captain { <a href="/people">"People"</a> }
-  </nav>
   <h1>"Your account"</h1>
   <form
     class="card"

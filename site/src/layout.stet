@@ -1,6 +1,9 @@
 // What the screens share.
 import avatar { Avatar }
 import icons { Icon }
+import router
+import widgets/dialog
+import widgets/toasts
 import ../../src/account
 import ./sign_in { SignInAgain }
 
@@ -22,6 +25,7 @@ pub view Plain(children: view()) in Layout { <main class="flow narrow">children(
 // Goes around the screens for members.
 pub view Shell(children: view()) in Layout {
   live name = await Server.account.my_name()
+  live is_captain = await Server.account.is_captain()
 
   // Shows what the rest of the club has done meanwhile.
   task live { await Server.follow_changes() }
@@ -29,6 +33,14 @@ pub view Shell(children: view()) in Layout {
   <div class="shell">
     <header>
       <a class="brand" href="/"><Icon name={icons.waves}/>"Days Like Today"</a>
+      <nav>
+        <NavLink href="/" sections={[""]}><Icon name={icons.map_pin}/>"Breaks"</NavLink>
+        if @is_captain {
+          <NavLink href="/club" sections={["club", "people"]}>
+            <Icon name={icons.flag}/>"Club"
+          </NavLink>
+        }
+      </nav>
       <div class="row">
         <a href="/account" aria-label="Your account"><Avatar name={@name}/></a>
         <button class="ghost small" on.click={Server.sign_out("/")}>"Sign out"</button>
@@ -36,6 +48,17 @@ pub view Shell(children: view()) in Layout {
     </header>
     <main class="flow">children()</main>
   </div>
+  <dialog.ConfirmDialog/>
+  <toasts.ToastList/>
+}
+
+// The link is marked as current while the address begins with one of its `sections`.
+view NavLink(sections: [Str], children: view(), ...a) {
+  live is_current = sections.has(router.segments().first() else "")
+
+  <a aria-current={if @is_current { "page" }} ...>
+    children()
+  </a>
 }
 
 // An input and its label. If what's typed is refused, Stet puts the reason after the label, inside

@@ -1,4 +1,5 @@
-// The staff's list of accounts. For anyone else the query is refused, and they get the error page.
+// The captains' list of accounts. For anyone else the query is refused, and they get the error
+// page.
 import ../../src/account
 import ../../src/people { Person }
 import ../../src/roles { Role }
@@ -8,9 +9,11 @@ view PeopleScreen() at "/people" in Shell {
   live everyone = await Server.people.list()
   live is_admin = await Server.account.is_admin()
 
-  <title>"People"</title>
-  <nav><a href="/account">"Back"</a></nav>
-  <h1>"People"</h1>
+  <title>"Members"</title>
+  <header>
+    <hgroup><h1>"Members"</h1><p>"Only people who are invited here can sign in."</p></hgroup>
+    <a class="button" href="/club">"Back to the club"</a>
+  </header>
   <ul class="list">
     for person in @everyone { <PersonRow person={person} is_admin={@is_admin}/> }
   </ul>
