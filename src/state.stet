@@ -4,6 +4,7 @@ import unicode
 import server/members
 import server/saved_state
 import server/store
+import ../share/regions { Region }
 import ./roles { Role }
 
 // A form shows the message that follows each `where`.
@@ -31,6 +32,8 @@ pub SpotIndexes is store.Indexes<Text, Spot> {
 pub fn name_key(name: Str) -> Text { unicode.name_key(name).replace(" ", "") }
 
 pub type State {
+  pub region: Region = :sydney,
+
   // By user id. Show these to others, and not email addresses.
   pub names: store.Table<Text, UserName> = store.Table(),
   pub spots: store.Table<Text, Spot, store.InMemory, SpotIndexes> = store.Table(),  // by id
@@ -59,11 +62,15 @@ pub State is saved_state.Stored {
   // This runs after every change. If a rule is broken, nothing is saved. Each `proved require` has
   // `stet prove` show that no mutation can break its rule.
   fn rules(before: State, after: State, edit tx: saved_state.Tx) {
-    State { names, spots } = after
+    State { region, names, spots } = after
     is_captain = tx.role >= Role.captain.rank()
 
     only_own_name = names.all_changes(before.names, (member_id, _, _) => member_id == tx.user_id)
     tx.guard_rule("only a captain can set someone else's name", only_own_name or is_captain)
+
+    kept_region =
+      tx.keeps_rule("only a captain sets the time zone", region == before.region or is_captain)
+    proved require kept_region
 
     only_captains = spots.all_changes(before.spots, (_, _, _) => is_captain)
     kept_only_captains = tx.keeps_rule("only a captain changes the list of breaks", only_captains)

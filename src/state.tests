@@ -33,3 +33,8 @@ test "only a captain changes the list of breaks" {
 test "a break is never deleted" {
   expect not is_allowed("cap", :admin, db => db.spots.remove("point"))
 }
+
+test "only a captain sets the time zone" {
+  expect is_allowed("cap", :captain, db => { db.region = :perth })
+  expect not is_allowed("ann", db => { db.region = :perth })
+}

@@ -3,11 +3,15 @@ import calls
 import editing { Draft }
 import icons { Icon }
 import widgets/dialog
+import widgets/toasts
+import ../../share/regions { Region }
+import ../../src/club
 import ../../src/spots { ListedSpot, SpotDetails }
 import ./layout { Field, Shell }
 
 view ClubScreen() at "/club" in Shell {
   live all_spots = await Server.spots.to_manage()
+  live region = await Server.club.region()
   var is_adding = false
 
   <title>"Club"</title>
@@ -24,7 +28,34 @@ view ClubScreen() at "/club" in Shell {
   <ul class="list">
     for spot in @all_spots { <SpotRow spot={spot}/> }
   </ul>
+  <RegionForm region={@region}/>
   if @is_adding { <NewSpotDialog on.close={@is_adding = false}/> }
+}
+
+view RegionForm(region: Region) {
+  var draft = Draft.of(region)
+
+  <section>
+    <h2>"Time zone"</h2>
+    <p class="muted">"This decides when the club's day begins, wherever a member happens to be."</p>
+    <form
+      class="row"
+      edits={edit @draft}
+      key={1}
+      on.submit={
+        await Server.club.set_region(form)
+        toasts.show("The time zone is set.", kind: :success)
+      }
+    >
+      <label>
+        "The club is in"
+        <select value={edit @draft}>
+          for choice in Region.all { <option value={choice.name}>{choice.label}</option> }
+        </select>
+      </label>
+      <button>"Set time zone"</button>
+    </form>
+  </section>
 }
 
 view SpotRow(spot: ListedSpot) {

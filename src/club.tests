@@ -1,0 +1,19 @@
+import test_tabs
+import server/scenarios
+import ./account { joined }
+import ./main { play }
+import ./spots { captain }
+
+test "a captain moves the club's clock to Perth, and a member can't" with scenarios, test_tabs {
+  play(() => {
+    (ann, tab) = (joined("ann"), captain().open_tab("/club"))
+    expect ann.send(Server.club.set_region(Edit.of(Region.sydney, Region.perth))) fails e
+      and e.kind is :forbidden
+
+    // A scene starts just after 09:00 UTC.
+    expect ann.send(Server.club.clock()).time.hour == 20
+    tab.type("The club is in", "perth")
+    tab.click("Set time zone")
+    expect ann.send(Server.club.clock()).time.hour == 17
+  })
+}
