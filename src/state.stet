@@ -1,10 +1,14 @@
 // What the server saves, and the rules that it follows. Rows are held in memory, and each change is
 // synced to a log on disk before the reply is sent.
+import time
 import unicode
 import server/members
+import server/private_rows { Private }
 import server/saved_state
 import server/store
+import ../share/conditions { Conditions, Rating }
 import ../share/regions { Region }
+import ./club_time
 import ./roles { Role }
 
 // A form shows the message that follows each `where`.
@@ -31,12 +35,48 @@ pub SpotIndexes is store.Indexes<Text, Spot> {
 // Two names are the same if they differ only in their capitals or spacing.
 pub fn name_key(name: Str) -> Text { unicode.name_key(name).replace(" ", "") }
 
+pub type SessionDate = time.Date where it.year >= 1950, "Check the year."
+pub type StartTime = time.TimeOfDay where it.second == 0 and it.ms == 0, "Leave out the seconds."
+pub type Note = Text where it.char_count() <= 500, "Keep the note to 500 characters."
+
+// All that a member says about a session. Its date and time are by the club's clock.
+pub data SessionDetails {
+  spot_id: Text,
+  date: SessionDate,
+  time: StartTime,
+  conditions: Conditions,
+  rating: Rating,
+  note: Note = "",
+}
+
+pub fn SessionDetails.start(self) -> (time.Date, time.TimeOfDay) { (@date, @time) }
+
+// A session as it's saved, inside a `Private` that its author owns.
+pub data LogEntry { details: SessionDetails, logged_at: Moment }
+
+pub data SessionIndexes { spot: store.Index<Text>, start: store.Index<(Text, time.Date, Int)> }
+
+pub SessionIndexes is store.Indexes<Text, Private<LogEntry>> {
+  fn add_keys(edit self, _id: Text, stored: Private<LogEntry>) {
+    details = stored.read_for_index(@spot).details
+    @spot.add(details.spot_id)
+    @start.add_unique(start_key(stored.owner, details))
+  }
+}
+
+// No two sessions share this, since nobody paddles out twice at once.
+pub fn start_key(author_id: Str, details: SessionDetails) -> (Text, time.Date, Int) {
+  (author_id, details.date, details.time.ms_since_midnight())
+}
+
 pub type State {
   pub region: Region = :sydney,
 
   // By user id. Show these to others, and not email addresses.
   pub names: store.Table<Text, UserName> = store.Table(),
   pub spots: store.Table<Text, Spot, store.InMemory, SpotIndexes> = store.Table(),  // by id
+  pub sessions: store.Table<Text, Private<LogEntry>, store.InMemory, SessionIndexes> =
+    store.Table(),
 }
 
 pub State is store.Tables
@@ -62,7 +102,7 @@ pub State is saved_state.Stored {
   // This runs after every change. If a rule is broken, nothing is saved. Each `proved require` has
   // `stet prove` show that no mutation can break its rule.
   fn rules(before: State, after: State, edit tx: saved_state.Tx) {
-    State { region, names, spots } = after
+    State { region, names, spots, sessions } = after
     is_captain = tx.role >= Role.captain.rank()
 
     only_own_name = names.all_changes(before.names, (member_id, _, _) => member_id == tx.user_id)
@@ -79,5 +119,31 @@ pub State is saved_state.Stored {
     spots_stay = spots.all_changes(before.spots, (_, _, spot) => spot is not none)
     kept_spots_stay = tx.keeps_rule("a break is never deleted", spots_stay)
     proved require kept_spots_stay
+
+    only_authors = sessions.all_old_rows(before.sessions, stored => stored.owner == tx.user_id)
+      and sessions.all_new_values(before.sessions, stored => stored.owner, id => id == tx.user_id)
+    kept_only_authors =
+      tx.keeps_rule("only its author logs, changes or deletes a session", only_authors)
+    proved require kept_only_authors
+
+    at_open_spots = sessions.all_new_values(
+      before.sessions,
+      stored => stored.read(private_rows.read_as(stored.owner))?.details.spot_id,
+      spot_id => spot_id is some(id) and spots.get(id)?.is_retired == false,
+    )
+    kept_open_spots =
+      tx.keeps_rule("a session is only added to a break that's in use", at_open_spots)
+    proved require kept_open_spots
+
+    have_started = sessions.all_new_values(
+      before.sessions,
+      stored => stored.read(private_rows.read_as(stored.owner))?.details.start(),
+      start => {
+        now = club_time.at(region, tx.now)
+        start is some(started) and started <= (now.date, now.time)
+      },
+    )
+    kept_started = tx.keeps_rule("a session isn't logged before it starts", have_started)
+    proved require kept_started
   }
 }

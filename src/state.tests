@@ -1,18 +1,27 @@
 // These tests break each rule in `State.rules` on purpose. The mutations never do, so nothing else
 // would notice if a rule were weakened or removed.
 
+import ./sessions { surf }
+
+fn session_by(author_id: Str, details: SessionDetails) -> Private<LogEntry> {
+  Private(author_id, LogEntry { details, logged_at: Moment.epoch() })
+}
+
 fn spot_called(name: Str) -> Spot { Spot { details: SpotDetails { name } } }
 
 fn sample_state() -> State {
   var sample = State {}
   sample.spots.insert("point", spot_called("The Point"))
+  sample.spots.insert("reef", Spot { ..spot_called("The Reef"), is_retired: true })
+  sample.sessions.insert("1", session_by("ann", surf("point")))
   sample
 }
 
 // Returns whether the rules let `user_id` make this edit to the sample.
 fn is_allowed(user_id: Str, role: Role = :member, make_edit: fn(edit State)) -> Bool {
   before = sample_state()
-  var after = copy before, tx = saved_state.fake_tx(user_id, Moment.epoch(), role.rank())
+  noon_in_sydney = time.parse("2027-03-01T12:00:00+11:00") else panic("that's a time")
+  var after = copy before, tx = saved_state.fake_tx(user_id, noon_in_sydney, role.rank())
   make_edit(edit after)
   saved_state.run_rules(before, after, edit tx)
   tx.broken_rule is none
@@ -37,4 +46,27 @@ test "a break is never deleted" {
 test "only a captain sets the time zone" {
   expect is_allowed("cap", :captain, db => { db.region = :perth })
   expect not is_allowed("ann", db => { db.region = :perth })
+}
+
+test "only its author logs, changes or deletes a session" {
+  (id, later) = (each("1", "2"), surf("point", at: "09:00"))
+  expect is_allowed("ann", db => db.sessions.put(id, session_by("ann", later)))
+  expect not is_allowed("bo", :admin, db => db.sessions.put(id, session_by("ann", later)))
+  expect not is_allowed("bo", :admin, db => db.sessions.put("1", session_by("bo", later)))
+  expect is_allowed("ann", db => db.sessions.remove("1"))
+  expect not is_allowed("bo", :admin, db => db.sessions.remove("1"))
+}
+
+test "a session is only added to a break that's in use" {
+  session = session_by("ann", surf(each("reef", "nowhere"), at: "09:00"))
+  expect not is_allowed("ann", db => db.sessions.put(each("1", "2"), session))
+}
+
+test "a session isn't logged before it starts" {
+  id = each("1", "2")
+  expect is_allowed("ann", db => db.sessions.put(id, session_by("ann", surf("point", at: "12:00"))))
+  expect not is_allowed(
+    "ann",
+    db => db.sessions.put(id, session_by("ann", surf("point", at: "12:01"))),
+  )
 }

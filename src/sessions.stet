@@ -1,0 +1,71 @@
+// Logging a session, and correcting or deleting one.
+import calls { Edit, Seen }
+import server/backend { Tx, User }
+import server/private_rows { Private }
+import ./access
+import ./club_time
+import ./ids
+import ./state { LogEntry, State }
+
+pub type SessionDetails = state.SessionDetails
+
+pub data OwnSession { id: Text, details: SessionDetails }
+
+export query own(user: User, db: State, id: Text) -> OwnSession {
+  OwnSession { id, details: access.own_entry(db, user.id, id).details }
+}
+
+export mutation log(edit db: State, edit tx: Tx, details: SessionDetails) -> Text {
+  id = ids.new_id(edit tx)
+  check_spot_is_open(db, details.spot_id)
+  check_start(db, tx, id, details)
+  db.sessions.insert(id, Private(tx.user_id, LogEntry { details, logged_at: tx.now }))
+  id
+}
+
+export mutation update(
+  edit db: State,
+  edit tx: Tx,
+  id: Text,
+  change: Edit<SessionDetails>,
+) -> SessionDetails {
+  saved = access.own_entry(db, tx.user_id, id)
+  details = change.over(saved.details)
+  if details.spot_id != saved.details.spot_id { check_spot_is_open(db, details.spot_id) }
+  if details.start() != saved.details.start() { check_start(db, tx, id, details) }
+  db.sessions.put(id, Private(tx.user_id, LogEntry { ..saved, details }))
+  details
+}
+
+export mutation delete(edit db: State, edit tx: Tx, seen: Seen<OwnSession>) {
+  id = seen.value.id
+  saved = access.own_entry(db, tx.user_id, id)
+  seen.check_unchanged(OwnSession { id, details: saved.details })
+  db.sessions.remove(id)
+}
+
+fn check_spot_is_open(db: State, spot_id: Str) {
+  spot = access.spot(db, spot_id)
+  if spot.is_retired {
+    fail calls.invalid(
+      "{spot.details.name} has been retired, so it takes no new sessions.",
+      field: "spot_id",
+    )
+  }
+}
+
+fn check_start(db: State, tx: Tx, id: Str, details: SessionDetails) {
+  now = club_time.at(db.region, tx.now)
+  if details.date > now.date {
+    fail calls.invalid("That day hasn't come yet. Log it after your surf.", field: "date")
+  }
+
+  if details.start() > (now.date, now.time) {
+    fail calls.invalid("That's later than it is at the club now.", field: "time")
+  }
+
+  same_start = db.sessions.find(it => it.start, state.start_key(tx.user_id, details))
+  if same_start is some((other_id, _)) and other_id != id {
+    fail calls.invalid("You've already logged a session that started then.", field: "time")
+  }
+}
