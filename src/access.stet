@@ -1,7 +1,10 @@
 // Who may see what. Queries and mutations get their rows from these functions.
 
 import calls
+import server/backend { User }
 import server/private_rows
+import ./club_time
+import ./sharing { Session }
 import ./state { LogEntry, Spot, State }
 
 // Every member may see every break, though not what's been logged there.
@@ -19,4 +22,30 @@ pub fn own_entry(db: State, member_id: Str, id: Str) -> LogEntry {
   }
 
   fail calls.not_found("That session isn't in your logbook. It may have been deleted.")
+}
+
+// Returns the sessions at a break that `user` may see. It's the only way to another member's.
+pub fn sessions_at(db: State, user: User, spot_id: Str, now: Moment) -> List<Session> {
+  // Whoever is given someone else's session has a recent one of their own at that same break.
+  claim every session in result {
+    session.author_id == user.id or any own in result {
+      own.author_id == user.id
+        and own.details.spot_id == session.details.spot_id
+        and sharing.is_in_past_year(own.details.date, club_time.at(db.region, now).date)
+    }
+  }
+
+  sessions = db.sessions.all_with_key(it => it.spot, spot_id).map(row => {
+    stored = row.value()
+    entry =
+      stored.read(private_rows.read_as(stored.owner)) else panic("an owner can read their row")
+    Session {
+      id: row.key(),
+      author_id: stored.owner,
+      details: entry.details,
+      logged_at: entry.logged_at,
+    }
+  })
+
+  sharing.visible(sessions, spot_id, user.id, club_time.at(db.region, now).date)
 }

@@ -1,0 +1,22 @@
+// Several ratings taken together.
+import ./conditions { Rating }
+
+pub type Average = Decimal(1)
+
+// The total is kept, and not the average, so that scores can be compared with no rounding.
+pub data Score { stars: Int, count: Int }
+
+pub fn Score.of(ratings: [Rating]) -> Score {
+  Score { stars: ratings.sum(rating => Int(rating)), count: ratings.size }
+}
+
+// Rounds to a tenth of a star, with halves going up. It's none if there are no ratings.
+pub fn Score.average(self) -> Average? {
+  if @count <= 0 { return none }
+  Average.units((@stars * 20 + @count) / (@count * 2))
+}
+
+expect Score.of([]).average() is none
+expect Score.of([4, 4, 5]).average() == 4.3
+expect Score.of([4, 5, 5]).average() == 4.7
+expect Score.of([4, 4, 4, 5]).average() == 4.3

@@ -1,0 +1,67 @@
+// The club's bargain: you see the others' sessions at a break while you've one of your own there
+// from the past year.
+import time { Date }
+import ./state { SessionDetails }
+
+pub data Session { id: Text, author_id: Text, details: SessionDetails, logged_at: Moment }
+
+// How a member stands at one break.
+pub type Standing = open(through: Date) | lapsed(last_surfed: Date) | locked
+
+// A day leaves the past year on its first anniversary.
+pub fn is_in_past_year(date: Date, today: Date) -> Bool {
+  // Nobody loses a break early, or keeps it for longer than a leap year.
+  claim if 0 <= time.days_between(date, today) < 365 { result }
+  claim if result { 0 <= time.days_between(date, today) < 366 }
+
+  date <= today and (today.year - 1, today.month, today.day) < (date.year, date.month, date.day)
+}
+
+// Returns the last day on which `date` is still in the past year.
+fn last_open_day(date: Date) -> Date {
+  // 29 February has no anniversary in the next year.
+  anniversary = Date.of(date.year + 1, date.month, date.day) else Date.of(date.year + 1, 3, 1)
+  anniversary?.plus_days(-1) else panic("no session is from the year 9999")
+}
+
+// Whether this session lets `member_id` see the others at `spot_id`.
+pub fn Session.opens(self, spot_id: Str, member_id: Str, today: Date) -> Bool {
+  @author_id == member_id and @details.spot_id == spot_id and is_in_past_year(@details.date, today)
+}
+
+// Returns the sessions at `spot_id` that `member_id` may see.
+pub fn visible(sessions: [Session], spot_id: Str, member_id: Str, today: Date) -> List<Session> {
+  spec has_recent = any own in sessions {
+    own.author_id == member_id
+      and own.details.spot_id == spot_id
+      and is_in_past_year(own.details.date, today)
+  }
+
+  claim every session in result {
+    sessions.has(session)
+      and session.details.spot_id == spot_id
+      and (has_recent or session.author_id == member_id)
+  }
+
+  // Nothing is kept from a member who has earned it, and nobody loses sight of their own.
+  claim every session in sessions {
+    if session.details.spot_id == spot_id and (has_recent or session.author_id == member_id) {
+      result.has(session)
+    }
+  }
+
+  is_open = sessions.any(session => session.opens(spot_id, member_id, today))
+  sessions.filter(session => {
+    session.details.spot_id == spot_id and (is_open or session.author_id == member_id)
+  })
+}
+
+// `sessions` are those at one break.
+pub fn standing(sessions: [Session], member_id: Str, today: Date) -> Standing {
+  dates = sessions.filter(it => it.author_id == member_id).map(it => Date { ..it.details.date })
+  if dates.filter(date => is_in_past_year(date, today)).max() is some(latest) {
+    return :open(last_open_day(latest))
+  }
+
+  :lapsed(dates.max() else return :locked)
+}
