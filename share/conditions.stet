@@ -27,3 +27,12 @@ pub table Tide | label: Str {
 pub data Conditions { swell: Swell, wind: Wind, tide: Tide }
 
 pub type Rating = Int where 1 <= it <= 5, "Give it from one to five stars."
+
+// What each rating means, so that members rate alike.
+pub table verdict(rating: Rating) -> Str {
+  1 => "Dud"
+  2 => "Scrappy"
+  3 => "Fun"
+  4 => "Really good"
+  5 => "Firing"
+}

@@ -1,10 +1,12 @@
 import tasks
+import test_tabs { BrowserTab, css }
 import time
 import server/scenarios { TestClient, anonymous, kill, start, wait }
 import ../share/conditions { Conditions, Rating, Swell, Tide, Wind }
 import ./account { joined }
 import ./main { play }
 import ./spots { add_spot, captain, retire }
+import ./reports
 
 // A scene starts just after 8 pm on 1 March 2027, by the club's clock.
 pub fn surf(
@@ -120,5 +122,83 @@ test "a session isn't changed or deleted from a screen that's out of date" {
     expect ann.send(Server.sessions.update(seen.id, late_edit)) fails e
       and e.code == "changed_elsewhere"
     expect ann.send(Server.sessions.delete(Seen.of(seen))) fails e and e.code == "changed_elsewhere"
+  })
+}
+
+// ## Through the page
+
+fn fill_in(tab: BrowserTab, spot_id: Str) {
+  tab.type("Break", spot_id)
+  tab.type("Swell in metres", "1.8")
+  for choice in ["South-westerly", "High tide", "5 stars"] { tab.click(choice) }
+}
+
+fn sessions_seen_by(member: TestClient) -> Int {
+  member.send(Server.reports.summaries()).sum(summary => summary.score.count)
+}
+
+test "a session is logged once, whatever the network does" with test_tabs {
+  play(() => {
+    (ann, point) = (joined("ann"), add_spot(captain(), "The Point"))
+    tab = ann.open_tab("/log")
+    expect tab.value("Date") == "2027-03-01" and tab.value("Paddled out at") == "20:00"
+    fill_in(tab, point)
+    tab.set_network(each(:ok, :lost_request(1), :lost_reply(1), :repeat(5s)))
+    tab.click("Log session")
+    wait(45s)
+    expect sessions_seen_by(ann) == 1 and tab.address() != "/log"
+  })
+}
+
+test "each mistake is explained, and what was entered stays" with test_tabs {
+  play(() => {
+    (ann, point) = (joined("ann"), add_spot(captain(), "The Point"))
+    tab = ann.open_tab("/log?spot={point}")
+    tab.type("Swell in metres", "1.5")
+    tab.click("Log session")
+    expect tab.count(css(".field-error")) == 3
+
+    fill_in(tab, point)
+    tab.type("Swell in metres", "25")
+    tab.click("Log session")
+    expect tab.texts(css(".field-error")) == ["Enter the swell in metres, from 0 to 20."]
+    tab.type("Swell in metres", "2.5")
+    tab.type("Date", "2027-03-02")
+    tab.click("Log session")
+    expect tab.texts(css(".field-error")) == ["That day hasn't come yet. Log it after your surf."]
+    expect tab.is_checked("South-westerly") and sessions_seen_by(ann) == 0
+  })
+}
+
+test "a member is told if the break was retired while their form was on its way" with test_tabs {
+  play(() => {
+    (ann, cap) = (joined("ann"), captain())
+    (point, _) = (add_spot(cap, "The Point"), add_spot(cap, "The Reef"))
+    tab = ann.open_tab("/log")
+    fill_in(tab, point)
+    tab.set_network(:late_request(2s))
+    tab.click("Log session")
+    retire(cap, point)
+    wait(10s)
+    expect tab.has_text(css("body"), "The Point has been retired") and sessions_seen_by(ann) == 0
+  })
+}
+
+test "the edit screen starts from what was saved, and saves each part" with test_tabs {
+  play(() => {
+    (ann, point) = (joined("ann"), add_spot(captain(), "The Point"))
+    id = log_session(ann, surf(point))
+    tab = ann.open_tab("/logbook/{id}")
+    expect ["Westerly", "Mid tide", "4 stars"].all(choice => tab.is_checked(choice))
+    fill_in(tab, point)
+    tab.type("Paddled out at", "07:15")
+    tab.click("Save")
+    expect ann.send(Server.sessions.own(id)).details
+      == surf(point, at: "07:15", swell: 1.8, wind: :south_west, tide: :high, rating: 5)
+
+    tab.visit("/logbook/{id}")
+    tab.click("Delete")
+    tab.click("Delete it")
+    expect sessions_seen_by(ann) == 0
   })
 }

@@ -1,17 +1,16 @@
-// The page. Each screen is a view with an address. To add one, write it in a file of its own and
-// import that file here.
+// The page. Each screen is a view with an address, in one of the files that's imported here.
 import calls { CallError }
 import site
 import ./layout { Layout }
 import ./account_screen
+import ./session_screens
 import ./spots_screen
 import ./club_screen
 import ./people_screen
 import ./reset_screens
 import ./sign_in { SignInForm }
 
-// The page's settings, which an ordinary app leaves as they are.
-const config = site.Config {}
+const config = site.Config { language: "en-AU" }
 
 // This takes a screen's place if there's no such address, or if a query that the screen awaits is
 // refused.

@@ -35,6 +35,9 @@ pub view Shell(children: view()) in Layout {
       <a class="brand" href="/"><Icon name={icons.waves}/>"Days Like Today"</a>
       <nav>
         <NavLink href="/" sections={[""]}><Icon name={icons.map_pin}/>"Breaks"</NavLink>
+        <NavLink href="/log" sections={["log"]}>
+          <Icon name={icons.circle_plus}/>"Log a surf"
+        </NavLink>
         if @is_captain {
           <NavLink href="/club" sections={["club", "people"]}>
             <Icon name={icons.flag}/>"Club"

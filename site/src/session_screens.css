@@ -1,0 +1,6 @@
+.session-form { display: grid; gap: 1.25rem; width: 100%; max-width: 42rem; margin-inline: auto }
+.pair { display: grid; gap: 1rem; grid-template-columns: 1fr 1fr }
+
+@media (max-width: 34rem) {
+  .wraps { grid-template-columns: 1fr }
+}

@@ -1,0 +1,150 @@
+// The screens for logging a session, and for correcting or deleting one.
+import calls
+import editing { Draft }
+import router
+import time { TimeOfDay }
+import widgets/dialog
+import widgets/toasts
+import ../../share/conditions { Swell, Tide, Wind }
+import ../../src/club
+import ../../src/sessions { SessionDetails }
+import ../../src/spots { ListedSpot }
+import ./layout { Field, Shell }
+import ./pickers { RatingPicker, TidePicker, WindPicker }
+
+// A link can fill in the break and the conditions.
+view LogScreen(
+  spot: Text = "",
+  swell: Swell? = none,
+  wind: Wind? = none,
+  tide: Tide? = none,
+) at "/log" in Shell {
+  live all_spots = await Server.spots.list()
+  live now = await Server.club.clock()
+  live in_use = @all_spots.filter(it => not it.is_retired)
+  var draft = Draft<SessionDetails>.blank().preset((edit new) => {
+    new.date.set(@now.date)
+    new.time.set(last_quarter_hour(@now.time))
+    if @in_use.any(it => it.id == spot) { new.spot_id.set(spot) }
+    if swell is some(given) { new.conditions.swell.set(given) }
+    if wind is some(given) { new.conditions.wind.set(given) }
+    if tide is some(given) { new.conditions.tide.set(given) }
+  })
+
+  <title>"Log a session"</title>
+  <div class="session-form flow">
+    <hgroup>
+      <h1>"Log a session"</h1>
+      <p>
+        "It opens that break's ratings to you for a year. The bad days count as much as the good."
+      </p>
+    </hgroup>
+    if @in_use.is_empty() {
+      <p class="empty">"There's nowhere to log one until the captain adds a break."</p>
+    } else {
+      <form
+        class="card"
+        edits={edit @draft}
+        key={1}
+        on.submit={
+          _ = await Server.sessions.log(form)
+          toasts.show("Session logged.", kind: :success)
+          router.replace("/")
+        }
+      >
+        <SessionFields details={edit @draft} all_spots={@all_spots}/>
+        <footer><button class="primary">"Log session"</button></footer>
+      </form>
+    }
+  </div>
+}
+
+fn last_quarter_hour(now: TimeOfDay) -> TimeOfDay {
+  TimeOfDay { hour: now.hour, minute: now.minute / 15 * 15, second: 0, ms: 0 }
+}
+
+view EditScreen(id: Text) at "/logbook/{id}" in Shell {
+  live session = await Server.sessions.own(id)
+  live all_spots = await Server.spots.list()
+  live decision = calls.deciding_on(@session)
+  var draft = Draft.of(@session.details)
+
+  fn delete() {
+    detail =
+      "If it's your only one there from the past year, that break's ratings will close to you."
+    if await dialog.confirm(
+      "Delete this session?",
+      detail: detail,
+      accept: "Delete it",
+      is_destructive: true,
+    ) {
+      await Server.sessions.delete(@decision.seen)
+      router.replace("/")
+    }
+  }
+
+  <title>"Edit a session"</title>
+  <div class="session-form flow">
+    <header>
+      <h1>"Edit a session"</h1>
+      <button class="ghost danger" on.click={await delete()}>"Delete"</button>
+    </header>
+    <form
+      class="card"
+      edits={edit @draft}
+      key={id}
+      on.submit={
+        await Server.sessions.update(id, form)
+        router.return_to("/")
+      }
+    >
+      <SessionFields details={edit @draft} all_spots={@all_spots}/>
+      <footer>
+        <button type="button" on.click={router.return_to("/")}>"Cancel"</button>
+        <button class="primary">"Save"</button>
+      </footer>
+    </form>
+  </div>
+}
+
+view SessionFields(edit details: Draft<SessionDetails>, all_spots: [ListedSpot]) {
+  // A break stays on offer if it's retired once it has been chosen, so the server can say why not.
+  live choices = all_spots.filter(it => not it.is_retired or it.id == @details.spot_id.text())
+
+  <div>
+    <label>
+      "Break"
+      <select value={edit @details.spot_id} required>
+        <option value="">"Choose a break"</option>
+        for spot in @choices { <option value={spot.id}>{spot.details.name}</option> }
+      </select>
+    </label>
+  </div>
+  <div class="pair">
+    <Field label="Date" type="date" value={edit @details.date} required/>
+    <Field label="Paddled out at" type="time" value={edit @details.time} required/>
+  </div>
+  <div class="pair wraps">
+    <div class="stack">
+      <Field
+        label="Swell in metres"
+        inputmode="decimal"
+        placeholder="As forecast, such as 1.5"
+        value={edit @details.conditions.swell}
+        required
+      />
+      <TidePicker chosen={edit @details.conditions.tide}/>
+    </div>
+    <WindPicker chosen={edit @details.conditions.wind}/>
+  </div>
+  <RatingPicker chosen={edit @details.rating}/>
+  <div>
+    <label>
+      "Note"
+      <textarea
+        value={edit @details.note}
+        placeholder="The banks, the crowd, the board you wished you'd brought"
+      ></textarea>
+    </label>
+  </div>
+}
