@@ -49,3 +49,10 @@ pub fn sessions_at(db: State, user: User, spot_id: Str, now: Moment) -> List<Ses
 
   sharing.visible(sessions, spot_id, user.id, club_time.at(db.region, now).date)
 }
+
+pub fn own_sessions(db: State, user: User) -> List<Session> {
+  db.sessions.all_by(it => it.start).under(user.id).keys().map(id => {
+    entry = own_entry(db, user.id, id)
+    Session { id, author_id: user.id, details: entry.details, logged_at: entry.logged_at }
+  })
+}

@@ -3,7 +3,7 @@ import server/backend { Now, User }
 import ../share/scores { Score }
 import ./access
 import ./club_time
-import ./sharing { Session, Standing }
+import ./sharing { Standing }
 import ./spots { ListedSpot }
 import ./state { State }
 
@@ -16,9 +16,7 @@ export query summaries(user: User, db: State, now: Now) -> List<Summary> {
     Summary {
       spot,
       standing: sharing.standing(sessions, user.id, today),
-      score: score_of(sessions),
+      score: sharing.score_of(sessions),
     }
   })
 }
-
-fn score_of(sessions: [Session]) -> Score { Score.of(sessions.map(it => it.details.rating)) }

@@ -1,9 +1,12 @@
 // The club's bargain: you see the others' sessions at a break while you've one of your own there
 // from the past year.
 import time { Date }
+import ../share/scores { Score }
 import ./state { SessionDetails }
 
 pub data Session { id: Text, author_id: Text, details: SessionDetails, logged_at: Moment }
+
+pub fn score_of(sessions: [Session]) -> Score { Score.of(sessions.map(it => it.details.rating)) }
 
 // How a member stands at one break.
 pub type Standing = open(through: Date) | lapsed(last_surfed: Date) | locked

@@ -6,6 +6,7 @@ import ./account_screen
 import ./session_screens
 import ./spots_screen
 import ./club_screen
+import ./logbook_screen
 import ./people_screen
 import ./reset_screens
 import ./sign_in { SignInForm }

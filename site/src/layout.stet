@@ -38,6 +38,9 @@ pub view Shell(children: view()) in Layout {
         <NavLink href="/log" sections={["log"]}>
           <Icon name={icons.circle_plus}/>"Log a surf"
         </NavLink>
+        <NavLink href="/logbook" sections={["logbook"]}>
+          <Icon name={icons.book_open}/>"Logbook"
+        </NavLink>
         if @is_captain {
           <NavLink href="/club" sections={["club", "people"]}>
             <Icon name={icons.flag}/>"Club"

@@ -49,7 +49,7 @@ view LogScreen(
         on.submit={
           _ = await Server.sessions.log(form)
           toasts.show("Session logged.", kind: :success)
-          router.replace("/")
+          router.replace("/logbook")
         }
       >
         <SessionFields details={edit @draft} all_spots={@all_spots}/>
@@ -79,7 +79,7 @@ view EditScreen(id: Text) at "/logbook/{id}" in Shell {
       is_destructive: true,
     ) {
       await Server.sessions.delete(@decision.seen)
-      router.replace("/")
+      router.replace("/logbook")
     }
   }
 
@@ -95,12 +95,12 @@ view EditScreen(id: Text) at "/logbook/{id}" in Shell {
       key={id}
       on.submit={
         await Server.sessions.update(id, form)
-        router.return_to("/")
+        router.return_to("/logbook")
       }
     >
       <SessionFields details={edit @draft} all_spots={@all_spots}/>
       <footer>
-        <button type="button" on.click={router.return_to("/")}>"Cancel"</button>
+        <button type="button" on.click={router.return_to("/logbook")}>"Cancel"</button>
         <button class="primary">"Save"</button>
       </footer>
     </form>

@@ -1,0 +1,79 @@
+// Lists of sessions, as the page shows them.
+import fields
+import text_search
+import time
+import extra/data_table { Query, ServerPage }
+import server/backend { User }
+import ../share/conditions { Conditions, Rating }
+import ../share/scores { Score }
+import ./access
+import ./account
+import ./sharing { Session }
+import ./state { State }
+
+pub data ShownSession {
+  key id: Text,
+  spot_id: Text,
+  spot_name: Text,
+  author: Text,
+  is_mine: Bool,
+  date: time.Date,
+  time: time.TimeOfDay,
+  conditions: Conditions,
+  rating: Rating,
+  note: Text,
+}
+
+pub ShownSession is fields.Fields
+
+pub fn shown(db: State, user: User, session: Session) -> ShownSession {
+  details = session.details
+  ShownSession {
+    id: session.id,
+    spot_id: details.spot_id,
+    spot_name: db.spots.get(details.spot_id)?.details.name else panic("a break is never deleted"),
+    author: account.name_of(db, session.author_id),
+    is_mine: session.author_id == user.id,
+    date: details.date,
+    time: details.time,
+    conditions: details.conditions,
+    rating: details.rating,
+    note: details.note,
+  }
+}
+
+export query mine(user: User, db: State, query: Query) -> ServerPage<ShownSession> {
+  page_of(db, user, access.own_sessions(db, user), query)
+}
+
+pub data Totals { score: Score, spot_count: Int }
+
+export query my_totals(user: User, db: State) -> Totals {
+  sessions = access.own_sessions(db, user)
+  Totals {
+    score: sharing.score_of(sessions),
+    spot_count: Set.of(sessions.map(it => it.details.spot_id)).size,
+  }
+}
+
+fn page_of(db: State, user: User, sessions: [Session], query: Query) -> ServerPage<ShownSession> {
+  (words, order) = (query.search_words(), query.order("-date"))
+  (winds, tides) = (query.filter_values("conditions.wind"), query.filter_values("conditions.tide"))
+
+  var rows = sessions.map(session => shown(db, user, session))
+  rows.retain(row => {
+    (winds.is_empty() or winds.has(row.conditions.wind.name))
+      and (tides.is_empty() or tides.has(row.conditions.tide.name))
+      and words.all(word => text_search.contains("{row.spot_name} {row.author} {row.note}", word))
+  })
+
+  rows.sort_by(row => (row.date, row.time))
+  match order.field {
+    "conditions.swell" => rows.sort_by(row => row.conditions.swell)
+    "rating" => rows.sort_by(row => row.rating)
+    else => {}
+  }
+
+  if order.is_descending { rows.reverse() }
+  query.page_of(rows)
+}

@@ -1,0 +1,59 @@
+import test_tabs { BrowserTab, css }
+import server/scenarios
+import ./account { joined }
+import ./main { play }
+import ./sessions { log_session, surf }
+import ./spots { add_spot, captain }
+
+with scenarios, test_tabs
+
+// Returns what's in one column of the table of sessions, counting from 1.
+pub fn column(tab: BrowserTab, number: Int) -> List<Text> {
+  tab.texts(css("[aria-label=Sessions] tbody td:nth-child({number})"))
+}
+
+test "a logbook has its owner's sessions alone, newest first, and their totals" {
+  play(() => {
+    (ann, bo, cap) = (joined("ann"), joined("bo"), captain())
+    (point, reef) = (add_spot(cap, "The Point"), add_spot(cap, "The Reef"))
+    tab = ann.open_tab("/logbook")
+    expect tab.has_text(css("main"), "Nothing here yet.")
+
+    _ = log_session(bo, surf(point, rating: 1))
+    _ = log_session(ann, surf(point, at: "16:30", swell: 0.8, wind: :calm, rating: 2, note: "Tiny"))
+    _ = log_session(ann, surf(reef, date: "2024-12-25", swell: 10, tide: :low, rating: 5))
+    _ = log_session(ann, surf(point, swell: 2, wind: :south_east, tide: :high))
+    tab.reload()
+    expect tab.texts(css(".stats dd")) == ["3", "2", "3.7"]
+    expect column(tab, 1) == ["1 Mar 2027, 4:30 pm", "1 Mar 2027, 6:00 am", "25 Dec 2024, 6:00 am"]
+    expect column(tab, 2) == ["The Point", "The Point", "The Reef"]
+    expect column(tab, 3) == ["0.8 m", "2.0 m", "10.0 m"]
+    expect column(tab, 4) == ["Calm", "SE", "W"] and column(tab, 5) == ["Mid", "High", "Low"]
+    expect tab.count(css("tbody tr:nth-child(1) .lit")) == 2 and column(tab, 7)[0] == "Tiny"
+
+    tab.click("Edit 25 Dec 2024, 6:00 am")
+    expect tab.value("Swell in metres") == "10.0"
+  })
+}
+
+test "a logbook can be searched, filtered, sorted and paged" {
+  play(() => {
+    (ann, point) = (joined("ann"), add_spot(captain(), "The Point"))
+    _ = log_session(
+      ann,
+      surf(point, at: "05:00", swell: 3, tide: :low, rating: 2, note: "Big sets"),
+    )
+    _ = log_session(ann, surf(point, at: "09:00", swell: 1, wind: :east, rating: 5))
+    _ = log_session(ann, surf(point, at: "13:00", swell: 2, rating: 3))
+    (query, swells) = each(
+      ("search=BIG", "3.0 m"),
+      ("filter=conditions.wind:west", "2.0 m, 3.0 m"),
+      ("filter=conditions.tide:mid", "2.0 m, 1.0 m"),
+      ("sort=conditions.swell", "1.0 m, 2.0 m, 3.0 m"),
+      ("sort=-rating", "1.0 m, 2.0 m, 3.0 m"),
+      ("page_size=2&page=2", "3.0 m"),
+    )
+
+    expect column(ann.open_tab("/logbook?{query}"), 3).join(", ") == swells
+  })
+}
