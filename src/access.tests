@@ -6,6 +6,7 @@ import ./main { play }
 import ./people { invited }
 import ./sessions { change_session, delete_session, log_session, surf }
 import ./spots { add_spot, captain }
+import ./forecasts
 
 // This fails if a member can see or change what's another's, or use what's only for captains. It
 // finds each export by itself.
@@ -35,7 +36,10 @@ test "a member with no recent session at a break can't tell that anyone has surf
       () => ann.post_call(Server.sessions.log(surf(point, rating: 1, note: "Sharky"))),
     )
 
-    for outsider in [bo, cap] { surf_elsewhere(outsider, reef) }
+    for outsider in [bo, cap] {
+      _ = outsider.send(Server.forecasts.outlook(surf(point).conditions))
+      surf_elsewhere(outsider, reef)
+    }
   })
 }
 

@@ -6,6 +6,7 @@ import ./account_mail
 import ./sessions
 import ./spots
 import ./club
+import ./forecasts
 import ./logbook
 import ./people
 import ./reports
@@ -25,6 +26,7 @@ pub fn add(edit router: backend.Router) {
   sessions.add_routes(edit router)
   spots.add_routes(edit router)
   club.add_routes(edit router)
+  forecasts.add_routes(edit router)
   logbook.add_routes(edit router)
   people.add_routes(edit router)
   reports.add_routes(edit router)
