@@ -5,6 +5,7 @@
 :root {
   --radius: .65rem;
   --star: light-dark(#d98200, #ffb938);
+  --deep-water: linear-gradient(110deg, #073b52, #0b7285);
   --shallows: color-mix(in oklab, var(--primary) 14%, var(--card));
 }
 

@@ -1,4 +1,5 @@
-import server/scenarios { TestClient }
+import test_tabs { BrowserTab, css }
+import server/scenarios { TestClient, becomes_true }
 import ./account { joined }
 import ./main { play }
 import ./sessions { log_session, surf }
@@ -61,5 +62,70 @@ test "each member's ranking uses just the sessions that they may see" {
 
     newcomers = outlook_for(joined("cy"))
     expect newcomers.ranked.is_empty() and newcomers.locked.size == 5
+  })
+}
+
+// ## Through the page
+
+fn enter_conditions(tab: BrowserTab) {
+  tab.type("Swell in metres", "1.5")
+  tab.click("Westerly")
+  tab.click("Mid tide")
+}
+
+test "the page ranks the breaks, and shows the sessions behind each" with test_tabs {
+  play(() => {
+    tab = club_with_history().0.open_tab("/")
+    enter_conditions(tab)
+    expect tab.is_visible("1.5 m, westerly, mid tide")
+    expect tab.texts(css(".rank")) == ["1", "2", "3"]
+    expect tab.texts(css(".forecast h3")) == ["The Point", "Bombie", "Main Beach"]
+    expect tab.texts(css(".score strong")) == ["4.7", "3.0", "2.5"]
+    expect tab.texts(css(".verdict")) == ["Firing", "Fun", "Fun"]
+
+    best = ".forecast:nth-child(1)"
+    expect tab.texts(css("{best} .byline"))
+      == ["bo, 1 Feb 2025", "bo, 2 Feb 2027", "You, 1 Jan 2027"]
+    expect tab.texts(css("{best} .swell strong")) == ["1.5 m", "1.3 m", "1.7 m"]
+    expect tab.texts(css("{best} .swell small")) == ["same size", "0.2 m smaller", "0.2 m bigger"]
+    expect tab.count(css("{best} .lit")) == 14 and tab.texts(css(".note")) == ["Long walls"]
+
+    expect tab.count(css("{best} .badge")) == 0
+    expect tab.texts(css(".forecast:nth-child(2) .badge")) == [
+      "Your own sessions only, until you log a new one",
+      "Only 1 match",
+      "Swell differs by up to 1.0 m",
+    ]
+    expect tab.texts(css(".forecast:nth-child(3) .badge")) == ["Only 2 matches"]
+    expect tab.texts(css(".unmatched a")) == ["The Cove"]
+      and tab.texts(css(".locked a")) == ["The Reef"]
+
+    tab.click("Low tide")
+    tab.reload()
+    expect tab.texts(css(".score strong")) == ["1.0"] and tab.is_checked("Low tide")
+  })
+}
+
+test "a swell that can't be read is explained, and no old ranking stays up" with test_tabs {
+  play(() => {
+    tab = club_with_history().0.open_tab("/?swell=1.&wind=west&tide=mid")
+    expect tab.count(css(".forecast")) == 3
+    for typed in ["head high", "21", "-1"] {
+      tab.type("Swell in metres", typed)
+      expect tab.is_visible("Enter a number from 0 to 20, such as 1.5.")
+      expect tab.count(css(".forecast")) == 0
+    }
+  })
+}
+
+test "a session that's logged from a forecast reaches another member's open screen" with test_tabs {
+  play(() => {
+    (ann, bo) = club_with_history()
+    (anns, bos) = (ann.open_tab("/"), bo.open_tab("/?swell=1.5&wind=west&tide=mid"))
+    enter_conditions(anns)
+    anns.click("Log a session at Main Beach")
+    anns.click("5 stars")
+    anns.click("Log session")
+    expect becomes_true(15s, () => bos.texts(css(".score strong")) == ["5.0", "4.7", "4.0", "3.3"])
   })
 }

@@ -46,7 +46,7 @@ test "a name can't be used twice, whatever its capitals or spacing" with scenari
 
 test "a member sees the breaks in the order of their names" with scenarios, test_tabs {
   play(() => {
-    (cap, tab) = (captain(), joined("ann").open_tab("/"))
+    (cap, tab) = (captain(), joined("ann").open_tab("/breaks"))
     expect tab.is_visible("The captain hasn't added any breaks yet.")
     for name in ["The Point", "bombie", "Main Beach"] { _ = add_spot(cap, name) }
     tab.reload()

@@ -5,6 +5,7 @@ import ./layout { Layout }
 import ./account_screen
 import ./session_screens
 import ./spots_screen
+import ./today_screen
 import ./club_screen
 import ./logbook_screen
 import ./people_screen

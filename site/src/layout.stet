@@ -34,7 +34,8 @@ pub view Shell(children: view()) in Layout {
     <header>
       <a class="brand" href="/"><Icon name={icons.waves}/>"Days Like Today"</a>
       <nav>
-        <NavLink href="/" sections={[""]}><Icon name={icons.map_pin}/>"Breaks"</NavLink>
+        <NavLink href="/" sections={[""]}><Icon name={icons.sunrise}/>"Today"</NavLink>
+        <NavLink href="/breaks" sections={["breaks"]}><Icon name={icons.map_pin}/>"Breaks"</NavLink>
         <NavLink href="/log" sections={["log"]}>
           <Icon name={icons.circle_plus}/>"Log a surf"
         </NavLink>

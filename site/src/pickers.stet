@@ -4,38 +4,29 @@ import icons { Icon }
 import ../../share/conditions { Rating, Tide, Wind }
 import ./marks { WindArrow }
 
-pub view WindPicker(edit chosen: Draft<Wind>) {
-  <fieldset>
-    <legend>"Wind from"</legend>
-    <div class="compass">
-      for wind in Wind.all {
-        <label class="choice" style.grid-area={wind.name}>
-          <input type="radio" value={wind.name} aria-label={wind.label} checked={edit @chosen}/>
-          <WindArrow wind={wind}/>
-          {wind.short}
-        </label>
-      }
-    </div>
-  </fieldset>
+// Holds a WindChoice for each wind.
+pub view Compass(children: view()) {
+  <fieldset><legend>"Wind from"</legend><div class="compass">children()</div></fieldset>
 }
 
-pub view TidePicker(edit chosen: Draft<Tide>) {
-  <fieldset>
-    <legend>"Tide"</legend>
-    <div class="tides">
-      for tide in Tide.all {
-        <label class="choice {tide.name}">
-          <input
-            type="radio"
-            value={tide.name}
-            aria-label="{tide.label} tide"
-            checked={edit @chosen}
-          />
-          {tide.label}
-        </label>
-      }
-    </div>
-  </fieldset>
+pub view WindChoice(wind: Wind, ...input) {
+  <label class="choice" style.grid-area={wind.name}>
+    <input type="radio" value={wind.name} aria-label={wind.label} .../>
+    <WindArrow wind={wind}/>
+    {wind.short}
+  </label>
+}
+
+// Holds a TideChoice for each tide.
+pub view Tides(children: view()) {
+  <fieldset><legend>"Tide"</legend><div class="tides">children()</div></fieldset>
+}
+
+pub view TideChoice(tide: Tide, ...input) {
+  <label class="choice {tide.name}">
+    <input type="radio" value={tide.name} aria-label="{tide.label} tide" .../>
+    {tide.label}
+  </label>
 }
 
 pub view RatingPicker(edit chosen: Draft<Rating>) {

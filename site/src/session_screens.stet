@@ -10,7 +10,7 @@ import ../../src/club
 import ../../src/sessions { SessionDetails }
 import ../../src/spots { ListedSpot }
 import ./layout { Field, Shell }
-import ./pickers { RatingPicker, TidePicker, WindPicker }
+import ./pickers { Compass, RatingPicker, TideChoice, Tides, WindChoice }
 
 // A link can fill in the break and the conditions.
 view LogScreen(
@@ -133,9 +133,17 @@ view SessionFields(edit details: Draft<SessionDetails>, all_spots: [ListedSpot])
         value={edit @details.conditions.swell}
         required
       />
-      <TidePicker chosen={edit @details.conditions.tide}/>
+      <Tides>
+        for tide in Tide.all {
+          <TideChoice tide={tide} checked={edit @details.conditions.tide}/>
+        }
+      </Tides>
     </div>
-    <WindPicker chosen={edit @details.conditions.wind}/>
+    <Compass>
+      for wind in Wind.all {
+        <WindChoice wind={wind} checked={edit @details.conditions.wind}/>
+      }
+    </Compass>
   </div>
   <RatingPicker chosen={edit @details.rating}/>
   <div>

@@ -5,6 +5,7 @@ import extra/data_table { DataTable, FilterOption, Query, ServerPage }
 import ../../share/conditions { Tide, Wind }
 import ../../src/logbook { ShownSession }
 import ./marks { Stars, WindArrow }
+import ./wording
 
 // A member's logbook says where each session was, and a break's table says whose it was.
 pub type Subject = spot | author
@@ -61,7 +62,7 @@ view SessionCell(session: ShownSession, field: Str) {
   match field {
     "date" => "{@when}"
     "spot_name" => <a href="/breaks/{session.spot_id}">{session.spot_name}</a>
-    "author" => if session.is_mine { "You" } else { "{session.author}" }
+    "author" => "{wording.author(session)}"
     "conditions.swell" => "{session.conditions.swell} m"
     "conditions.wind" => <span>
       <WindArrow wind={session.conditions.wind}/>" {session.conditions.wind.short}"

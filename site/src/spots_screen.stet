@@ -2,7 +2,7 @@
 import ../../src/spots
 import ./layout { Shell }
 
-view SpotsScreen() at "/" in Shell {
+view SpotsScreen() at "/breaks" in Shell {
   live all_spots = await Server.spots.list()
 
   <title>"Breaks"</title>

@@ -1,0 +1,44 @@
+ol, ul { margin: 0; padding: 0; list-style: none }
+p, h3 { margin: 0 }
+.ranking { display: grid; gap: 1rem }
+.ranking:empty { display: none }
+
+.forecast { padding: 0; overflow: hidden }
+.forecast > header { display: flex; align-items: center; gap: .75rem; padding: .85rem 1.1rem; background: var(--shallows) }
+.forecast:first-child > header { background: var(--deep-water); color: white; --star: #ffc95c }
+.forecast h3 { flex: 1; min-width: 0; font-size: 1.25rem; overflow-wrap: anywhere }
+.forecast h3 a { color: inherit; text-decoration: none }
+.forecast h3 a:hover { text-decoration: underline }
+
+.rank {
+  display: grid;
+  flex: none;
+  place-items: center;
+  width: 1.75rem;
+  height: 1.75rem;
+  border: 1.5px solid;
+  border-radius: 50%;
+  font-weight: 600;
+}
+
+.score { display: flex; align-items: center; gap: .3rem; white-space: nowrap }
+.score strong { margin-inline-start: .3rem; font-size: 1.6rem; line-height: 1 }
+.score :global(svg) { width: 1.25rem; height: 1.25rem; color: var(--star); fill: currentColor }
+
+.evidence li {
+  display: grid;
+  grid-template-columns: 5.75rem minmax(0, 1fr) auto;
+  gap: .75rem;
+  align-items: center;
+  margin: 0 1.1rem;
+  padding-block: .6rem;
+  border-bottom: 1px solid var(--border);
+}
+.swell { display: grid }
+.swell small, .note { color: var(--muted-foreground) }
+.note { overflow-wrap: anywhere }
+
+.forecast > footer { display: flex; flex-wrap: wrap; align-items: center; gap: .4rem; padding: .65rem 1.1rem }
+.forecast > footer a { margin-inline-start: auto }
+
+.aside-title { margin-block: .5rem; color: var(--muted-foreground); font: inherit; font-weight: 500 }
