@@ -1,8 +1,9 @@
+import test_tabs { css }
 import server/scenarios { TestClient, wait }
 import ./account { joined, signed_in }
 import ./main { play }
 import ./sessions { change_session, delete_session, log_session, surf }
-import ./spots { add_spot, captain }
+import ./spots { add_spot, captain, retire }
 
 with scenarios
 
@@ -38,5 +39,39 @@ test "a break closes at the club's midnight, a year after the session" {
     expect counts(ann) == [2]
     wait(5m)
     expect counts(ann) == [1] and counts(bo) == [2]
+  })
+}
+
+// ## Through the page
+
+test "each break's card says how the member stands there" with test_tabs {
+  play(() => {
+    (ann, bo, cap) = (joined("ann"), joined("bo"), captain())
+    for i, date in ["2026-04-01", "2026-03-31", "2026-03-02", "2026-03-01"] {
+      spot = add_spot(cap, "Break {i}")
+      _ = log_session(ann, surf(spot, date: date, rating: 5))
+      _ = log_session(bo, surf(spot, at: "0{i}:00", rating: 2))
+    }
+
+    _ = log_session(bo, surf(add_spot(cap, "Break 4")))
+    retire(cap, add_spot(cap, "Break 5"))
+    tab = ann.open_tab("/breaks")
+    expect tab.texts(css("main > .spots .badge")) == [
+      "Open through 31 Mar 2027",
+      "Closes in 30 days",
+      "Closes tonight",
+      "Closed, last surfed 1 Mar 2026",
+      "Locked",
+    ]
+
+    expect tab.texts(css("main > .spots .tally")) == [
+      "3.5 from 2 sessions",
+      "3.5 from 2 sessions",
+      "3.5 from 2 sessions",
+      "5.0 from 1 of your own",
+      "Log a session to see its ratings",
+    ]
+
+    expect tab.is_visible("1 retired break")
   })
 }

@@ -2,6 +2,7 @@
 import ../../share/conditions as sea { Conditions, Rating, Swell }
 import ../../share/scores { Score }
 import ../../src/logbook { ShownSession }
+import ../../src/reports { Summary }
 
 pub fn conditions(given: Conditions) -> Text {
   "{given.swell} m, {given.wind.label.lower_ascii()}, {given.tide.name} tide"
@@ -23,4 +24,9 @@ pub fn verdict(score: Score) -> Str {
 
 pub fn author(session: ShownSession) -> Text {
   if session.is_mine { "You" } else { session.author }
+}
+
+pub fn session_count(summary: Summary) -> Text {
+  count = summary.score.count
+  if summary.standing is :lapsed(_) { "{count} of your own" } else { count.with_noun("session", "sessions") }
 }
