@@ -16,7 +16,10 @@ pub fn Score.average(self) -> Average? {
   Average.units((@stars * 20 + @count) / (@count * 2))
 }
 
+pub fn Score.nearest_rating(self) -> Rating? { Rating.of(((try @average()).units + 5) / 10) }
+
 expect Score.of([]).average() is none
 expect Score.of([4, 4, 5]).average() == 4.3
 expect Score.of([4, 5, 5]).average() == 4.7
 expect Score.of([4, 4, 4, 5]).average() == 4.3
+expect Score.of([3, 4]).nearest_rating() == 4 and Score.of([3, 3, 4]).nearest_rating() == 3

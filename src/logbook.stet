@@ -3,7 +3,7 @@ import fields
 import text_search
 import time
 import extra/data_table { Query, ServerPage }
-import server/backend { User }
+import server/backend { Now, User }
 import ../share/conditions { Conditions, Rating }
 import ../share/scores { Score }
 import ./access
@@ -44,6 +44,16 @@ pub fn shown(db: State, user: User, session: Session) -> ShownSession {
 
 export query mine(user: User, db: State, query: Query) -> ServerPage<ShownSession> {
   page_of(db, user, access.own_sessions(db, user), query)
+}
+
+export query at_spot(
+  user: User,
+  db: State,
+  now: Now,
+  spot_id: Text,
+  query: Query,
+) -> ServerPage<ShownSession> {
+  page_of(db, user, access.sessions_at(db, user, spot_id, now), query)
 }
 
 pub data Totals { score: Score, spot_count: Int }

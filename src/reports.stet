@@ -1,22 +1,71 @@
 // What a member can tell about each break, from the sessions that they may see.
+import fields
+import time { Date }
 import server/backend { Now, User }
+import ../share/conditions { Conditions, Metres, Tide, Wind }
 import ../share/scores { Score }
 import ./access
 import ./club_time
-import ./sharing { Standing }
+import ./sharing { Session, Standing }
 import ./spots { ListedSpot }
 import ./state { State }
 
 pub data Summary { spot: ListedSpot, standing: Standing, score: Score }
 
+// `tides` has a score for each tide, from low to high.
+pub data WindRow { wind: Wind, tides: List<Score> }
+
+pub WindRow is fields.Fields
+
+// `through` is none for the biggest band.
+pub data SwellBand { from: Metres, through: Metres?, score: Score }
+
+pub data Report { summary: Summary, winds: List<WindRow>, swells: List<SwellBand> }
+
+const band_starts: List<Metres> = [0, 1, 1.5, 2, 2.5, 3]
+
 export query summaries(user: User, db: State, now: Now) -> List<Summary> {
   today = club_time.at(db.region, now).date
-  spots.by_name(db).map(spot => {
-    sessions = access.sessions_at(db, user, spot.id, now)
-    Summary {
-      spot,
-      standing: sharing.standing(sessions, user.id, today),
-      score: sharing.score_of(sessions),
-    }
+  spots.by_name(db)
+    .map(spot => summarize(spot, access.sessions_at(db, user, spot.id, now), user, today))
+}
+
+export query report(user: User, db: State, now: Now, id: Text) -> Report {
+  spot = spots.listed(id, access.spot(db, id))
+  sessions = access.sessions_at(db, user, id, now)
+  Report {
+    summary: summarize(spot, sessions, user, club_time.at(db.region, now).date),
+    winds: by_wind_and_tide(sessions),
+    swells: by_swell(sessions),
+  }
+}
+
+fn summarize(spot: ListedSpot, sessions: [Session], user: User, today: Date) -> Summary {
+  Summary {
+    spot,
+    standing: sharing.standing(sessions, user.id, today),
+    score: sharing.score_of(sessions),
+  }
+}
+
+// Leaves out the winds that nobody has surfed it in.
+fn by_wind_and_tide(sessions: [Session]) -> List<WindRow> {
+  rows = Wind.all.map(wind => WindRow {
+    wind,
+    tides: Tide.all.map(tide => score_when(sessions, it => it.wind == wind and it.tide == tide)),
   })
+
+  rows.filter(row => row.tides.any(score => score.count > 0))
+}
+
+fn by_swell(sessions: [Session]) -> List<SwellBand> {
+  List.filled_by(band_starts.size, i => {
+    (from, through) = (band_starts[i], band_starts.get(i + 1).map(next => next - 0.1))
+    score = score_when(sessions, it => from <= it.swell and it.swell <= (through else it.swell))
+    SwellBand { from, through, score }
+  })
+}
+
+fn score_when(sessions: [Session], applies: fn(Conditions) -> Bool) -> Score {
+  sharing.score_of(sessions.filter(session => applies(session.details.conditions)))
 }

@@ -1,6 +1,7 @@
 import test_tabs { css }
-import server/scenarios { TestClient, wait }
+import server/scenarios { TestClient, becomes_true, wait }
 import ./account { joined, signed_in }
+import ./logbook { column }
 import ./main { play }
 import ./sessions { change_session, delete_session, log_session, surf }
 import ./spots { add_spot, captain, retire }
@@ -73,5 +74,46 @@ test "each break's card says how the member stands there" with test_tabs {
     ]
 
     expect tab.is_visible("1 retired break")
+  })
+}
+
+test "a break's page shows its ratings by wind, tide and swell" with test_tabs {
+  play(() => {
+    (ann, bo, point) = (joined("ann"), joined("bo"), add_spot(captain(), "The Point"))
+    _ = log_session(ann, surf(point, at: "05:00", swell: 0.9, tide: :low, rating: 1))
+    _ = log_session(bo, surf(point, at: "06:00", swell: 1, rating: 4))
+    _ = log_session(bo, surf(point, at: "07:00", swell: 1.4, rating: 5))
+    _ = log_session(bo, surf(point, at: "08:00", swell: 20, wind: :east, tide: :high, rating: 3))
+
+    tab = ann.open_tab("/breaks/{point}")
+    expect tab.is_visible("Averages 3.3 stars from 4 sessions")
+    expect tab.texts(css("[aria-label='Ratings by wind and tide'] tbody td"))
+      == ["E", "–", "–", "3.0 (1)", "W", "1.0 (1)", "4.5 (2)", "–"]
+    expect tab.texts(css(".bars dt"))
+      == ["0.0–0.9 m", "1.0–1.4 m", "1.5–1.9 m", "2.0–2.4 m", "2.5–2.9 m", "3.0 m and up"]
+    expect tab.texts(css(".bars .figure")) == ["1.0 (1)", "4.5 (2)", "–", "–", "–", "3.0 (1)"]
+    expect tab.attribute(css(".bar.heat-5"), "style")?.contains("90%") == true
+
+    expect column(tab, 2) == ["bo", "bo", "bo", "You"]
+    expect tab.count(css("[aria-label=Sessions] tbody a")) == 1
+  })
+}
+
+test "a break's page opens with a session, and closes when that's deleted elsewhere"
+    with test_tabs {
+  play(() => {
+    (ann, bo, point) = (joined("ann"), joined("bo"), add_spot(captain(), "The Point"))
+    _ = log_session(bo, surf(point, note: "Perfect banks"))
+    tab = ann.open_tab("/breaks/{point}")
+    expect tab.has_text(css("main"), "You haven't logged a session here.")
+
+    _ = log_session(ann, surf(point, date: "2025-06-01", note: "Long ago"))
+    expect becomes_true(15s, () => column(tab, 7) == ["Long ago"])
+    expect tab.has_text(css("main"), "this page shows only your own")
+
+    recent = log_session(ann, surf(point, at: "09:00", note: "Back again"))
+    expect becomes_true(15s, () => column(tab, 7) == ["Back again", "Perfect banks", "Long ago"])
+    delete_session(ann, recent)
+    expect becomes_true(15s, () => column(tab, 7) == ["Long ago"])
   })
 }

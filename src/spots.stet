@@ -9,7 +9,7 @@ pub type SpotDetails = state.SpotDetails
 
 pub data ListedSpot { key id: Text, details: SpotDetails, is_retired: Bool }
 
-fn listed(id: Str, spot: Spot) -> ListedSpot {
+pub fn listed(id: Str, spot: Spot) -> ListedSpot {
   ListedSpot { id, details: spot.details, is_retired: spot.is_retired }
 }
 

@@ -4,6 +4,7 @@ import site
 import ./layout { Layout }
 import ./account_screen
 import ./session_screens
+import ./spot_screen
 import ./spots_screen
 import ./today_screen
 import ./club_screen

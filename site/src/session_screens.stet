@@ -47,9 +47,10 @@ view LogScreen(
         edits={edit @draft}
         key={1}
         on.submit={
+          spot_id = @draft.spot_id.text()
           _ = await Server.sessions.log(form)
           toasts.show("Session logged.", kind: :success)
-          router.replace("/logbook")
+          router.replace("/breaks/{spot_id}")
         }
       >
         <SessionFields details={edit @draft} all_spots={@all_spots}/>

@@ -16,9 +16,13 @@ view SpotsScreen() at "/breaks" in Shell {
   <title>"Breaks"</title>
   <hgroup>
     <h1>"Breaks"</h1>
-    <p>"Give a session, get the club's. A break is open to you for a year after each surf that you log there."</p>
+    <p>
+      "Give a session, get the club's. A break is open to you for a year after each surf that you log there."
+    </p>
   </hgroup>
-  if @summaries.is_empty() { <p class="empty">"The captain hasn't added any breaks yet."</p> }
+  if @summaries.is_empty() {
+    <p class="empty">"The captain hasn't added any breaks yet."</p>
+  }
   <SpotCards summaries={@in_use} today={@now.date}/>
   if not @retired.is_empty() {
     <details>

@@ -13,13 +13,19 @@ pub view StandingBadge(standing: Standing, today: Date) {
       if days_left == 1 {
         <span class="badge warning"><Icon name={icons.hourglass}/>"Closes tonight"</span>
       } else if days_left <= days_of_warning {
-        <span class="badge warning"><Icon name={icons.hourglass}/>"Closes in {days_left} days"</span>
+        <span class="badge warning">
+          <Icon name={icons.hourglass}/>"Closes in {days_left} days"
+        </span>
       } else {
-        <span class="badge success"><Icon name={icons.lock_open}/>"Open through {locale.date(through)}"</span>
+        <span class="badge success">
+          <Icon name={icons.lock_open}/>"Open through {locale.date(through)}"
+        </span>
       }
     }
     :lapsed(last_surfed) => {
-      <span class="badge warning"><Icon name={icons.lock}/>"Closed, last surfed {locale.date(last_surfed)}"</span>
+      <span class="badge warning">
+        <Icon name={icons.lock}/>"Closed, last surfed {locale.date(last_surfed)}"
+      </span>
     }
     :locked => <span class="badge"><Icon name={icons.lock}/>"Locked"</span>
   }

@@ -1,5 +1,5 @@
 // How the screens put conditions and ratings into words.
-import ../../share/conditions as sea { Conditions, Rating, Swell }
+import ../../share/conditions as sea { Conditions, Swell }
 import ../../share/scores { Score }
 import ../../src/logbook { ShownSession }
 import ../../src/reports { Summary }
@@ -16,11 +16,7 @@ pub fn swell_difference(swell: Swell, today: Swell) -> Text {
 
 pub fn average(score: Score) -> Text { "{score.average() else return "–"}" }
 
-// The word for the whole rating that's nearest to the average.
-pub fn verdict(score: Score) -> Str {
-  tenths = score.average()?.units else return ""
-  sea.verdict(Rating.of((tenths + 5) / 10) else panic("an average of ratings is from 1 to 5"))
-}
+pub fn verdict(score: Score) -> Str { sea.verdict(score.nearest_rating() else return "") }
 
 pub fn author(session: ShownSession) -> Text {
   if session.is_mine { "You" } else { session.author }
@@ -28,5 +24,9 @@ pub fn author(session: ShownSession) -> Text {
 
 pub fn session_count(summary: Summary) -> Text {
   count = summary.score.count
-  if summary.standing is :lapsed(_) { "{count} of your own" } else { count.with_noun("session", "sessions") }
+  if summary.standing is :lapsed(_) {
+    "{count} of your own"
+  } else {
+    count.with_noun("session", "sessions")
+  }
 }

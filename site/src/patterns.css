@@ -1,0 +1,19 @@
+/* The better the rating, the deeper the water. */
+.heat-0 { color: var(--muted-foreground) }
+.heat-1 { --depth: 8% }
+.heat-2 { --depth: 18% }
+.heat-3 { --depth: 38% }
+.heat-4 { --depth: 88%; color: var(--primary-foreground) }
+.heat-5 { --depth: 100%; color: var(--primary-foreground) }
+.heat, .bar { background: color-mix(in oklab, var(--primary) var(--depth, 0%), transparent) }
+
+.heat { display: block; padding: .2rem .4rem; border-radius: .4rem; text-align: center }
+small { color: inherit }
+.key { font-size: .85rem }
+
+.bars, .bars div { display: grid; gap: .75rem; margin: 0 }
+.bars div { grid-template-columns: 6.5rem 1fr; align-items: center }
+.bars dd { display: grid; grid-template-columns: 1fr 4rem; gap: .75rem; align-items: center; margin: 0 }
+.track { height: 1.6rem; border: 1px solid var(--border); border-radius: .4rem; overflow: hidden }
+.bar { display: block; height: 100% }
+.figure { white-space: nowrap }
