@@ -18,7 +18,7 @@ test "each route keeps users apart" with scenarios {
     :shared("/_calls/spots/list"),
     // This test has each member log a session at the other's break, which rightly opens it. The
     // next test checks that it's closed until then.
-    :shared_reply("/_calls/logbook/at_spot"),
+    :shared_reply("/_calls/logbook/at_spot /_calls/logbook/latest"),
   ])
 }
 

@@ -129,3 +129,24 @@ test "a session that's logged from a forecast reaches another member's open scre
     expect becomes_true(15s, () => bos.texts(css(".score strong")) == ["5.0", "4.7", "4.0", "3.3"])
   })
 }
+
+test "the first screen has the latest sessions that a member may see, and offers today's conditions"
+    with test_tabs {
+  play(() => {
+    (ann, bo) = club_with_history()
+    point =
+      ann.send(Server.logbook.latest()).last_where(it => it.spot_name == "The Point") else never
+    _ = log_session(bo, surf(point.spot_id, swell: 2.2, wind: :calm, tide: :low, rating: 3))
+
+    // Bo's sessions at the Bombie and the Reef are hidden, and Ann's at the Wreck is retired.
+    tab = ann.open_tab("/")
+    expect tab.texts(css(".latest a"))
+      == ["The Point", "Main Beach", "Main Beach", "The Point", "The Point", "The Cove"]
+    expect tab.texts(css(".latest small"))[0] == "bo, today · 2.2 m, no wind, low tide"
+    expect tab.count(css(".latest button")) == 1
+    tab.click("Use the conditions from The Point at 6:00 am")
+    expect tab.value("Swell in metres") == "2.2" and tab.texts(css(".score strong")) == ["3.0"]
+
+    expect joined("cy").open_tab("/").has_text(css("main"), "begin with your first session")
+  })
+}

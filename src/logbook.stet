@@ -8,7 +8,9 @@ import ../share/conditions { Conditions, Rating }
 import ../share/scores { Score }
 import ./access
 import ./account
+import ./matching
 import ./sharing { Session }
+import ./spots
 import ./state { State }
 
 pub data ShownSession {
@@ -54,6 +56,17 @@ export query at_spot(
   query: Query,
 ) -> ServerPage<ShownSession> {
   page_of(db, user, access.sessions_at(db, user, spot_id, now), query)
+}
+
+const latest_count = 6
+
+// Gives the newest sessions that the member may see, at the breaks that are in use.
+export query latest(user: User, db: State, now: Now) -> List<ShownSession> {
+  in_use = spots.by_name(db).filter(spot => not spot.is_retired)
+  var sessions = in_use.flat_map(spot => access.sessions_at(db, user, spot.id, now))
+  sessions.sort_by(session => matching.newest_first(session))
+  sessions.truncate(latest_count)
+  sessions.map(session => shown(db, user, session))
 }
 
 pub data Totals { score: Score, spot_count: Int }

@@ -50,7 +50,8 @@ pub fn most_similar(sessions: [Session], today: Conditions) -> List<Session> {
   matching
 }
 
-fn newest_first(session: Session) -> (Int, Int, Int) {
+// A key to sort by.
+pub fn newest_first(session: Session) -> (Int, Int, Int) {
   details = session.details
   (-details.date.day_number(), -details.time.ms_since_midnight(), -session.logged_at.ms())
 }

@@ -1,6 +1,10 @@
 // The first screen, where a member enters today's conditions and sees their breaks ranked.
 import ../../share/conditions { Conditions, Swell, Tide, Wind }
+import ../../src/club
 import ../../src/forecasts
+import ../../src/logbook
+import ./banner { Banner }
+import ./latest { Latest }
 import ./layout { Shell }
 import ./outlook { OutlookView }
 import ./pickers { Compass, TideChoice, Tides, WindChoice }
@@ -12,6 +16,8 @@ view TodayScreen(
   edit tide: Tide? = none,
 ) at "/" in Shell {
   live outlook = await Server.forecasts.outlook(entered(@swell, @wind, @tide))
+  live latest = await Server.logbook.latest()
+  live now = await Server.club.clock()
   live is_bad_swell = not @swell.is_blank() and read_swell(@swell) is none
 
   <title>"Days Like Today"</title>
@@ -56,9 +62,15 @@ view TodayScreen(
       if @outlook is some(outlook) {
         <OutlookView outlook={outlook}/>
       } else {
-        <p class="empty">
-          "Enter the swell, wind and tide to see how your breaks went on days like it."
-        </p>
+        <Banner>
+          <h2>"Where should you paddle out?"</h2>
+          <p>"Enter the swell, wind and tide to see how your breaks went on days like it."</p>
+        </Banner>
+        <Latest
+          sessions={@latest}
+          today={@now.date}
+          on.use={(@swell, @wind, @tide) = ("{value.swell}", some(value.wind), some(value.tide))}
+        />
       }
     </div>
   </div>
