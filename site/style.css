@@ -1,12 +1,31 @@
 @import "stet/look";
 
-@palette { color: #0b6e8a }
+@palette { color: #0b6e8a; gray: warm }
 
 :root {
+  --font-size: 15px;
   --radius: .65rem;
   --star: light-dark(#d98200, #ffb938);
   --deep-water: linear-gradient(110deg, #073b52, #0b7285);
-  --shallows: color-mix(in oklab, var(--primary) 14%, var(--card));
+  --shallows: color-mix(in oklab, #1591a5 16%, var(--card));
+  --background: light-dark(#fcf9f3, #0f1618);
+}
+
+main section { border-top-color: var(--shallows) }
+
+.welcome {
+  display: grid;
+  gap: 1.5rem;
+  grid-template-columns: minmax(0, 36rem) 22rem;
+  place-content: center;
+  min-height: 100dvh;
+  padding: 1rem;
+}
+.welcome h1 { font-size: 2.5rem }
+
+@media (max-width: 48rem) {
+  .welcome { grid-template-columns: minmax(0, 24rem) }
+  .welcome h1 { font-size: 1.9rem }
 }
 
 .sign-in { width: 100%; max-width: 24rem; margin-inline: auto }

@@ -110,9 +110,9 @@ test "a swell that can't be read is explained, and no old ranking stays up" with
   play(() => {
     tab = club_with_history().0.open_tab("/?swell=1.&wind=west&tide=mid")
     expect tab.count(css(".forecast")) == 3
-    for typed in ["head high", "21", "-1"] {
+    for typed in ["head high", "21", "-1", "1.25"] {
       tab.type("Swell in metres", typed)
-      expect tab.is_visible("Enter a number from 0 to 20, such as 1.5.")
+      expect tab.is_visible("Enter 0 to 20 metres, to the nearest tenth.")
       expect tab.count(css(".forecast")) == 0
     }
   })
@@ -144,7 +144,7 @@ test "the first screen has the latest sessions that a member may see, and offers
       == ["The Point", "Main Beach", "Main Beach", "The Point", "The Point", "The Cove"]
     expect tab.texts(css(".latest small"))[0] == "bo, today · 2.2 m, no wind, low tide"
     expect tab.count(css(".latest button")) == 1
-    tab.click("Use the conditions from The Point at 6:00 am")
+    tab.click("Use these conditions, from The Point at 6:00 am")
     expect tab.value("Swell in metres") == "2.2" and tab.texts(css(".score strong")) == ["3.0"]
 
     expect joined("cy").open_tab("/").has_text(css("main"), "begin with your first session")

@@ -11,7 +11,7 @@ import ./club_screen
 import ./logbook_screen
 import ./people_screen
 import ./reset_screens
-import ./sign_in { SignInForm }
+import ./sign_in { Welcome }
 
 const config = site.Config { language: "en-AU" }
 
@@ -20,7 +20,7 @@ const config = site.Config { language: "en-AU" }
 view ErrorPage(error: CallError) at else in Layout {
   // If a session has just ended, the layout is already offering a sign-in.
   if error.kind is :signed_out and not Server.session_ended {
-    <main class="flow narrow"><SignInForm/></main>
+    <Welcome/>
   } else {
     <main class="flow narrow">
       <h1>{error.message}</h1>

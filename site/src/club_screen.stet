@@ -22,13 +22,18 @@ view ClubScreen() at "/club" in Shell {
       <Icon name={icons.plus}/>"Add a break"
     </button>
   </header>
-  if @all_spots.is_empty() {
-    <p class="empty">"Add the club's first break, and then invite some members."</p>
-  }
-  <ul class="list">
-    for spot in @all_spots { <SpotRow spot={spot}/> }
-  </ul>
-  <RegionForm region={@region}/>
+  <div class="columns">
+    <section class="wide">
+      <h2>"Breaks"</h2>
+      if @all_spots.is_empty() {
+        <p class="empty">"Add the club's first break, and then invite some members."</p>
+      }
+      <ul class="list">
+        for spot in @all_spots { <SpotRow spot={spot}/> }
+      </ul>
+    </section>
+    <RegionForm region={@region}/>
+  </div>
   if @is_adding { <NewSpotDialog on.close={@is_adding = false}/> }
 }
 
@@ -39,7 +44,6 @@ view RegionForm(region: Region) {
     <h2>"Time zone"</h2>
     <p class="muted">"This decides when the club's day begins, wherever a member happens to be."</p>
     <form
-      class="row"
       edits={edit @draft}
       key={1}
       on.submit={
@@ -53,7 +57,7 @@ view RegionForm(region: Region) {
           for choice in Region.all { <option value={choice.name}>{choice.label}</option> }
         </select>
       </label>
-      <button>"Set time zone"</button>
+      <footer><button>"Set time zone"</button></footer>
     </form>
   </section>
 }

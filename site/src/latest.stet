@@ -19,26 +19,25 @@ pub view Latest(sessions: [ShownSession], today: Date, on.use: Conditions) {
   }
 
   <h2>"Latest from your breaks"</h2>
-  <ul class="card list latest">
+  <ul class="card latest">
     for session in sessions {
       <li>
-        <div>
-          <a href="/breaks/{session.spot_id}">{session.spot_name}</a>
-          <small>
-            "{wording.author(session)}, {locale.relative_date(session.date, today)} · {wording.conditions(session.conditions)}"
-          </small>
-          if not session.note.is_blank() { <p>{session.note}</p> }
-        </div>
+        <a href="/breaks/{session.spot_id}">{session.spot_name}</a>
+        <Stars rating={session.rating}/>
+        <small class="muted">
+          "{wording.author(session)}, {locale.relative_date(session.date, today)}"
+          " · {wording.conditions(session.conditions)}"
+        </small>
+        if not session.note.is_blank() { <p>{session.note}</p> }
         if session.date == today {
           <button
             class="small"
-            aria-label="Use the conditions from {session.spot_name} at {locale.time(session.time)}"
+            aria-label="Use these conditions, from {session.spot_name} at {locale.time(session.time)}"
             on.click={on.use(session.conditions)}
           >
             "Use these conditions"
           </button>
         }
-        <Stars rating={session.rating}/>
       </li>
     }
   </ul>

@@ -1,10 +1,11 @@
 ol, ul { margin: 0; padding: 0; list-style: none }
 p, h3 { margin: 0 }
+h2 { font-size: 1.35rem }
 .ranking { display: grid; gap: 1rem }
 .ranking:empty { display: none }
 
-.forecast { padding: 0; overflow: hidden }
-.forecast > header { display: flex; align-items: center; gap: .75rem; padding: .85rem 1.1rem; background: var(--shallows) }
+.forecast { display: block; padding: 0; overflow: hidden }
+.forecast > header { display: flex; margin: 0; align-items: center; gap: .75rem; padding: .85rem 1.1rem; background: var(--shallows) }
 .forecast:first-child > header { background: var(--deep-water); color: white; --star: #ffc95c }
 .forecast h3 { flex: 1; min-width: 0; font-size: 1.25rem; overflow-wrap: anywhere }
 .forecast h3 a { color: inherit; text-decoration: none }
@@ -38,7 +39,14 @@ p, h3 { margin: 0 }
 .swell small, .note { color: var(--muted-foreground) }
 .note { overflow-wrap: anywhere }
 
-.forecast > footer { display: flex; flex-wrap: wrap; align-items: center; gap: .4rem; padding: .65rem 1.1rem }
+.forecast > footer { display: flex; flex-wrap: wrap; justify-content: start; align-items: center; gap: .4rem; margin: 0; padding: .65rem 1.1rem }
 .forecast > footer a { margin-inline-start: auto }
 
 .aside-title { margin-block: .5rem; color: var(--muted-foreground); font: inherit; font-weight: 500 }
+
+/* On a phone, who it was and what they said go under the swell and the stars. */
+@media (max-width: 34rem) {
+  .evidence li { grid-template-columns: 1fr auto; row-gap: .1rem }
+  .swell { display: flex; align-items: baseline; gap: .5rem }
+  .story { grid-area: 2 / 1 / auto / -1 }
+}

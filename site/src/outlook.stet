@@ -79,7 +79,7 @@ view Evidence(session: ShownSession, today: Conditions) {
       <strong>"{session.conditions.swell} m"</strong>
       <small>{wording.swell_difference(session.conditions.swell, today.swell)}</small>
     </p>
-    <div>
+    <div class="story">
       <p class="byline">"{wording.author(session)}, {locale.date(session.date)}"</p>
       if not session.note.is_blank() { <p class="note">{session.note}</p> }
     </div>

@@ -7,8 +7,8 @@
 .heat-5 { --depth: 100%; color: var(--primary-foreground) }
 .heat, .bar { background: color-mix(in oklab, var(--primary) var(--depth, 0%), transparent) }
 
-.heat { display: block; padding: .2rem .4rem; border-radius: .4rem; text-align: center }
-small { color: inherit }
+.heat { display: block; padding: .3rem .4rem; white-space: nowrap; border-radius: .4rem; text-align: center }
+small { display: inline; color: inherit }
 .key { font-size: .85rem }
 
 .bars, .bars div { display: grid; gap: .75rem; margin: 0 }

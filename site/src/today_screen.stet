@@ -35,7 +35,9 @@ view TodayScreen(
         />
       </label>
       if @is_bad_swell {
-        <small class="field-error" role="alert">"Enter a number from 0 to 20, such as 1.5."</small>
+        <small class="field-error" role="alert">
+          "Enter 0 to 20 metres, to the nearest tenth."
+        </small>
       }
       <Compass>
         for choice in Wind.all {
