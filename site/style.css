@@ -8,7 +8,7 @@
   --star: light-dark(#d98200, #ffb938);
   --deep-water: linear-gradient(110deg, #073b52, #0b7285);
   --shallows: color-mix(in oklab, #1591a5 16%, var(--card));
-  --background: light-dark(#fcf9f3, #0f1618);
+  --background: light-dark(#fcf9f3, #12100e);
 }
 
 main section { border-top-color: var(--shallows) }

@@ -59,9 +59,9 @@ test "each break's card says how the member stands there" with test_tabs {
     tab = ann.open_tab("/breaks")
     expect tab.texts(css("main > .spots .badge")) == [
       "Open through 31 Mar 2027",
-      "Closes in 30 days",
-      "Closes tonight",
-      "Closed, last surfed 1 Mar 2026",
+      "Locks in 30 days",
+      "Locks tonight",
+      "Lapsed, last surfed 1 Mar 2026",
       "Locked",
     ]
 

@@ -86,10 +86,10 @@ view EditScreen(id: Text) at "/logbook/{id}" in Shell {
 
   <title>"Edit a session"</title>
   <div class="session-form flow">
-    <header>
+    <div class="row">
       <h1>"Edit a session"</h1>
-      <button class="ghost danger" on.click={await delete()}>"Delete"</button>
-    </header>
+      <button class="ghost danger end" on.click={await delete()}>"Delete"</button>
+    </div>
     <form
       class="card"
       edits={edit @draft}

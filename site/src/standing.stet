@@ -11,10 +11,10 @@ pub view StandingBadge(standing: Standing, today: Date) {
     :open(through) => {
       days_left = time.days_between(today, through) + 1
       if days_left == 1 {
-        <span class="badge warning"><Icon name={icons.hourglass}/>"Closes tonight"</span>
+        <span class="badge warning"><Icon name={icons.hourglass}/>"Locks tonight"</span>
       } else if days_left <= days_of_warning {
         <span class="badge warning">
-          <Icon name={icons.hourglass}/>"Closes in {days_left} days"
+          <Icon name={icons.hourglass}/>"Locks in {days_left} days"
         </span>
       } else {
         <span class="badge success">
@@ -24,7 +24,7 @@ pub view StandingBadge(standing: Standing, today: Date) {
     }
     :lapsed(last_surfed) => {
       <span class="badge warning">
-        <Icon name={icons.lock}/>"Closed, last surfed {locale.date(last_surfed)}"
+        <Icon name={icons.lock}/>"Lapsed, last surfed {locale.date(last_surfed)}"
       </span>
     }
     :locked => <span class="badge"><Icon name={icons.lock}/>"Locked"</span>
