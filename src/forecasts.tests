@@ -100,6 +100,9 @@ test "the page ranks the breaks, and shows the sessions behind each" with test_t
     expect tab.texts(css(".unmatched a")) == ["The Cove"]
       and tab.texts(css(".locked a")) == ["The Reef"]
 
+    tab.click("Breaks")
+    tab.click("Today")
+    expect tab.is_visible("1.5 m, westerly, mid tide")
     tab.click("Low tide")
     tab.reload()
     expect tab.texts(css(".score strong")) == ["1.0"] and tab.is_checked("Low tide")

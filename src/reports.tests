@@ -45,6 +45,19 @@ test "a break closes at the club's midnight, a year after the session" {
 
 // ## Through the page
 
+test "a screen that's left open overnight drops the ratings that have locked" with test_tabs {
+  play(() => {
+    (ann, bo, point) = (joined("ann"), joined("bo"), add_spot(captain(), "The Point"))
+    _ = (log_session(bo, surf(point)), log_session(ann, surf(point, date: "2026-03-02")))
+    tab = ann.open_tab("/breaks/{point}")
+    expect column(tab, 2) == ["bo", "You"]
+    tab.hide()
+    wait(9h)
+    tab.show()
+    expect becomes_true(15s, () => column(tab, 2) == ["You"])
+  })
+}
+
 test "each break's card says how the member stands there" with test_tabs {
   play(() => {
     (ann, bo, cap) = (joined("ann"), joined("bo"), captain())

@@ -125,6 +125,25 @@ test "a session isn't changed or deleted from a screen that's out of date" {
   })
 }
 
+test "a session is saved once, even if the server crashes or its disk fails" {
+  set_time_limit(2m)
+  play(() => {
+    (ann, point) = (joined("ann"), add_spot(captain(), "The Point"))
+    same_call = ann.with_header("idempotency-key", "dawn-surf")
+    _ = simulate(() => same_call.post_call(Server.sessions.log(surf(point))))
+    id = log_session(same_call, surf(point))
+    expect ann.send(Server.sessions.own(id)).details == surf(point) and sessions_seen_by(ann) == 1
+  })
+}
+
+test "a session can't be moved onto the start of another" {
+  play(() => {
+    (ann, point) = (joined("ann"), add_spot(captain(), "The Point"))
+    (_, later) = (log_session(ann, surf(point)), log_session(ann, surf(point, at: "09:00")))
+    expect change_session(ann, later, surf(point)) fails e and e.message.contains("already logged")
+  })
+}
+
 // ## Through the page
 
 fn fill_in(tab: BrowserTab, spot_id: Str) {
@@ -146,7 +165,7 @@ test "a session is logged once, whatever the network does" with test_tabs {
     tab.set_network(each(:ok, :lost_request(1), :lost_reply(1), :repeat(5s)))
     tab.click("Log session")
     wait(45s)
-    expect sessions_seen_by(ann) == 1 and tab.address() != "/log"
+    expect sessions_seen_by(ann) == 1 and tab.address() == "/breaks/{point}"
   })
 }
 
@@ -163,6 +182,9 @@ test "each mistake is explained, and what was entered stays" with test_tabs {
     tab.click("Log session")
     expect tab.texts(css(".field-error")) == ["Enter the swell in metres, from 0 to 20."]
     tab.type("Swell in metres", "2.5")
+    tab.type("Date", "1927-03-01")
+    tab.click("Log session")
+    expect tab.texts(css(".field-error")) == ["Check the year."]
     tab.type("Date", "2027-03-02")
     tab.click("Log session")
     expect tab.texts(css(".field-error")) == ["That day hasn't come yet. Log it after your surf."]
@@ -199,6 +221,18 @@ test "the edit screen starts from what was saved, and saves each part" with test
     tab.visit("/logbook/{id}")
     tab.click("Delete")
     tab.click("Delete it")
-    expect sessions_seen_by(ann) == 0
+    expect sessions_seen_by(ann) == 0 and tab.address() == "/logbook"
+  })
+}
+
+test "a second session starts from a clean form" with test_tabs {
+  play(() => {
+    (ann, point) = (joined("ann"), add_spot(captain(), "The Point"))
+    tab = ann.open_tab("/log")
+    fill_in(tab, point)
+    tab.type("Note", "Pumping")
+    tab.click("Log session")
+    tab.click("Log a surf")
+    expect tab.value("Note") == "" and not tab.is_checked("5 stars")
   })
 }

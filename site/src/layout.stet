@@ -7,6 +7,11 @@ import widgets/toasts
 import ../../src/account
 import ./sign_in { SignInAgain }
 
+// The Today link leads back to the conditions that were last entered.
+var today_address: Href = "/"
+
+pub fn set_today_address(address: Href) { @today_address = address }
+
 // Goes around every screen.
 pub view Layout(children: view()) {
   <title>"Days Like Today"</title>
@@ -34,7 +39,7 @@ pub view Shell(children: view()) in Layout {
     <header>
       <a class="brand" href="/"><Icon name={icons.waves}/>"Days Like Today"</a>
       <nav>
-        <NavLink href="/" sections={[""]}><Icon name={icons.sunrise}/>"Today"</NavLink>
+        <NavLink href={@today_address} sections={[""]}><Icon name={icons.sunrise}/>"Today"</NavLink>
         <NavLink href="/breaks" sections={["breaks"]}><Icon name={icons.map_pin}/>"Breaks"</NavLink>
         <NavLink href="/log" sections={["log"]}>
           <Icon name={icons.circle_plus}/>"Log a surf"

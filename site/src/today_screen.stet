@@ -20,6 +20,15 @@ view TodayScreen(
   live now = await Server.club.clock()
   live is_bad_swell = not @swell.is_blank() and read_swell(@swell) is none
 
+  task remember {
+    restart on @swell, @wind, @tide
+
+    layout.set_today_address(match entered(@swell, @wind, @tide) {
+      some(given) => "/?swell={given.swell}&wind={given.wind.name}&tide={given.tide.name}"
+      none => "/"
+    })
+  }
+
   <title>"Days Like Today"</title>
   <div class="today">
     <div class="card stack conditions">
