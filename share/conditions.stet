@@ -18,6 +18,8 @@ pub table Wind | short: Str | label: Str       | bearing: Int? {
   calm         | "Calm"     | "No wind"        | none
 }
 
+expect Wind.all.filter_map(wind => wind.bearing) == [0, 45, 90, 135, 180, 225, 270, 315]
+
 pub table Tide | label: Str {
   low          | "Low"
   mid          | "Mid"

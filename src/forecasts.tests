@@ -30,7 +30,7 @@ fn club_with_history() -> (TestClient, TestClient) {
     surf(point, date: "2026-12-03", swell: 1.3, rating: 1),
     surf(point, date: "2027-02-04", tide: :low, rating: 1),
     surf(beach, date: "2027-02-05", swell: 1.6, rating: 2),
-    surf(beach, date: "2027-02-06", swell: 0.6, rating: 3),
+    surf(beach, date: "2027-02-06", swell: 0.4, rating: 3),
     surf(bombie, date: "2027-02-07", rating: 5),
     surf(reef, date: "2027-02-08", rating: 5),
   ] {
@@ -96,7 +96,8 @@ test "the page ranks the breaks, and shows the sessions behind each" with test_t
       "Only 1 match",
       "Swell differs by up to 1.0 m",
     ]
-    expect tab.texts(css(".forecast:nth-child(3) .badge")) == ["Only 2 matches"]
+    expect tab.texts(css(".forecast:nth-child(3) .badge"))
+      == ["Only 2 matches", "Swell differs by up to 1.1 m"]
     expect tab.texts(css(".unmatched a")) == ["The Cove"]
       and tab.texts(css(".locked a")) == ["The Reef"]
 

@@ -31,6 +31,8 @@ test "a logbook has its owner's sessions alone, newest first, and their totals" 
     expect column(tab, 4) == ["Calm", "SE", "W"] and column(tab, 5) == ["Mid", "High", "Low"]
     expect tab.count(css("tbody tr:nth-child(1) .lit")) == 2 and column(tab, 7)[0] == "Tiny"
 
+    expect tab.attribute(css("tr:nth-child(2) .wind-arrow"), "style")?.contains("135deg") == true
+
     tab.click("Edit 25 Dec 2024, 6:00 am")
     expect tab.value("Swell in metres") == "10.0"
   })
@@ -41,16 +43,16 @@ test "a logbook can be searched, filtered, sorted and paged" {
     (ann, point) = (joined("ann"), add_spot(captain(), "The Point"))
     _ = log_session(
       ann,
-      surf(point, at: "05:00", swell: 3, tide: :low, rating: 2, note: "Big sets"),
+      surf(point, at: "05:00", swell: 3, tide: :low, rating: 3, note: "Big sets"),
     )
     _ = log_session(ann, surf(point, at: "09:00", swell: 1, wind: :east, rating: 5))
-    _ = log_session(ann, surf(point, at: "13:00", swell: 2, rating: 3))
+    _ = log_session(ann, surf(point, at: "13:00", swell: 2, rating: 2))
     (query, swells) = each(
       ("search=BIG", "3.0 m"),
       ("filter=conditions.wind:west", "2.0 m, 3.0 m"),
       ("filter=conditions.tide:mid", "2.0 m, 1.0 m"),
       ("sort=conditions.swell", "1.0 m, 2.0 m, 3.0 m"),
-      ("sort=-rating", "1.0 m, 2.0 m, 3.0 m"),
+      ("sort=-rating", "1.0 m, 3.0 m, 2.0 m"),
       ("page_size=2&page=2", "3.0 m"),
     )
 
