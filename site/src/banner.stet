@@ -1,7 +1,7 @@
 // A heading over a drawing of the sea at sunrise.
 
-pub view Banner(children: view(), ...div) {
-  <div class="banner" ...>
+pub view Banner(children: view()) {
+  <div class="banner">
     <div class="sun"></div>
     <svg viewBox="0 0 800 80" preserveAspectRatio="none" aria-hidden="true">
       <path class="far" d="M0 26Q100 4 200 24T400 22T600 20T800 18V80H0Z"/>
