@@ -13,6 +13,9 @@ The brief is silent on these. Each says what the app does today.
   sessions is a metre or more from today's swell.
 - **Who is a member?** Whoever a captain or an admin has invited. If anyone could join, a stranger
   could read the club's ratings by making up a session.
+- **What if a new time zone puts a session in the future?** Moving the club west just after midnight
+  takes its date back a day. A session on the later date then opens nothing until that date comes
+  again, within three hours. If it's the member's only recent one there, they're shown as lapsed.
 
 ## Rules that must always hold
 Who sees what:

@@ -1,10 +1,13 @@
+import calls { Edit }
 import test_tabs { css }
 import server/scenarios { TestClient, becomes_true, wait }
+import ../share/regions { Region }
 import ./account { joined, signed_in }
 import ./logbook { column }
 import ./main { play }
 import ./sessions { change_session, delete_session, log_session, surf }
 import ./spots { add_spot, captain, retire }
+import ./club
 
 with scenarios
 
@@ -40,6 +43,23 @@ test "a break closes at the club's midnight, a year after the session" {
     expect counts(ann) == [2]
     wait(5m)
     expect counts(ann) == [1] and counts(bo) == [2]
+  })
+}
+
+test "a session that a new time zone puts in the future opens its break once that day comes" {
+  play(() => {
+    (ann, bo, cap) = (joined("ann"), joined("bo"), captain())
+    point = add_spot(cap, "The Point")
+    _ = log_session(bo, surf(point))
+
+    // It's 12:30 am on the 2nd in Sydney, and 9:30 pm on the 1st in Perth.
+    wait(4h + 30m)
+    _ = log_session(ann, surf(point, date: "2027-03-02", at: "00:15"))
+    expect counts(ann) == [2]
+    _ = cap.send(Server.club.set_region(Edit.of(Region.sydney, Region.perth)))
+    expect counts(ann) == [1]
+    wait(2h + 30m)
+    expect counts(ann) == [2]
   })
 }
 

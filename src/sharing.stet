@@ -17,11 +17,18 @@ pub fn is_in_past_year(date: Date, today: Date) -> Bool {
   claim if 0 <= time.days_between(date, today) < 365 { result }
   claim if result { 0 <= time.days_between(date, today) < 366 }
 
+  // In a leap year, the anniversary comes a day later.
+  claim if time.days_between(date, today) == 365 {
+    result == (today.month != date.month or today.day != date.day)
+  }
+
   date <= today and (today.year - 1, today.month, today.day) < (date.year, date.month, date.day)
 }
 
 // Returns the last day on which `date` is still in the past year.
 fn last_open_day(date: Date) -> Date {
+  claim every day: Date { is_in_past_year(date, day) == (date <= day <= result) }
+
   // 29 February has no anniversary in the next year.
   anniversary = Date.of(date.year + 1, date.month, date.day) else Date.of(date.year + 1, 3, 1)
   anniversary?.plus_days(-1) else panic("no session is from the year 9999")
@@ -61,6 +68,37 @@ pub fn visible(sessions: [Session], spot_id: Str, member_id: Str, today: Date) -
 
 // `sessions` are those at one break.
 pub fn standing(sessions: [Session], member_id: Str, today: Date) -> Standing {
+  claim (result is :locked) == every session in sessions { session.author_id != member_id }
+  claim (result is :open(_)) == any own in sessions {
+    own.author_id == member_id and is_in_past_year(own.details.date, today)
+  }
+
+  // The day that a member is told of is the last one that their sessions so far will keep open.
+  claim if result is :open(through) {
+    every day: Date {
+      if day >= today {
+        (day <= through) == any own in sessions {
+          own.author_id == member_id
+            and own.details.date <= today
+            and is_in_past_year(own.details.date, day)
+        }
+      }
+    }
+  }
+
+  // They last surfed on a day of their own, and never on someone else's.
+  claim if result is :lapsed(last_surfed) {
+    any own in sessions {
+      own.author_id == member_id and own.details.date == last_surfed
+    }
+  }
+
+  claim if result is :lapsed(last_surfed) {
+    every own in sessions {
+      if own.author_id == member_id { own.details.date <= last_surfed }
+    }
+  }
+
   dates = sessions.filter(it => it.author_id == member_id).map(it => Date { ..it.details.date })
   if dates.filter(date => is_in_past_year(date, today)).max() is some(latest) {
     return :open(last_open_day(latest))
