@@ -24,6 +24,9 @@ claim never uses private_rows.read_as except [
   state.State.rules,
 ]
 
+// An index can look inside too, so no other code may pose as one.
+claim never uses private_rows.Private.read_for_index except [state.SessionIndexes.add_keys]
+
 fn main() {
   system.private_file_modes()  // so that this machine's other users can't read what it saves
   host = settings.host("HOST") else "127.0.0.1"
