@@ -20,8 +20,12 @@ spec fn has_same_wind_and_tide(session: Session, today: Conditions) -> Bool {
 
 spec fn is_better_match(one: Session, other: Session, today: Conditions) -> Bool {
   swell_gap(one, today) < swell_gap(other, today)
-    or (swell_gap(one, today) == swell_gap(other, today)
-      and one.details.start() > other.details.start())
+    or (swell_gap(one, today) == swell_gap(other, today) and is_newer(one, other))
+}
+
+spec fn is_newer(one: Session, other: Session) -> Bool {
+  one.details.start() > other.details.start()
+    or (one.details.start() == other.details.start() and one.logged_at.ms() > other.logged_at.ms())
 }
 
 // Returns the sessions that a forecast rests on, with the best match first.
@@ -37,8 +41,14 @@ pub fn most_similar(sessions: [Session], today: Conditions) -> List<Session> {
   }
 
   // One good day is never counted twice.
+  claim if sessions.all_distinct(it => it.id) { result.all_distinct(it => it.id) }
   claim every used in result {
     result.count(it => it == used) <= sessions.count(it => it == used)
+  }
+
+  // No session is listed below a worse match.
+  claim every above in 0..result.size {
+    every below in above..result.size { not is_better_match(result[below], result[above], today) }
   }
 
   var matching = sessions.filter(session => {
@@ -65,7 +75,8 @@ pub fn forecast(spot_id: Str, sessions: [Session], today: Conditions) -> Forecas
 
   // The score comes from just the sessions that are shown with it.
   claim if result is some(made) {
-    made.sessions == most_similar(sessions, today)
+    made.spot_id == spot_id
+      and made.sessions == most_similar(sessions, today)
       and made.score.count == made.sessions.size
       and made.score.stars == made.sessions.sum(it => Int(it.details.rating))
   }
@@ -84,6 +95,19 @@ pub fn ranked(forecasts: [Forecast], today: Conditions) -> List<Forecast> {
     every below in above..result.size {
       result[above].score.stars * result[below].score.count
         >= result[below].score.stars * result[above].score.count
+    }
+  }
+
+  // Of two with the same average, the one with more sessions comes first, and then the closer one.
+  claim every above in 0..result.size {
+    every below in above..result.size {
+      (first, second) = (result[above], result[below])
+      if first.score.stars * second.score.count == second.score.stars * first.score.count {
+        first.score.count > second.score.count
+          or (first.score.count == second.score.count
+            and first.sessions.sum(it => swell_gap(it, today))
+              <= second.sessions.sum(it => swell_gap(it, today)))
+      }
     }
   }
 
