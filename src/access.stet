@@ -14,6 +14,14 @@ pub spec fn saved_session(db: State, id: Str) -> Session? {
   Session { id, author_id: stored.owner, details: entry.details, logged_at: entry.logged_at }
 }
 
+pub spec fn has_surfed(db: State, member_id: Str, spot_id: Str) -> Bool {
+  any id: Text {
+    saved_session(db, id) is some(own)
+      and own.author_id == member_id
+      and own.details.spot_id == spot_id
+  }
+}
+
 pub spec fn has_surfed_lately(db: State, member_id: Str, spot_id: Str, now: Moment) -> Bool {
   any id: Text {
     saved_session(db, id) is some(own)

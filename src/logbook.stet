@@ -28,7 +28,23 @@ pub data ShownSession {
 
 pub ShownSession is fields.Fields
 
+// Whether it has the session's own details, with the names of its break and its author.
+pub spec fn ShownSession.shows(self, session: Session, db: State, member_id: Str) -> Bool {
+  details = session.details
+  @id == session.id
+    and @spot_id == details.spot_id
+    and db.spots.row(details.spot_id)?.details.name == @spot_name
+    and @author == (db.names.row(session.author_id) else "")
+    and @is_mine == (session.author_id == member_id)
+    and (@date, @time) == details.start()
+    and @conditions == details.conditions
+    and @rating == details.rating
+    and @note == details.note
+}
+
 pub fn shown(db: State, user: User, session: Session) -> ShownSession {
+  claim result.shows(session, db, user.id)
+
   details = session.details
   ShownSession {
     id: session.id,

@@ -14,11 +14,11 @@ pub fn swell_gap(session: Session, today: Conditions) -> Metres {
   if swell > today.swell { swell - today.swell } else { today.swell - swell }
 }
 
-spec fn has_same_wind_and_tide(session: Session, today: Conditions) -> Bool {
+pub spec fn has_same_wind_and_tide(session: Session, today: Conditions) -> Bool {
   session.details.conditions.wind == today.wind and session.details.conditions.tide == today.tide
 }
 
-spec fn is_better_match(one: Session, other: Session, today: Conditions) -> Bool {
+pub spec fn is_better_match(one: Session, other: Session, today: Conditions) -> Bool {
   swell_gap(one, today) < swell_gap(other, today)
     or (swell_gap(one, today) == swell_gap(other, today) and is_newer(one, other))
 }
@@ -36,7 +36,7 @@ pub fn most_similar(sessions: [Session], today: Conditions) -> List<Session> {
   // No session that's left out is closer in swell than one that's used, or as close and newer.
   claim every other in sessions {
     if has_same_wind_and_tide(other, today) and not result.has(other) {
-      every used in result { not is_better_match(other, used, today) }
+      result.size == 3 and every used in result { not is_better_match(other, used, today) }
     }
   }
 

@@ -14,7 +14,22 @@ pub fn listed(id: Str, spot: Spot) -> ListedSpot {
 }
 
 pub fn by_name(db: State) -> List<ListedSpot> {
-  db.spots.all_by(it => it.name).map(row => listed(row.key(), row.value()))
+  // It has each saved break once.
+  claim every spot in result {
+    db.spots.row(spot.id) == Spot { details: spot.details, is_retired: spot.is_retired }
+  }
+
+  claim every id: Text {
+    db.spots.row(id) is none or any spot in result { spot.id == id }
+  }
+
+  claim result.all_distinct(it => it.id)
+
+  // The index of names has this order too, but the store doesn't promise a proof that a walk of an
+  // index gives each row just once.
+  var all = db.spots.all().to_list().map(((id, spot)) => listed(id, spot))
+  all.sort_by(spot => state.name_key(spot.details.name))
+  all
 }
 
 export query list(_: User, db: State) -> List<ListedSpot> { by_name(db) }
