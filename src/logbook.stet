@@ -60,7 +60,19 @@ pub fn shown(db: State, user: User, session: Session) -> ShownSession {
   }
 }
 
+spec fn ShownSession.may_go_to(self, user: User, db: State, now: Moment) -> Bool {
+  access.saved_session(db, @id) is some(session)
+    and @shows(session, db, user.id)
+    and access.may_see(db, user.id, session, now)
+}
+
 export query mine(user: User, db: State, query: Query) -> ServerPage<ShownSession> {
+  claim succeeds and every row in result.rows {
+    access.saved_session(db, row.id) is some(session)
+      and row.shows(session, db, user.id)
+      and session.author_id == user.id
+  }
+
   page_of(db, user, access.own_sessions(db, user), query)
 }
 
@@ -71,6 +83,9 @@ export query at_spot(
   spot_id: Text,
   query: Query,
 ) -> ServerPage<ShownSession> {
+  claim succeeds
+    and every row in result.rows { row.spot_id == spot_id and row.may_go_to(user, db, now) }
+
   page_of(db, user, access.sessions_at(db, user, spot_id, now), query)
 }
 
@@ -78,6 +93,8 @@ const latest_count = 6
 
 // Gives the newest sessions that the member may see, at the breaks that are in use.
 export query latest(user: User, db: State, now: Now) -> List<ShownSession> {
+  claim succeeds and every row in result { row.may_go_to(user, db, now) }
+
   in_use = spots.by_name(db).filter(spot => not spot.is_retired)
   var sessions = in_use.flat_map(spot => access.sessions_at(db, user, spot.id, now))
   sessions.sort_by(session => matching.newest_first(session))
@@ -96,6 +113,10 @@ export query my_totals(user: User, db: State) -> Totals {
 }
 
 fn page_of(db: State, user: User, sessions: [Session], query: Query) -> ServerPage<ShownSession> {
+  claim every row in result.rows {
+    any session in sessions { row.shows(session, db, user.id) }
+  }
+
   (words, order) = (query.search_words(), query.order("-date"))
   (winds, tides) = (query.filter_values("conditions.wind"), query.filter_values("conditions.tide"))
 
@@ -114,5 +135,11 @@ fn page_of(db: State, user: User, sessions: [Session], query: Query) -> ServerPa
   }
 
   if order.is_descending { rows.reverse() }
-  query.page_of(rows)
+  prove every row in rows {
+    any session in sessions { row.shows(session, db, user.id) }
+  }
+
+  page = query.page_of(rows)
+  prove every row in page.rows { rows.has(row) }
+  page
 }

@@ -15,6 +15,7 @@ import server/saved_state
 import ./access
 import ./people
 import ./routes
+import ./sessions
 import ./state { database }
 
 // Only these can look inside a saved session.
@@ -22,6 +23,16 @@ claim never uses private_rows.read_as except [
   access.own_entry,
   access.sessions_at,
   state.State.rules,
+]
+
+// `own_entry` believes the member's id that it's given, so a new query could use it to read
+// anyone's session. The first two claim whose sessions they give, and `State.rules` covers the
+// others.
+claim never uses access.own_entry except [
+  access.own_sessions,
+  sessions.own,
+  sessions.update,
+  sessions.delete,
 ]
 
 // An index can look inside too, so no other code may pose as one.

@@ -24,13 +24,30 @@ pub data Report { summary: Summary, winds: List<WindRow>, swells: List<SwellBand
 
 const band_starts: List<Metres> = [0, 1, 1.5, 2, 2.5, 3]
 
+// A member is told how they really stand at the break, and gets no rating from a locked one.
+spec fn Summary.is_right_for(self, user: User, db: State, now: Moment) -> Bool {
+  (@standing is :locked) == not access.has_surfed(db, user.id, @spot.id)
+    and (@standing is :open(_)) == access.has_surfed_lately(db, user.id, @spot.id, now)
+    and if @standing is :locked { @score == Score { stars: 0, count: 0 } }
+}
+
 export query summaries(user: User, db: State, now: Now) -> List<Summary> {
+  claim succeeds and every summary in result { summary.is_right_for(user, db, now) }
+
   today = club_time.at(db.region, now).date
-  spots.by_name(db)
-    .map(spot => summarize(spot, access.sessions_at(db, user, spot.id, now), user, today))
+  spots.by_name(db).map(spot => {
+    summary = summarize(spot, access.sessions_at(db, user, spot.id, now), user, today)
+    prove summary.is_right_for(user, db, now)
+    summary
+  })
 }
 
 export query report(user: User, db: State, now: Now, id: Text) -> Report {
+  claim succeeds == db.spots.has(id)
+  claim if succeeds {
+    result.summary.spot.id == id and result.summary.is_right_for(user, db, now)
+  }
+
   spot = spots.listed(id, access.spot(db, id))
   sessions = access.sessions_at(db, user, id, now)
   Report {

@@ -12,6 +12,9 @@ pub type SessionDetails = state.SessionDetails
 pub data OwnSession { id: Text, details: SessionDetails }
 
 export query own(user: User, db: State, id: Text) -> OwnSession {
+  claim succeeds == (access.saved_session(db, id)?.author_id == user.id)
+  claim if succeeds { access.saved_session(db, id)?.details == result.details }
+
   OwnSession { id, details: access.own_entry(db, user.id, id).details }
 }
 
