@@ -1,12 +1,16 @@
+import calls { Edit, Seen }
 import server/access_test { Customer }
-import server/scenarios { TestClient, anonymous }
+import server/scenarios { Reply, TestClient, anonymous }
 import server/two_worlds
+import ../share/conditions { Conditions, Metres, Swell, Tide, Wind }
 import ./account { joined, signed_in }
 import ./main { play }
 import ./people { invited }
 import ./sessions { change_session, delete_session, log_session, surf }
 import ./spots { add_spot, captain }
-import ./forecasts
+import ./forecasts { Outlook }
+import ./logbook
+import ./state { SessionDetails }
 
 // This fails if a member can see or change what's another's, or use what's only for captains. It
 // finds each export by itself.
@@ -40,10 +44,140 @@ test "a member with no recent session at a break can't tell that anyone has surf
     )
 
     for outsider in [bo, cap] {
-      _ = outsider.send(Server.forecasts.outlook(surf(point).conditions))
+      _ = forecasts_for(outsider, [0, 1.5, 20])
       surf_elsewhere(outsider, reef)
     }
   })
+}
+
+// The Point and the Bombie are hidden from Bo and the captain, and the Reef is open to them. Bo has
+// lapsed at the Point, so he has a forecast there that Ann's sessions mustn't shape.
+data Club {
+  ann: TestClient,
+  bo: TestClient,
+  cap: TestClient,
+  point: Text,
+  bombie: Text,
+  reef: Text,
+}
+
+fn new_club() -> Club {
+  (ann, bo, cap) = (joined("ann"), joined("bo"), captain())
+  (point, bombie, reef) =
+    (add_spot(cap, "The Point"), add_spot(cap, "Bombie"), add_spot(cap, "The Reef"))
+  _ = log_session(bo, surf(point, date: "2026-03-01", swell: 3))
+  for member in [copy ann, copy bo, copy cap] {
+    _ = log_session(member, surf(reef, date: "2027-02-01"))
+  }
+
+  Club { ann, bo, cap, point, bombie, reef }
+}
+
+fn Club.outsiders(self) -> List<TestClient> { [copy @bo, copy @cap, anonymous()] }
+
+fn Club.pry(self) {
+  for outsider in [copy @bo, copy @cap] {
+    _ = forecasts_for(outsider, [0, 1.5, 20])
+    surf_elsewhere(outsider, @reef)
+  }
+}
+
+fn post_change(member: TestClient, id: Str, details: SessionDetails) -> Reply {
+  saved = member.send(Server.sessions.own(id))
+  member.post_call(Server.sessions.update(id, Edit.of(saved.details, details)))
+}
+
+fn post_delete(member: TestClient, id: Str) -> Reply {
+  member.post_call(Server.sessions.delete(Seen.of(member.send(Server.sessions.own(id)))))
+}
+
+type HiddenChange = rewritten | moved | deleted
+
+test "nobody can tell that a session which is hidden from them was changed, moved or deleted"
+    with scenarios {
+  set_time_limit(5m)
+  change = each(HiddenChange.all)
+  two_worlds.run(play, worlds => {
+    club = new_club()
+    (ann, point) = (club.ann, club.point)
+    id = log_session(ann, surf(point))
+    another_day = surf(point, date: "2020-01-01", swell: 20, wind: :calm, rating: 1, note: "Sharky")
+    reply = worlds.secretly(owner: ann, outsiders: club.outsiders(), () => match change {
+      :rewritten => post_change(ann, id, another_day)
+      :moved => post_change(ann, id, surf(club.bombie))
+      :deleted => post_delete(ann, id)
+    })
+
+    expect reply.status() == 200
+    club.pry()
+  })
+}
+
+test "a session that leaves an open break could as well have been deleted as moved to a locked one"
+    with scenarios {
+  set_time_limit(5m)
+  two_worlds.run(play, worlds => {
+    club = new_club()
+    id = log_session(club.ann, surf(club.reef, rating: 1, note: "Sharky"))
+    _ = worlds.secretly_either(
+      owner: club.ann,
+      outsiders: club.outsiders(),
+      () => post_change(club.ann, id, surf(club.point, rating: 1, note: "Sharky")),
+      () => post_delete(club.ann, id),
+    )
+
+    expect not club.bo.send(Server.logbook.latest()).any(it => it.id == id)
+    club.pry()
+  })
+}
+
+test "a session that's moved to an open break shows nothing of what it was at a locked one"
+    with scenarios {
+  set_time_limit(5m)
+  two_worlds.run(play, worlds => {
+    club = new_club()
+    id = log_session(club.ann, surf(club.point))
+    _ = worlds.secretly(
+      owner: club.ann,
+      outsiders: club.outsiders(),
+      () => post_change(club.ann, id, surf(club.bombie, swell: 20, rating: 1, note: "Sharky")),
+    )
+
+    change_session(club.ann, id, surf(club.reef))
+    expect club.bo.send(Server.logbook.latest()).any(it => it.id == id)
+    club.pry()
+  })
+}
+
+test "hidden sessions make no difference to the forecast for any conditions at all" with scenarios {
+  set_time_limit(5m)
+  every_swell = List.filled_by(201, tenths => Swell.of(Metres.units(tenths)) else never)
+  play(() => {
+    club = new_club()
+    before = forecasts_for(club.bo, every_swell)
+    for i, conditions in conditions_with([1.5]) {
+      for hour, spot in [copy club.point, copy club.bombie] {
+        details = surf(spot, at: "0{hour}:{i.zero_pad(2)}", rating: 1)
+        _ = log_session(club.ann, SessionDetails { ..details, conditions })
+      }
+    }
+
+    after = forecasts_for(club.bo, every_swell)
+    for i, outlook in after { expect outlook == before[i] }
+  })
+}
+
+fn conditions_with(swells: [Swell]) -> List<Conditions> {
+  swells.flat_map(swell => Wind.all.flat_map(wind => Tide.all.map(tide => Conditions {
+    swell,
+    wind,
+    tide,
+  })))
+}
+
+// Asks with every wind and tide, since two_worlds only combines a few of them by itself.
+fn forecasts_for(member: TestClient, swells: [Swell]) -> List<Outlook?> {
+  conditions_with(swells).map(today => member.send(Server.forecasts.outlook(today)))
 }
 
 fn surf_elsewhere(member: TestClient, spot: Str) {
