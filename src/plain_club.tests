@@ -1,0 +1,272 @@
+// Plays a random history on the server and on a plain list, and compares what each member is told
+// after every step. The list follows NOTES.md, and calls none of the server's functions.
+import calls { Edit, Seen }
+import random { Rng }
+import time { Date }
+import extra/data_table { Query }
+import server/scenarios { TestClient, kill, start, wait }
+import ../share/conditions { Conditions, Metres, Rating, Swell, Tide, Wind }
+import ../share/scores { Score }
+import ./account { joined }
+import ./forecasts { Outlook, Place, RankedSpot }
+import ./logbook { ShownSession }
+import ./main { play }
+import ./reports
+import ./sessions { OwnSession, surf }
+import ./sharing { Standing }
+import ./spots { add_spot, captain }
+import ./state { SessionDetails }
+
+with scenarios
+
+data Member { name: Text, client: TestClient }
+data PlainSpot { id: Text, name: Text, is_retired: Bool = false }
+data PlainSession { id: Text, author: Text, details: SessionDetails }
+
+// The breaks are in the order of their names, and the sessions in the order that they were logged.
+data PlainClub { today: Date, spots: List<PlainSpot>, sessions: List<PlainSession> = [] }
+
+// ## The plain version
+
+// No session here is on 29 February, so each has an anniversary.
+fn PlainClub.standing(self, name: Str, spot_id: Str) -> Standing {
+  own = @sessions.filter(it => it.author == name and it.details.spot_id == spot_id)
+  last = own.map(it => Date { ..it.details.date }).max() else return :locked
+  anniversary = last.plus_months(12) else never
+  if @today >= anniversary { :lapsed(last) } else { :open(anniversary.plus_days(-1) else never) }
+}
+
+// Returns what the member may see, with the newest first.
+fn PlainClub.seen_by(self, name: Str) -> List<ShownSession> {
+  seen =
+    @sessions.filter(it => it.author == name or @standing(name, it.details.spot_id) is :open(_))
+  seen.sorted_by(it => (it.details.date, it.details.time)).reversed().map(session => {
+    SessionDetails { spot_id, date, time: at, conditions, rating, note } = session.details
+    spot_name = @spot(spot_id).name
+    (id, author, is_mine) = (session.id, session.author, session.author == name)
+    ShownSession {
+      id,
+      spot_id,
+      spot_name,
+      author,
+      is_mine,
+      date,
+      time: at,
+      conditions,
+      rating,
+      note,
+    }
+  })
+}
+
+fn PlainClub.spot(self, id: Str) -> PlainSpot { @spots.first_where(it => it.id == id) else never }
+
+fn PlainClub.outlook(self, name: Str, today: Conditions) -> Outlook {
+  var outlook = Outlook { conditions: today }
+  matches = @seen_by(name)
+    .filter(it => it.conditions.wind == today.wind and it.conditions.tide == today.tide)
+  for spot in @spots.filter(it => not it.is_retired) {
+    standing = @standing(name, spot.id)
+    place = Place { id: spot.id, name: spot.name, is_lapsed: standing is :lapsed(_) }
+    var sessions = matches.filter(it => it.spot_id == spot.id).sorted_by(it => gap(it, today))
+    sessions.truncate(3)
+    if standing is :locked {
+      outlook.locked.push(place)
+    } else if sessions.map(it => gap(it, today)).max() is some(widest) {
+      outlook.ranked.push(RankedSpot {
+        place,
+        score: score(sessions),
+        sessions,
+        widest_gap: Metres.units(widest),
+      })
+    } else {
+      outlook.unmatched.push(place)
+    }
+  }
+
+  outlook.ranked.sort_by(spot => {
+    (
+      -1000 * spot.score.stars / spot.score.count,
+      -spot.score.count,
+      spot.sessions.sum(it => gap(it, today)),
+    )
+  })
+
+  outlook
+}
+
+fn gap(session: ShownSession, today: Conditions) -> Int {
+  (session.conditions.swell.units - today.swell.units).abs()
+}
+
+fn score(sessions: [ShownSession]) -> Score {
+  Score { stars: sessions.sum(it => Int(it.rating)), count: sessions.size }
+}
+
+// Whether the member may save `details`, as a new session or in place of `saved`.
+fn PlainClub.accepts(self, name: Str, details: SessionDetails, saved: PlainSession?) -> Bool {
+  is_repeat = @sessions.any(it => {
+    it.author == name
+      and it.id != saved?.id
+      and it.details.date == details.date
+      and it.details.time == details.time
+  })
+
+  (saved is none or saved?.author == name)
+    and (saved?.details.spot_id == details.spot_id or not @spot(details.spot_id).is_retired)
+    and details.date <= @today
+    and not is_repeat
+}
+
+// ## A random history
+
+fn pick<T: Copy>(edit rng: Rng, choices: [T]) -> T { choices[rng.below(choices.size)] }
+
+// There are few choices, so that sessions often match and tie.
+fn any_conditions(edit rng: Rng) -> Conditions {
+  (swells, winds, tides): (List<Swell>, List<Wind>, List<Tide>) =
+    ([0, 1.3, 1.5, 1.7, 20], [:west, :west, :west, :calm], [:mid, :mid, :mid, :low])
+  Conditions {
+    swell: pick(edit rng, swells),
+    wind: pick(edit rng, winds),
+    tide: pick(edit rng, tides),
+  }
+}
+
+// Most are about a year old, so that breaks lapse as the days go by.
+fn any_details(edit rng: Rng, club: PlainClub, step: Int) -> SessionDetails {
+  date = club.today.plus_days(-pick(edit rng, [-1, 0, 363, 364, 364, 365, 365, 500])) else never
+  details = surf(
+    pick(edit rng, club.spots).id,
+    date: "{date}",
+    at: "0{5 + rng.below(3)}:00",
+    rating: Rating.of(1 + rng.below(5)) else never,
+    note: "step {step}",
+  )
+
+  SessionDetails { ..details, conditions: any_conditions(edit rng) }
+}
+
+type Action = log | change | delete | retire_or_restore | next_day | crash
+
+const actions: List<Action> = [
+  :log, :log, :log, :log, :log, :log, :change, :change, :change, :delete, :retire_or_restore,
+  :next_day, :crash,
+]
+
+// The first member is a captain.
+fn take_step(edit rng: Rng, edit club: PlainClub, members: [Member], step: Int) {
+  (member, details) = (pick(edit rng, members), any_details(edit rng, club, step))
+  at = rng.below(max(1, club.sessions.size))
+  match pick(edit rng, actions) {
+    :log => {
+      id = member.client.send(Server.sessions.log(details)) catch e {
+        expect e.kind is :invalid and not club.accepts(member.name, details, none)
+        return
+      }
+
+      expect club.accepts(member.name, details, none)
+      club.sessions.push(PlainSession { id, author: member.name, details })
+    }
+    :change => {
+      saved = copy (club.sessions.get(at) else return)
+      reply =
+        member.client.post_call(Server.sessions.update(saved.id, Edit.of(saved.details, details)))
+      is_accepted = club.accepts(member.name, details, saved)
+      expect reply.status()
+        == if is_accepted { 200 } else if saved.author == member.name { 400 } else { 404 }
+      if is_accepted { club.sessions[at].details = details }
+    }
+    :delete => {
+      saved = copy (club.sessions.get(at) else return)
+      seen = Seen.of(OwnSession { id: saved.id, details: saved.details })
+      reply = member.client.post_call(Server.sessions.delete(seen))
+      expect reply.status() == if saved.author == member.name { 200 } else { 404 }
+      if saved.author == member.name { _ = club.sessions.remove(at) }
+    }
+    :retire_or_restore => {
+      which = rng.below(2)
+      seen = Seen.of(members[0].client.send(Server.spots.list())[which])
+      club.spots[which].is_retired = not club.spots[which].is_retired
+      members[0].client.send(Server.spots.set_retired(seen, club.spots[which].is_retired))
+    }
+    :next_day => {
+      wait(24h)
+      club.today = club.today.plus_days(1) else never
+    }
+    :crash => {
+      kill()
+      start([])
+    }
+  }
+}
+
+fn compare(club: PlainClub, member: Member, today: Conditions) {
+  (client, seen) = (member.client, club.seen_by(member.name))
+  expect client.send(Server.forecasts.outlook(today)) == club.outlook(member.name, today)
+
+  var latest = seen.filter(it => not club.spot(it.spot_id).is_retired)
+  latest.truncate(6)
+  expect client.send(Server.logbook.latest()) == latest
+
+  all = Query { page_size: 100 }
+  expect client.send(Server.logbook.mine(all)).rows == seen.filter(it => it.is_mine)
+  summaries = client.send(Server.reports.summaries())
+  expect summaries.map(it => it.spot.id) == club.spots.map(it => it.id)
+  for summary in summaries {
+    (id, here) = (summary.spot.id, seen.filter(it => it.spot_id == summary.spot.id))
+    expect summary.standing == club.standing(member.name, id) and summary.score == score(here)
+    expect client.send(Server.reports.report(id)).summary == summary
+
+    // The table doesn't say which of two sessions that started together comes first.
+    rows = client.send(Server.logbook.at_spot(id, all)).rows
+    expect rows.sorted_by(it => it.id) == here.sorted_by(it => it.id)
+  }
+}
+
+// Returns the outlooks that were compared.
+fn play_history(seed: u32, step_count: Int) -> List<Outlook> {
+  var rng = random.new(seed), outlooks = List<Outlook>()
+  members = [
+    Member { name: "cap", client: captain() },
+    Member { name: "ann", client: joined("ann") },
+    Member { name: "bo", client: joined("bo") },
+  ]
+  spots = ["Bombie", "main beach", "The Point", "The Reef"].map(name => PlainSpot {
+    id: add_spot(members[0].client, name),
+    name,
+  })
+
+  var club = PlainClub { today: surf("").date, spots }
+  for step in 0..step_count {
+    wait(1s)  // so that no two sessions are logged at the same moment
+    take_step(edit rng, edit club, members, step)
+    for member in members {
+      today = any_conditions(edit rng)
+      compare(club, member, today)
+      outlooks.push(club.outlook(member.name, today))
+    }
+  }
+
+  outlooks
+}
+
+test "the server agrees with a plain list, whatever the members do" (seed: u32) {
+  set_time_limit(2m)
+  play(() => { _ = play_history(seed, 40) })
+}
+
+test "a long history agrees too, and meets each kind of forecast" {
+  set_time_limit(2m)
+  play(() => {
+    outlooks = play_history(1, 150)
+    ranked = outlooks.flat_map(it => it.ranked)
+    for count in 1..=3 {
+      expect ranked.any(it => it.score.count == count and it.place.is_lapsed)
+      expect ranked.any(it => it.score.count == count and it.sessions.any(used => not used.is_mine))
+    }
+
+    expect outlooks.any(it => it.locked.size > 0 and it.unmatched.size > 0 and it.ranked.size > 0)
+    expect outlooks.any(it => it.locked.size + it.unmatched.size + it.ranked.size < 4)
+  })
+}
