@@ -1,36 +1,40 @@
 #!/usr/bin/env node
 // Gives the built server a busy club's decade of sessions, and compares its forecasts with those of
-// a plain version that shares none of its code.
+// a plain version that shares none of its code, for members who stand differently at each break.
 import assert from "node:assert/strict";
 import { spawn } from "node:child_process";
 import { mkdtempSync, rmSync } from "node:fs";
 import { tmpdir } from "node:os";
 import { join } from "node:path";
+import { createInterface } from "node:readline";
 import { setTimeout as sleep } from "node:timers/promises";
 
 const sessionCount = 20_000;
 const winds = ["north", "south_east", "west", "calm"];
 const tides = ["low", "mid", "high"];
-const login = { email: "admin@example.com", password: "a-long-password" };
+const password = "a-long-password";
 
 const folder = mkdtempSync(join(tmpdir(), "big-club-"));
-const server = spawn(process.env.PROGRAM, {
-  env: { ...process.env, DATA: join(folder, "data"), ADMIN_EMAIL: login.email, ADMIN_PASSWORD: login.password },
-  stdio: "ignore",
-});
+const settings = { DATA: join(folder, "data"), ADMIN_EMAIL: "admin@example.com", ADMIN_PASSWORD: password, SMTP: "log" };
+const server = spawn(process.env.PROGRAM, { env: { ...process.env, ...settings }, stdio: ["ignore", "ignore", "pipe"] });
 const stopped = new Promise(resolve => server.on("exit", resolve));
 
-let cookie = "";
+// With SMTP=log, each invitation is printed.
+const invitationCodes = [];
+createInterface(server.stderr).on("line", line => {
+  const link = line.match(/\/reset#(\w+)/);
+  if (link) invitationCodes.push(link[1]);
+});
 
-async function call(name, body) {
+async function call(member, name, body) {
   const reply = await fetch(`${process.env.URL}/_calls/${name}`, {
     method: "POST",
-    headers: { "content-type": "application/json", cookie },
+    headers: { "content-type": "application/json", cookie: member.cookie },
     body: JSON.stringify(body),
   });
   const text = await reply.text();
   assert.equal(reply.status, 200, `${name}: ${text}`);
-  cookie ||= reply.headers.getSetCookie().map(line => line.split(";")[0]).join("; ");
+  member.cookie ||= reply.headers.getSetCookie().map(line => line.split(";")[0]).join("; ");
   return JSON.parse(text);
 }
 
@@ -42,70 +46,189 @@ async function waitForServer() {
   assert.fail("the server didn't start");
 }
 
+async function signIn(name) {
+  const member = { name, cookie: "" };
+  await call(member, "account/sign_in", { email: `${name.toLowerCase()}@example.com`, password });
+  return member;
+}
+
+async function invite(admin, name) {
+  await call(admin, "people/invite", { name, email: `${name.toLowerCase()}@example.com`, role: "member" });
+  for (let tries = 0; tries < 300 && invitationCodes.length === 0; tries++) await sleep(100);
+  await call({ cookie: "" }, "reset/set_password", { code: invitationCodes.pop(), password });
+  return signIn(name);
+}
+
+// ## The plain version
+
+const spots = []; // in the order of their names
+const sessions = new Map(); // by id
+
+// No session is anywhere near a year old, so the day that this runs on doesn't matter.
+const daysAgo = days => new Date(Date.now() - days * 86_400_000).toISOString().slice(0, 10);
+const isRecent = session => session.details.date > daysAgo(365);
+
+const sum = numbers => numbers.reduce((total, number) => total + number, 0);
+
+function plainOutlook(member, today) {
+  const gap = ({ details }) => Math.round(Math.abs(details.conditions.swell - today.swell) * 10);
+  const start = ({ details }) => Date.parse(`${details.date}T${details.time}Z`);
+  const [ranked, unmatched, locked] = [[], [], []];
+  for (const spot of spots.filter(it => !it.is_retired)) {
+    const here = [...sessions.values()].filter(it => it.details.spot_id === spot.id);
+    const own = here.filter(it => it.author === member);
+    const isOpen = own.some(isRecent);
+    const place = { id: spot.id, name: spot.details.name, is_lapsed: own.length > 0 && !isOpen };
+    const used = (isOpen ? here : own)
+      .filter(({ details: { conditions } }) => conditions.wind === today.wind && conditions.tide === today.tide)
+      .sort((one, other) => gap(one) - gap(other) || start(other) - start(one))
+      .slice(0, 3);
+    if (own.length === 0) locked.push(place);
+    else if (used.length === 0) unmatched.push(place);
+    else ranked.push({ place, used, stars: sum(used.map(it => it.details.rating)), count: used.length });
+  }
+
+  const totalGap = ({ used }) => sum(used.map(gap));
+  ranked.sort((a, b) => b.stars / b.count - a.stars / a.count || b.count - a.count || totalGap(a) - totalGap(b));
+  const shown = ({ place, used, stars, count }) => ({
+    place,
+    score: { stars, count },
+    sessions: used.map(({ id, author, details }) => {
+      return { id, ...details, spot_name: place.name, author: author.name, is_mine: author === member };
+    }),
+    widest_gap: Math.max(...used.map(gap)) / 10,
+  });
+  return { conditions: today, ranked: ranked.map(shown), unmatched, locked };
+}
+
+// ## Changes, which are made to both
+
 let seed = 1;
 const below = limit => (seed = (seed * 48271) % 2147483647) % limit;
+const pick = choices => choices[below(choices.length)];
 
-// Each session starts four hours after the one before, so a higher number is newer.
-function makeSession(number, spotIds) {
-  const [date, time] = new Date(Date.UTC(2015, 0, 1, number * 4)).toISOString().split("T");
-  return {
-    spot_id: spotIds[below(spotIds.length)],
-    date,
-    time: time.slice(0, 8),
-    conditions: { swell: below(60) / 10, wind: winds[below(winds.length)], tide: tides[below(tides.length)] },
-    rating: 1 + below(5),
-    note: `${number}`.padEnd(120, "."),
-  };
+const anyConditions = () => ({ swell: below(60) / 10, wind: pick(winds), tide: pick(tides) });
+
+// Each session starts four hours after the one before, so no two start together.
+let madeCount = 0;
+function makeDetails(spot) {
+  const [date, time] = new Date(Date.UTC(2015, 0, 1, madeCount++ * 4)).toISOString().split("T");
+  const note = `${madeCount}`.padEnd(120, ".");
+  return { spot_id: spot.id, date, time: time.slice(0, 8), conditions: anyConditions(), rating: 1 + below(5), note };
 }
 
-function mostSimilar(sessions, spotId, today) {
-  const gap = session => Math.round(Math.abs(session.conditions.swell - today.swell) * 10);
-  return sessions
-    .filter(it => it.spot_id === spotId && it.conditions.wind === today.wind && it.conditions.tide === today.tide)
-    .reverse()
-    .sort((one, other) => gap(one) - gap(other))
-    .slice(0, 3);
+let recentCount = 0;
+const recentDetails = spot => ({ ...makeDetails(spot), date: daysAgo(10 + 2 * recentCount++) });
+
+async function log(author, details) {
+  const session = { id: await call(author, "sessions/log", { details }), author, details };
+  sessions.set(session.id, session);
+  return session;
 }
 
-async function checkForecast(sessions, spotIds, today) {
-  const { ranked } = await call("forecasts/outlook", { given: today });
-  assert.equal(ranked.length, spotIds.length);
-  let starsAbove = Infinity;
-  for (const { place, score, sessions: shown } of ranked) {
-    const expected = mostSimilar(sessions, place.id, today);
-    assert.deepEqual(shown.map(it => it.note), expected.map(it => it.note));
-    assert.deepEqual(score, { stars: expected.reduce((sum, it) => sum + it.rating, 0), count: 3 });
-    assert.ok(score.stars <= starsAbove);
-    starsAbove = score.stars;
+async function logMany(author, count, among) {
+  const all = Array.from({ length: count }, () => makeDetails(pick(among)));
+  for (let from = 0; from < count; from += 50) {
+    await Promise.all(all.slice(from, from + 50).map(details => log(author, details)));
   }
 }
 
-async function printTime(name, body) {
+async function change(session, parts) {
+  const now = { ...session.details, ...parts };
+  await call(session.author, "sessions/update", { id: session.id, change: { was: session.details, now } });
+  session.details = now;
+}
+
+async function remove({ id, author, details }) {
+  await call(author, "sessions/delete", { seen: { id, details } });
+  sessions.delete(id);
+}
+
+async function setRetired(captain, spot, is_retired) {
+  await call(captain, "spots/set_retired", { seen: spot, is_retired });
+  spot.is_retired = is_retired;
+}
+
+// ## Comparing them
+
+const kindsMet = new Set();
+
+// Returns the ids of the sessions that the forecasts used.
+async function compare(members) {
+  const usedIds = new Set();
+  for (const wind of winds) {
+    for (const tide of tides) {
+      const today = { swell: below(80) / 10, wind, tide };
+      for (const member of members) {
+        const outlook = await call(member, "forecasts/outlook", { given: today });
+        assert.deepEqual(outlook, plainOutlook(member, today));
+        if (outlook.locked.length > 0) kindsMet.add("locked");
+        if (outlook.unmatched.length > 0) kindsMet.add("unmatched");
+        for (const { place, sessions: used } of outlook.ranked) {
+          kindsMet.add(`${place.is_lapsed ? "lapsed" : "open"} with ${used.length}`);
+          for (const { id } of used) usedIds.add(id);
+        }
+      }
+    }
+  }
+  return [...usedIds];
+}
+
+async function printTime(member, name, body) {
   const start = performance.now();
-  await call(name, body);
+  await call(member, name, body);
   console.log(`${name}: ${Math.round(performance.now() - start)} ms`);
 }
 
 try {
   await waitForServer();
-  await call("account/sign_in", login);
-  const spotIds = [];
-  for (let i = 0; i < 12; i++) spotIds.push(await call("spots/add", { details: { name: `Break ${i}` } }));
+  const admin = await signIn("Admin");
+  const [ann, bo, newcomer] = [await invite(admin, "Ann"), await invite(admin, "Bo"), await invite(admin, "Cy")];
+  const members = [admin, ann, bo, newcomer];
+  for (const letter of "ABCDEFGHIJKLM") {
+    const details = { name: `Break ${letter}`, description: "" };
+    spots.push({ id: await call(admin, "spots/add", { details }), details, is_retired: false });
+  }
+  const [busy, quiet] = [spots.slice(0, 12), spots[12]];
 
-  const sessions = Array.from({ length: sessionCount }, (_, number) => makeSession(number, spotIds));
-  for (let from = 0; from < sessions.length; from += 50) {
-    await Promise.all(sessions.slice(from, from + 50).map(details => call("sessions/log", { details })));
+  // All of these are years old, so at first everyone has only their own to go by.
+  await logMany(admin, sessionCount, busy);
+  await logMany(ann, 150, spots.slice(0, 8));
+  await logMany(bo, 20, [quiet]);
+  assert.equal((await call(admin, "logbook/mine", { query: {} })).total, sessionCount);
+  await compare(members);
+
+  const annsRecent = [];
+  for (const spot of [...spots.slice(0, 4), quiet]) annsRecent.push(await log(ann, recentDetails(spot)));
+  for (const spot of busy) await log(admin, recentDetails(spot));
+  await log(bo, recentDetails(spots[0]));
+  const usedIds = await compare(members);
+
+  // Changing the sessions that forecasts used is what's likeliest to show.
+  for (const session of usedIds.map(id => sessions.get(id)).filter(it => !isRecent(it))) {
+    const kind = below(4);
+    if (kind === 0) await remove(session);
+    if (kind === 1) await change(session, { spot_id: pick(busy).id });
+    if (kind === 2) await change(session, { conditions: anyConditions(), rating: 1 + below(5) });
   }
 
-  for (const wind of winds) {
-    for (const tide of tides) await checkForecast(sessions, spotIds, { swell: below(80) / 10, wind, tide });
-  }
+  // Ann loses three of her open breaks, each in its own way, and a move unlocks another.
+  await remove(annsRecent[0]);
+  await change(annsRecent[1], { date: "2014-01-01" });
+  await change(annsRecent[2], { spot_id: spots[10].id });
+  await setRetired(admin, spots[3], true);
+  await compare(members);
 
-  assert.equal((await call("logbook/mine", { query: {} })).total, sessionCount);
-  await printTime("forecasts/outlook", { given: { swell: 1.5, wind: "west", tide: "mid" } });
-  await printTime("reports/summaries", {});
-  await printTime("logbook/latest", {});
-  await printTime("logbook/at_spot", { spot_id: spotIds[0], query: { search: "123" } });
+  await setRetired(admin, spots[3], false);
+  await compare(members);
+
+  const forecastKinds = ["lapsed", "open"].flatMap(standing => [1, 2, 3].map(count => `${standing} with ${count}`));
+  assert.deepEqual(kindsMet, new Set(["locked", "unmatched", ...forecastKinds]));
+
+  await printTime(admin, "forecasts/outlook", { given: { swell: 1.5, wind: "west", tide: "mid" } });
+  await printTime(admin, "reports/summaries", {});
+  await printTime(admin, "logbook/latest", {});
+  await printTime(admin, "logbook/at_spot", { spot_id: spots[0].id, query: { search: "123" } });
 } finally {
   server.kill();
   await stopped;
