@@ -74,6 +74,7 @@ pub fn sessions_at(db: State, user: User, spot_id: Str, now: Moment) -> List<Ses
   }
 
   claim result.all_distinct(it => it.id)
+  claim result.strictly_sorted((one, next) => one.id < next.id)
 
   // Whoever is given someone else's session has a recent one of their own at that same break.
   claim every session in result {
@@ -95,7 +96,7 @@ fn all_sessions_at(db: State, spot_id: Str) -> List<Session> {
     }
   }
 
-  claim result.all_distinct(it => it.id)
+  claim result.strictly_sorted((one, next) => one.id < next.id)
 
   sessions = db.sessions.all_with_key(it => it.spot, spot_id).map(row => {
     stored = row.value()
