@@ -1,8 +1,8 @@
 import test_tabs { BrowserTab, css }
-import server/scenarios { TestClient, becomes_true }
+import server/scenarios { TestClient, becomes_true, wait }
 import ./account { joined }
 import ./main { play }
-import ./sessions { log_session, surf }
+import ./sessions { change_session, log_session, surf }
 import ./spots { add_spot, captain, retire }
 
 with scenarios
@@ -62,6 +62,18 @@ test "each member's ranking uses just the sessions that they may see" {
 
     newcomers = outlook_for(joined("cy"))
     expect newcomers.ranked.is_empty() and newcomers.locked.size == 5
+  })
+}
+
+test "correcting a session doesn't put it ahead of one that was logged later" {
+  play(() => {
+    (ann, bo, point) = (joined("ann"), joined("bo"), add_spot(captain(), "The Point"))
+    first = log_session(ann, surf(point))
+    wait(1m)
+    second = log_session(bo, surf(point))
+    wait(1m)
+    change_session(ann, first, surf(point, rating: 5))
+    expect outlook_for(ann).ranked[0].sessions.map(it => it.id) == [second, first]
   })
 }
 

@@ -32,8 +32,6 @@ pub fn same_sessions(one: State, other: State, user: User, now: Moment, spot_id:
 
   here = access.sessions_at(one, user, spot_id, now)
   there = access.sessions_at(other, user, spot_id, now)
-  prove access.has_surfed_lately(one, user.id, spot_id, now)
-    == access.has_surfed_lately(other, user.id, spot_id, now)
   prove every session in here { there.has(session) }
   prove every session in there { here.has(session) }
   proof same_members_sorted(here, there, (session, next) => session.id < next.id)

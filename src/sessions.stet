@@ -5,6 +5,7 @@ import server/private_rows { Private }
 import ./access
 import ./club_time
 import ./ids
+import ./sharing { Session }
 import ./state { LogEntry, State }
 
 pub type SessionDetails = state.SessionDetails
@@ -19,6 +20,16 @@ export query own(user: User, db: State, id: Text) -> OwnSession {
 }
 
 export mutation log(edit db: State, edit tx: Tx, details: SessionDetails) -> Text {
+  // It saves just what was sent, and leaves every other session alone.
+  claim if succeeds {
+    access.saved_session(db, result)
+        == Session { id: result, author_id: tx.user_id, details, logged_at: tx.now }
+      and db.sessions.differs_only_at(old db.sessions, result)
+      and access.saved_session(old db, result) is none
+  }
+
+  claim if succeeds { start_is_free(old db, tx.user_id, result, details) }
+
   id = ids.new_id(edit tx)
   check_spot_is_open(db, details.spot_id)
   check_start(db, tx, id, details)
@@ -32,6 +43,17 @@ export mutation update(
   id: Text,
   change: Edit<SessionDetails>,
 ) -> SessionDetails {
+  // A correction doesn't make a session newer, or it would jump ahead in a tie.
+  claim if succeeds {
+    access.saved_session(old db, id) is some(was)
+      and access.saved_session(db, id) == Session { ..was, details: result }
+      and db.sessions.differs_only_at(old db.sessions, id)
+  }
+
+  claim if succeeds and access.saved_session(old db, id)?.details.start() != result.start() {
+    start_is_free(old db, tx.user_id, id, result)
+  }
+
   saved = access.own_entry(db, tx.user_id, id)
   details = change.over(saved.details)
   if details.spot_id != saved.details.spot_id { check_spot_is_open(db, details.spot_id) }
@@ -41,10 +63,26 @@ export mutation update(
 }
 
 export mutation delete(edit db: State, edit tx: Tx, seen: Seen<OwnSession>) {
+  claim if succeeds {
+    access.saved_session(db, seen.value.id) is none
+      and db.sessions.differs_only_at(old db.sessions, seen.value.id)
+  }
+
   id = seen.value.id
   saved = access.own_entry(db, tx.user_id, id)
   seen.check_unchanged(OwnSession { id, details: saved.details })
   db.sessions.remove(id)
+}
+
+// Whether none of the member's other sessions has this start, so that a surf isn't counted twice.
+spec fn start_is_free(db: State, member_id: Str, id: Str, details: SessionDetails) -> Bool {
+  every other_id: Text {
+    if other_id != id
+        and access.saved_session(db, other_id) is some(other)
+        and other.author_id == member_id {
+      other.details.start() != details.start()
+    }
+  }
 }
 
 fn check_spot_is_open(db: State, spot_id: Str) {
@@ -58,6 +96,8 @@ fn check_spot_is_open(db: State, spot_id: Str) {
 }
 
 fn check_start(db: State, tx: Tx, id: Str, details: SessionDetails) {
+  claim if succeeds { start_is_free(db, tx.user_id, id, details) }
+
   now = club_time.at(db.region, tx.now)
   if details.date > now.date {
     fail calls.invalid("That day hasn't come yet. Log it after your surf.", field: "date")
@@ -68,6 +108,15 @@ fn check_start(db: State, tx: Tx, id: Str, details: SessionDetails) {
   }
 
   same_start = db.sessions.find(it => it.start, state.start_key(tx.user_id, details))
+  prove every other_id: Text {
+    if access.saved_session(db, other_id) is some(other)
+        and other.author_id == tx.user_id
+        and other.details.start() == details.start() {
+      db.sessions.rows_with(it => it.start, state.start_key(tx.user_id, details)).get(other_id)
+        is not none
+    }
+  }
+
   if same_start is some((other_id, _)) and other_id != id {
     fail calls.invalid("You've already logged a session that started then.", field: "time")
   }

@@ -70,3 +70,10 @@ test "a session isn't logged before it starts" {
     db => db.sessions.put(id, session_by("ann", surf("point", at: "12:01"))),
   )
 }
+
+test "the store itself refuses a repeated start or name, should a mutation forget to look" {
+  db = sample_state()
+  expect db.sessions.has_conflict("2", session_by("ann", surf("reef")))
+  expect not db.sessions.has_conflict("2", session_by("bo", surf("point")))
+  expect db.spots.has_conflict("new", spot_called("thepoint"))
+}
