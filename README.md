@@ -12,28 +12,52 @@ Captains keep the list of breaks, and invite and disable members. Admins can als
 
 ## What's proved
 
-`stet prove` shows these for every input.
+`stet prove` shows these for every input, and whatever rows are saved.
 
-- A member is given someone else's session only if they have their own at that break from the past year. The compiler checks that a query has no other way to another member's session. That each query passes on the real caller and time, and that the club's date is right, is only tested.
-- Of the sessions found at a break, none is withheld from its author, or from a member with a recent one there. Finding them in the store is only tested.
-- A session counts as being from the past year for at least 365 days, and at most 366. Which of the two is only tested.
-- A forecast uses three of the sessions that it's given with today's wind and tide, or all of them if there are fewer, and none twice. None that's left out is closer in swell, or as close and surfed later. Its total of stars comes from just those sessions.
-- Ranking drops no forecast, and puts none above one with a higher average. The order of ties, and turning the ranking into what the page shows, are only tested.
+Who sees what:
+- At a break, a member's queries are given all of their own sessions, and the others' just if one of their own there is from the past year. Each comes once and as it was saved, and none is from another break. The list that their logbook starts from has all of their own sessions, and nobody else's.
+- Every session in a forecast, a table or the latest sessions is one that the member may see, with its own details and author. Which of those a table or the latest sessions show, and in what order, is only tested.
+- Logging, changing, moving or deleting sessions that are hidden from a member makes no difference to what they're given at any break, or to the ratings, table and refusals on a break's page. For the other screens' replies, that's only tested.
+- A member is told that a break is locked just if they've no session there, and that it's open just if they've one from the past year. The "open through" date is the last day that their sessions so far keep it open, and "last surfed" is their latest. That those two dates reach the reply is only tested.
+- A session is from the past year until the day before its anniversary, which is 365 or 366 days.
+
+The forecasts that a member is sent:
+- Each break that's in use is listed once, under its own name, as ranked, unmatched or locked. No retired one is listed.
+- A break is ranked just if the member has logged a session there and may see one with today's wind and tide. It's marked as lapsed just if their year there has run out.
+- A forecast shows three such sessions from its own break, or all of them if there are fewer, and none twice. None that's left out is closer in swell, or as close and newer. Its stars and its widest gap in swell come from just those sessions. Their order under the forecast, and rounding the average, are only tested.
+- No break is above one with a higher average. In a tie, the one with more sessions comes first, and then the one with closer swells. That the rest go by name is only tested.
+
+Who changes what:
 - No mutation lets anyone but its author log, change or delete a session, adds one to a retired or missing break, or dates one later than the club's clock.
+- Logging, correcting or deleting a session touches no other. Logging saves just what was sent, and a correction keeps the time that it was logged. Neither gives a session the start of another of its author's.
 - No mutation deletes a break, or lets anyone but a captain or an admin change the breaks or the time zone.
+
+Where the proofs stop:
+- They trust Stet's store, and that its server passes on the real caller and time and sends the reply as it was made. They're about calls that don't panic.
+- The code and the claims both get the club's date and time from `club_time.at`, which is only tested.
+- A mutation that refused everything would meet its claims, so accepting valid changes is only tested.
+- The compiler checks that only the functions listed in src/main.stet can look inside a session. But any query could count sessions, or find one's author, break or start by an index. Only the tests would notice a new one that did.
+- Nothing about the page is proved.
+
+## What's checked at run time
+
+- Only a captain can set someone else's name. This is checked at each change.
+- The store refuses a second break with the same name, or a second session with the same author and start.
+- The limits on swell, ratings, dates, names and notes are checked as each request is read.
 
 ## What's only tested
 
-`stet test --scripts` covers the rest. Nothing about the page is proved.
+`stet test --scripts` covers the rest.
 
-- That a locked break gives nothing away, not even a count. A test plays the same scene with and without a hidden session, and compares the replies. It doesn't compare how long they take.
+- That no reply gives away a hidden session, not even by a count. Tests play the same scene with and without one being logged, changed, moved or deleted, or moved between a locked break and an open one, and compare the replies. They ask for forecasts with every wind and tide. Another compares a member's forecasts for all 5,427 conditions, before and after someone logs hidden sessions. None compares how long a reply takes.
+- Three members' forecasts, logbooks and standings, against a plain list, after each step of random histories. Those have changes, refusals, lapses, retired breaks and crashes.
+- The built server's forecasts for four members, against a plain version, over 20,000 sessions. That meets open, lapsed, locked and retired breaks, changed and deleted sessions, and forecasts from one, two and three.
 - The figures, tables, bars and dates on each screen, against answers that were worked out by hand.
-- Signing in, roles, duplicate names and sessions, old screens, lost replies, races and crashes.
-- The built server's forecasts, against a plain version, over 20,000 sessions.
+- Signing in, roles, duplicate names, old screens, lost replies, races and crashes.
 
 ## Where things are
 
-- src/ is the server. Start with state.stet (the data and its rules), sharing.stet and access.stet (who sees what), and matching.stet (forecasts). The code calls a break a *spot*, since `break` is a keyword.
+- src/ is the server. Start with state.stet (the data and its rules), sharing.stet and access.stet (who sees what), and matching.stet and forecasts.stet (forecasts). forecast_rules.stet and secrecy.stet are only for proofs. The code calls a break a *spot*, since `break` is a keyword.
 - site/ is the page, which starts in site/src/app.stet. share/ has what both sides use.
 - After changing a saved type, run `stet accept` and commit saved/.
 
