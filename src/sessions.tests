@@ -236,3 +236,15 @@ test "a second session starts from a clean form" with test_tabs {
     expect tab.value("Note") == "" and not tab.is_checked("5 stars")
   })
 }
+
+test "a form that's been filled in is still filled in after a reload" with test_tabs {
+  play(() => {
+    (ann, point) = (joined("ann"), add_spot(captain(), "The Point"))
+    tab = ann.open_tab("/log")
+    fill_in(tab, point)
+    tab.type("Note", "Best in years")
+    tab.reload()
+    expect tab.value("Swell in metres") == "1.8" and tab.value("Note") == "Best in years"
+    expect ["South-westerly", "High tide", "5 stars"].all(choice => tab.is_checked(choice))
+  })
+}
