@@ -1,3 +1,4 @@
+import random
 import tasks
 import test_tabs { BrowserTab, css }
 import time
@@ -246,5 +247,64 @@ test "a form that's been filled in is still filled in after a reload" with test_
     tab.reload()
     expect tab.value("Swell in metres") == "1.8" and tab.value("Note") == "Best in years"
     expect ["South-westerly", "High tide", "5 stars"].all(choice => tab.is_checked(choice))
+  })
+}
+
+// Returns all that's in the session form.
+fn entries(tab: BrowserTab) -> List<Text> {
+  ["Break", "Date", "Paddled out at", "Swell in metres", "Note"].map(label => tab.value(label))
+    + choices().filter(label => tab.is_checked(label))
+}
+
+fn choices() -> List<Text> {
+  Tide.all.map(tide => "{tide.label} tide")
+    + Wind.all.map(wind => Text(wind.label))
+    + List.filled_by(5, i => (i + 1).with_noun("star", "stars"))
+}
+
+type Interruption = reload | back | closed_tab
+
+test "nothing that's entered in a session's form is lost to an interruption" (seed: u32)
+    with test_tabs {
+  set_time_limit(2m)
+  play(() => {
+    (ann, cap) = (joined("ann"), captain())
+    spot_ids = [add_spot(cap, "The Point"), add_spot(cap, "The Reef")]
+    var rng = random.new(seed)
+    address: Text = ["/log", "/logbook/{log_session(ann, surf(spot_ids[0]))}"][rng.below(2)]
+    var tab = ann.open_tab(address)
+    tab.type("Note", "Best in years")
+    for _ in 0..8 {
+      match rng.below(8) {
+        0 => tab.type("Break", spot_ids[rng.below(2)])
+        1 => tab.type("Date", "2027-02-1{rng.below(10)}")
+        2 => tab.type("Paddled out at", "0{rng.below(10)}:30")
+        3 => tab.type("Swell in metres", "2.{rng.below(10)}")
+        else => tab.click(choices()[rng.below(choices().size)])
+      }
+    }
+
+    entered = entries(tab)
+    delay = [5s, 20m][rng.below(2)]  // The form suggests a new time every quarter of an hour.
+    match Interruption.all[rng.below(Interruption.all.size)] {
+      :reload => {
+        wait(delay)
+        tab.reload()
+      }
+      :back => {
+        tab.click("Breaks")
+        wait(delay)
+        tab.back()
+      }
+      :closed_tab => {
+        tab.close()
+        wait(delay)
+        tab = ann.open_tab(address)
+      }
+    }
+
+    wait(5s)
+    if tab.is_visible("Continue here") { tab.click("Continue here") }
+    expect entries(tab) == entered
   })
 }
