@@ -48,6 +48,7 @@ Forecasts:
 - Dates and times are the club's, wherever I am. The time zone is Sydney's until a captain changes it.
 - Swell is the open-water height in metres, from 0 to 20 in tenths. Wind is one of eight compass
   points that it blows from, or calm. Tide is low, mid or high. A rating is one to five stars.
+- What I've entered in a session's form stays on my device until I save it, discard it or sign out.
 - A session's date is in 1950 or later, which catches a mistyped year.
 - Newer means surfed later, by date and then time. If those are the same, it means logged later.
 - A forecast is the plain average of its sessions' ratings. Of two breaks with the same forecast,

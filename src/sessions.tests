@@ -4,7 +4,7 @@ import test_tabs { BrowserTab, css }
 import time
 import server/scenarios { TestClient, anonymous, kill, start, wait }
 import ../share/conditions { Conditions, Rating, Swell, Tide, Wind }
-import ./account { joined }
+import ./account { joined, sign_in_by_form }
 import ./main { play }
 import ./spots { add_spot, captain, retire }
 import ./reports
@@ -306,5 +306,46 @@ test "nothing that's entered in a session's form is lost to an interruption" (se
     wait(5s)
     if tab.is_visible("Continue here") { tab.click("Continue here") }
     expect entries(tab) == entered
+  })
+}
+
+test "what was entered is dropped by Cancel, and by signing out" with test_tabs {
+  play(() => {
+    (ann, point) = (joined("ann"), add_spot(captain(), "The Point"))
+    address: Text = "/logbook/{log_session(ann, surf(point))}"
+    tab = ann.open_tab(address)
+    tab.type("Note", "Sharky")
+    tab.reload()
+    expect tab.is_visible("Discard")
+    way_out = each("Cancel", "Sign out")
+    tab.click(way_out)
+    if way_out == "Sign out" { sign_in_by_form(tab, "ann", "a-password") }
+    tab.visit(address)
+    expect tab.value("Note") == "" and not tab.is_visible("Discard")
+  })
+}
+
+test "a note can still be copied if its session is deleted on another device" with test_tabs {
+  play(() => {
+    (ann, point) = (joined("ann"), add_spot(captain(), "The Point"))
+    id = log_session(ann, surf(point))
+    tab = ann.open_tab("/logbook/{id}")
+    tab.type("Note", "Best in years")
+    delete_session(ann, id)
+    wait(5s)
+    tab.reload()
+    expect tab.has_text(css("main"), "isn't in your logbook")
+    expect tab.has_text(css("main"), "Best in years")
+  })
+}
+
+test "deleting a session leaves no word of its unsaved changes" with test_tabs {
+  play(() => {
+    (ann, point) = (joined("ann"), add_spot(captain(), "The Point"))
+    tab = ann.open_tab("/logbook/{log_session(ann, surf(point))}")
+    tab.type("Note", "Sharky")
+    tab.click("Delete")
+    tab.click("Delete it")
+    expect tab.address() == "/logbook" and not tab.screen().contains("Sharky")
   })
 }

@@ -1,5 +1,6 @@
 // The page. Each screen is a view with an address, in one of the files that's imported here.
 import calls { CallError }
+import drafts
 import site
 import ./layout { Layout }
 import ./account_screen
@@ -13,7 +14,8 @@ import ./people_screen
 import ./reset_screens
 import ./sign_in { Welcome }
 
-const config = site.Config { language: "en-AU" }
+// A session that isn't logged yet is kept on the device, which may be the clubhouse's.
+const config = site.Config { language: "en-AU", erase_unsent_at_sign_out: true }
 
 // This takes a screen's place if there's no such address, or if a query that the screen awaits is
 // refused.
@@ -24,6 +26,7 @@ view ErrorPage(error: CallError) at else in Layout {
   } else {
     <main class="flow narrow">
       <h1>{error.message}</h1>
+      <drafts.UnsavedDrafts/>
       <a href="/">"Back to the club"</a>
     </main>
   }

@@ -1,5 +1,6 @@
 // The screens for logging a session, and for correcting or deleting one.
 import calls
+import drafts
 import editing { Draft }
 import router
 import time { TimeOfDay }
@@ -53,6 +54,7 @@ view LogScreen(
           router.replace("/breaks/{spot_id}")
         }
       >
+        <drafts.Autosave name="session"/>
         <SessionFields details={edit @draft} all_spots={@all_spots}/>
         <footer><button class="primary">"Log session"</button></footer>
       </form>
@@ -99,9 +101,10 @@ view EditScreen(id: Text) at "/logbook/{id}" in Shell {
         router.return_to("/logbook")
       }
     >
+      <drafts.Autosave name="session"/>
       <SessionFields details={edit @draft} all_spots={@all_spots}/>
       <footer>
-        <button type="button" on.click={router.return_to("/logbook")}>"Cancel"</button>
+        <button type="button" on.click={form.reset(); router.return_to("/logbook")}>"Cancel"</button>
         <button class="primary">"Save"</button>
       </footer>
     </form>
