@@ -349,3 +349,13 @@ test "deleting a session leaves no word of its unsaved changes" with test_tabs {
     expect tab.address() == "/logbook" and not tab.screen().contains("Sharky")
   })
 }
+
+test "an arrow key in the tides doesn't change the wind" with test_tabs {
+  play(() => {
+    (ann, point) = (joined("ann"), add_spot(captain(), "The Point"))
+    tab = ann.open_tab("/log")
+    fill_in(tab, point)
+    tab.press_in("High tide", "right")
+    expect tab.is_checked("South-westerly") and tab.is_checked("Low tide")
+  })
+}
