@@ -256,11 +256,16 @@ fn entries(tab: BrowserTab) -> List<Text> {
     + choices().filter(label => tab.is_checked(label))
 }
 
-fn choices() -> List<Text> {
-  Tide.all.map(tide => "{tide.label} tide")
-    + Wind.all.map(wind => Text(wind.label))
-    + List.filled_by(5, i => (i + 1).with_noun("star", "stars"))
+// The labels of the radio buttons.
+fn choice_groups() -> List<List<Text>> {
+  [
+    Tide.all.map(tide => "{tide.label} tide"),
+    Wind.all.map(wind => Text(wind.label)),
+    List.filled_by(5, i => (i + 1).with_noun("star", "stars")),
+  ]
 }
+
+fn choices() -> List<Text> { choice_groups().flat_map(group => group) }
 
 type Interruption = reload | back | closed_tab
 
@@ -357,5 +362,25 @@ test "an arrow key in the tides doesn't change the wind" with test_tabs {
     fill_in(tab, point)
     tab.press_in("High tide", "right")
     expect tab.is_checked("South-westerly") and tab.is_checked("Low tide")
+  })
+}
+
+test "on each screen, the arrow keys go round one group of choices and change no other"
+    with test_tabs {
+  play(() => {
+    (ann, point) = (joined("ann"), add_spot(captain(), "The Point"))
+    id = log_session(ann, surf(point))
+    tab = ann.open_tab(each("/", "/log", "/logbook/{id}"))
+    groups = choice_groups().filter(group => tab.is_visible(group[0]))
+    expect groups.sum(group => group.size) == tab.count(css("input[type=radio]"))
+    for group in groups { tab.click(group[0]) }
+    for group in groups {
+      for i, label in group {
+        tab.press_in(label, "down")
+        expect tab.is_checked(group[(i + 1) % group.size])
+      }
+
+      expect groups.all(it => tab.is_checked(it[0]))
+    }
   })
 }
