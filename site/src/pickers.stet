@@ -1,4 +1,5 @@
-// The controls for a wind, a tide and a rating. Each is a group of radio buttons.
+// The controls for a wind, a tide and a rating. Each is a group of radio buttons, whose
+// shared `name` keeps the arrow keys inside it.
 import editing { Draft }
 import icons { Icon }
 import ../../share/conditions { Rating, Tide, Wind }
@@ -11,7 +12,7 @@ pub view Compass(children: view()) {
 
 pub view WindChoice(wind: Wind, ...input) {
   <label class="choice" style.grid-area={wind.name}>
-    <input type="radio" value={wind.name} aria-label={wind.label} .../>
+    <input type="radio" name="wind" value={wind.name} aria-label={wind.label} .../>
     <WindArrow wind={wind}/>
     {wind.short}
   </label>
@@ -24,7 +25,7 @@ pub view Tides(children: view()) {
 
 pub view TideChoice(tide: Tide, ...input) {
   <label class="choice {tide.name}">
-    <input type="radio" value={tide.name} aria-label="{tide.label} tide" .../>
+    <input type="radio" name="tide" value={tide.name} aria-label="{tide.label} tide" .../>
     {tide.label}
   </label>
 }
@@ -37,6 +38,7 @@ pub view RatingPicker(edit chosen: Draft<Rating>) {
         <label class.lit={stars <= (@chosen.value() else 0)}>
           <input
             type="radio"
+            name="rating"
             value="{stars}"
             aria-label={stars.with_noun("star", "stars")}
             checked={edit @chosen}

@@ -50,22 +50,12 @@ view TodayScreen(
       }
       <Compass>
         for choice in Wind.all {
-          <WindChoice
-            wind={choice}
-            name="wind"
-            checked={@wind == choice}
-            on.change={@wind = choice}
-          />
+          <WindChoice wind={choice} checked={@wind == choice} on.change={@wind = choice}/>
         }
       </Compass>
       <Tides>
         for choice in Tide.all {
-          <TideChoice
-            tide={choice}
-            name="tide"
-            checked={@tide == choice}
-            on.change={@tide = choice}
-          />
+          <TideChoice tide={choice} checked={@tide == choice} on.change={@tide = choice}/>
         }
       </Tides>
     </div>
