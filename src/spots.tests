@@ -44,6 +44,14 @@ test "a name can't be used twice, whatever its capitals or spacing" with scenari
   })
 }
 
+test "a name that's pasted with a no-break space is still the same name" with scenarios {
+  play(() => {
+    cap = captain()
+    _ = add_spot(cap, "The Point")
+    expect add_spot(cap, "The\u{a0}Point") fails e and e.message.contains("already has a break")
+  })
+}
+
 test "a member sees the breaks in the order of their names" with scenarios, test_tabs {
   play(() => {
     (cap, tab) = (captain(), joined("ann").open_tab("/breaks"))
