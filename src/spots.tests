@@ -1,4 +1,6 @@
+import random
 import test_tabs { css }
+import unicode
 import server/scenarios { TestClient, anonymous }
 import ./account { joined, signed_in }
 import ./main { play }
@@ -49,6 +51,50 @@ test "a name that's pasted with a no-break space is still the same name" with sc
     cap = captain()
     _ = add_spot(cap, "The Point")
     expect add_spot(cap, "The\u{a0}Point") fails e and e.message.contains("already has a break")
+  })
+}
+
+// Spaces of each kind, and characters that draw nothing.
+const blanks: List<Text> = [
+  " ", "\t", "\n", "\u{0}", "\u{a0}", "\u{ad}", "\u{2009}", "\u{200b}", "\u{200e}", "\u{202f}",
+  "\u{2028}", "\u{2060}", "\u{3000}", "\u{3164}", "\u{feff}",
+]
+
+// Writes the same name another way.
+fn respell(name: Str, seed: u32) -> Text {
+  var rng = random.new(seed), written = ""
+  for c in name.chars {
+    if rng.below(3) == 0 { written.add(blanks[rng.below(blanks.size)]) }
+    if c != ' ' {
+      written.push_char(if rng.below(2) == 0 { unicode.upper_char(c) } else { c })
+    }
+  }
+
+  written
+}
+
+test "a name is taken however it's written, and a different one is free" (seed: u32)
+    with scenarios {
+  play(() => {
+    cap = captain()
+    _ = add_spot(cap, respell("Café Left", seed +% 1))
+    other = add_spot(cap, respell("Cafe Left", seed))
+    again = respell("Café Left", seed)
+    expect add_spot(cap, again) fails e and e.message.contains("already has a break")
+    expect rename(cap, other, again) fails e and e.message.contains("already has a break")
+  })
+}
+
+test "a name has to have something that shows" with scenarios {
+  play(() => {
+    cap = captain()
+    point = add_spot(cap, "The Point")
+
+    // The rest don't fit the type, so they can't be sent.
+    for blank in blanks.filter_map(it => state.SpotName.of(it)) {
+      expect add_spot(cap, blank) fails e and e.kind is :invalid
+      expect rename(cap, point, blank) fails e and e.kind is :invalid
+    }
   })
 }
 
