@@ -54,6 +54,7 @@ Forecasts:
 - A forecast is the plain average of its sessions' ratings. Of two breaks with the same forecast,
   the one with more sessions behind it comes first, then the one whose swells were closer, and then
   they go by name.
-- No two breaks have the same name, whatever its capitals or spacing.
+- A break can't be given another's name, whatever its capitals, spacing or unseen characters, or a
+  name with nothing to see. Two that already share one stay as they are until a captain renames one.
 - A retired break gets no forecast. Its sessions can still be read under the same rule, and their
   authors can still correct or delete them. A captain can bring it back.

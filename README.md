@@ -42,7 +42,8 @@ Where the proofs stop:
 ## What's checked at run time
 
 - Only a captain can set someone else's name. This is checked at each change.
-- The store refuses a second break with the same name, or a second session with the same author and start.
+- No break is given another's name. This is checked at each change too.
+- The store refuses a second session with the same author and start.
 - The limits on swell, ratings, dates, names and notes are checked as each request is read.
 
 ## What's only tested

@@ -38,8 +38,8 @@ export query list(_: User, db: State) -> List<ListedSpot> { by_name(db) }
 export query to_manage(_: Staff, db: State) -> List<ListedSpot> { by_name(db) }
 
 export mutation add(_: Staff, edit db: State, edit tx: Tx, details: SpotDetails) -> Text {
+  check_new_name(db, details.name)
   id = ids.new_id(edit tx)
-  check_name_is_free(db, id, details.name)
   db.spots.insert(id, Spot { details })
   id
 }
@@ -52,7 +52,10 @@ export mutation update(
 ) -> SpotDetails {
   saved = access.spot(db, id)
   details = change.over(saved.details)
-  check_name_is_free(db, id, details.name)
+  if state.name_key(details.name) != state.name_key(saved.details.name) {
+    check_new_name(db, details.name)
+  }
+
   db.spots.put(id, Spot { ..saved, details })
   details
 }
@@ -64,9 +67,11 @@ export mutation set_retired(_: Staff, edit db: State, seen: Seen<ListedSpot>, is
   db.spots.put(id, Spot { ..saved, is_retired })
 }
 
-fn check_name_is_free(db: State, id: Str, name: Str) {
-  (other_id, other) = db.spots.find(it => it.name, state.name_key(name)) else return
-  if other_id == id { return }
+fn check_new_name(db: State, name: Str) {
+  key = state.name_key(name)
+  if key.is_empty() { fail calls.invalid("Enter a name.", field: "name") }
+  others = db.spots.all_with_key(it => it.name, key).values()
+  other = others.first() else return
   kind = if other.is_retired { "a retired break" } else { "a break" }
   fail calls.invalid("The club already has {kind} called {other.details.name}.", field: "name")
 }

@@ -28,12 +28,20 @@ pub data Spot { details: SpotDetails, is_retired: Bool = false }
 
 pub data SpotIndexes { name: store.Index<Text> }
 
+// `State.rules` keeps names apart. With a unique index, the server wouldn't start if two saved
+// names came to share a key, as they may whenever `name_key` or Unicode changes.
 pub SpotIndexes is store.Indexes<Text, Spot> {
-  fn add_keys(edit self, _id: Text, spot: Spot) { @name.add_unique(name_key(spot.details.name)) }
+  fn add_keys(edit self, _id: Text, spot: Spot) { @name.add(name_key(spot.details.name)) }
 }
 
-// Two names are the same if they differ only in their capitals or spacing.
-pub fn name_key(name: Str) -> Text { unicode.name_key(name).replace(" ", "") }
+// Two names are the same if they differ only in their capitals, or in what draws nothing.
+pub fn name_key(name: Str) -> Text {
+  unicode.name_key(unicode.split_where(name, is_unseen).join(""))
+}
+
+fn is_unseen(c: Char) -> Bool {
+  c.is_space() or unicode.is_default_ignorable(c) or unicode.category(c) is :control
+}
 
 pub type SessionDate = time.Date where it.year >= 1950, "Check the year."
 pub type StartTime = time.TimeOfDay where it.second == 0 and it.ms == 0, "Leave out the seconds."
@@ -119,6 +127,13 @@ pub State is saved_state.Stored {
     spots_stay = spots.all_changes(before.spots, (_, _, spot) => spot is not none)
     kept_spots_stay = tx.keeps_rule("a break is never deleted", spots_stay)
     proved require kept_spots_stay
+
+    names_differ = spots.all_new_values(
+      before.spots,
+      spot => name_key(spot.details.name),
+      key => not key.is_empty() and spots.count_by(it => it.name, key) == 1,
+    )
+    tx.guard_rule("each break is given a name of its own", names_differ)
 
     only_authors = sessions.all_old_rows(before.sessions, stored => stored.owner == tx.user_id)
       and sessions.all_new_values(before.sessions, stored => stored.owner, id => id == tx.user_id)

@@ -43,6 +43,13 @@ test "a break is never deleted" {
   expect not is_allowed("cap", :admin, db => db.spots.remove("point"))
 }
 
+test "each break is given a name of its own" {
+  (id, name) = (each("reef", "new"), each("thepoint", "The\u{a0}Point", "\u{200b}"))
+  expect not is_allowed("cap", :captain, db => db.spots.put(id, spot_called(name)))
+  expect is_allowed("cap", :captain, db => db.spots.put(id, spot_called("North Point")))
+  expect is_allowed("cap", :captain, db => db.spots.put("point", spot_called("thepoint")))
+}
+
 test "only a captain sets the time zone" {
   expect is_allowed("cap", :captain, db => { db.region = :perth })
   expect not is_allowed("ann", db => { db.region = :perth })
@@ -71,9 +78,8 @@ test "a session isn't logged before it starts" {
   )
 }
 
-test "the store itself refuses a repeated start or name, should a mutation forget to look" {
+test "the store itself refuses a repeated start, should a mutation forget to look" {
   db = sample_state()
   expect db.sessions.has_conflict("2", session_by("ann", surf("reef")))
   expect not db.sessions.has_conflict("2", session_by("bo", surf("point")))
-  expect db.spots.has_conflict("new", spot_called("thepoint"))
 }
