@@ -59,3 +59,12 @@ test "a logbook can be searched, filtered, sorted and paged" {
     expect column(ann.open_tab("/logbook?{query}"), 3).join(", ") == swells
   })
 }
+
+test "a search for rocks at Rocky Point finds just the sessions that mention them" {
+  play(() => {
+    (ann, point) = (joined("ann"), add_spot(captain(), "Rocky Point"))
+    _ = log_session(ann, surf(point, note: "Hit a rock"))
+    _ = log_session(ann, surf(point, at: "09:00", note: "Glassy"))
+    expect column(ann.open_tab("/breaks/{point}?search=rock"), 7) == ["Hit a rock"]
+  })
+}
