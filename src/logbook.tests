@@ -68,3 +68,31 @@ test "a search for rocks at Rocky Point finds just the sessions that mention the
     expect column(ann.open_tab("/breaks/{point}?search=rock"), 7) == ["Hit a rock"]
   })
 }
+
+test "a search of either table finds just the rows whose name or note has each word" {
+  play(() => {
+    (sandy, rocky, cap) = (joined("sandy"), joined("rocky"), captain())
+    (bay, point) = (add_spot(cap, "sandy bay"), add_spot(cap, "rocky point"))
+    for i, note in ["sand", "rock", "bay", "glassy"] {
+      for member in [copy sandy, copy rocky] {
+        _ = log_session(member, surf(bay, at: "0{i}:00", note: note))
+        _ = log_session(member, surf(point, at: "0{i}:30", note: note))
+      }
+    }
+
+    address: Text = each("/logbook", "/breaks/{bay}", "/breaks/{point}")
+    tab = sandy.open_tab(address)
+    all_rows = names_and_notes(tab, "sandy")
+    expect all_rows.size == 8
+    for words in ["sand", "rock", "bay", "point", "glassy", "sandy rock", "rocky bay"] {
+      tab.visit("{address}?search={words.replace(" ", "+")}")
+      expect names_and_notes(tab, "sandy")
+        == all_rows.filter(row => words.split(' ').list().all(word => row.contains(word)))
+    }
+  })
+}
+
+fn names_and_notes(tab: BrowserTab, own_name: Str) -> List<Text> {
+  (names, notes) = (column(tab, 2), column(tab, 7))
+  List.filled_by(notes.size, i => "{names[i].replace("You", own_name)} {notes[i]}")
+}
