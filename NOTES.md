@@ -56,5 +56,7 @@ Forecasts:
   they go by name.
 - A break can't be given another's name, whatever its capitals, spacing or unseen characters, or a
   name with nothing to see. Two that already share one stay as they are until a captain renames one.
+- A table's search looks in the notes, and in the names that it lists: the breaks' in my logbook, and
+  the surfers' at a break. There my own sessions go by my name, though they say "You".
 - A retired break gets no forecast. Its sessions can still be read under the same rule, and their
   authors can still correct or delete them. A captain can bring it back.

@@ -28,6 +28,9 @@ pub data ShownSession {
 
 pub ShownSession is fields.Fields
 
+// A member's logbook says where each session was, and a break's table says whose it was.
+pub type Subject = spot | author
+
 // Whether it has the session's own details, with the names of its break and its author.
 pub spec fn ShownSession.shows(self, session: Session, db: State, member_id: Str) -> Bool {
   details = session.details
@@ -73,7 +76,7 @@ export query mine(user: User, db: State, query: Query) -> ServerPage<ShownSessio
       and session.author_id == user.id
   }
 
-  page_of(db, user, access.own_sessions(db, user), query)
+  page_of(db, user, access.own_sessions(db, user), query, :spot)
 }
 
 export query at_spot(
@@ -86,7 +89,7 @@ export query at_spot(
   claim succeeds
     and every row in result.rows { row.spot_id == spot_id and row.may_go_to(user, db, now) }
 
-  page_of(db, user, access.sessions_at(db, user, spot_id, now), query)
+  page_of(db, user, access.sessions_at(db, user, spot_id, now), query, :author)
 }
 
 const latest_count = 6
@@ -112,7 +115,13 @@ export query my_totals(user: User, db: State) -> Totals {
   }
 }
 
-fn page_of(db: State, user: User, sessions: [Session], query: Query) -> ServerPage<ShownSession> {
+fn page_of(
+  db: State,
+  user: User,
+  sessions: [Session],
+  query: Query,
+  subject: Subject,
+) -> ServerPage<ShownSession> {
   claim every row in result.rows {
     any session in sessions { row.shows(session, db, user.id) }
   }
@@ -122,9 +131,10 @@ fn page_of(db: State, user: User, sessions: [Session], query: Query) -> ServerPa
 
   var rows = sessions.map(session => shown(db, user, session))
   rows.retain(row => {
+    name = if subject is :spot { row.spot_name } else { row.author }
     (winds.is_empty() or winds.has(row.conditions.wind.name))
       and (tides.is_empty() or tides.has(row.conditions.tide.name))
-      and words.all(word => text_search.contains("{row.spot_name} {row.author} {row.note}", word))
+      and words.all(word => text_search.contains("{name} {row.note}", word))
   })
 
   rows.sort_by(row => (row.date, row.time))

@@ -3,12 +3,9 @@ import icons { Icon }
 import locale
 import extra/data_table { DataTable, FilterOption, Query, ServerPage }
 import ../../share/conditions { Tide, Wind }
-import ../../src/logbook { ShownSession }
+import ../../src/logbook { ShownSession, Subject }
 import ./marks { Stars, WindArrow }
 import ./wording
-
-// A member's logbook says where each session was, and a break's table says whose it was.
-pub type Subject = spot | author
 
 pub view SessionTable(
   found: ServerPage<ShownSession>,
