@@ -1,5 +1,5 @@
 import test_tabs
-import server/scenarios
+import server/scenarios { wait }
 import ./account { joined }
 import ./main { play }
 import ./spots { captain }
@@ -15,5 +15,14 @@ test "a captain moves the club's clock to Perth, and a member can't" with scenar
     tab.type("The club is in", "perth")
     tab.click("Set time zone")
     expect ann.send(Server.club.clock()).time.hour == 17
+  })
+}
+
+test "the club's clock doesn't tell the moment that it was read" with scenarios {
+  play(() => {
+    ann = joined("ann")
+    first = ann.send(Server.club.clock())
+    wait(1s)
+    expect ann.send(Server.club.clock()) == first
   })
 }
