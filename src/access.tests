@@ -1,6 +1,7 @@
 import calls { Edit, Seen }
+import test_tabs
 import server/access_test { Customer }
-import server/scenarios { Reply, TestClient, anonymous }
+import server/scenarios { Reply, TestClient, anonymous, wait }
 import server/two_worlds
 import ../share/conditions { Conditions, Metres, Swell, Tide, Wind }
 import ./account { joined, signed_in }
@@ -164,6 +165,43 @@ test "hidden sessions make no difference to the forecast for any conditions at a
 
     after = forecasts_for(club.bo, every_swell)
     for i, outlook in after { expect outlook == before[i] }
+  })
+}
+
+// A screen's queries run again after each save, so one whose answer went by the time would tell
+// when that was.
+test "no open screen is sent anything as hidden sessions are logged, changed and deleted"
+    with scenarios, test_tabs {
+  play(() => {
+    club = new_club()
+    own = club.bo.send(Server.logbook.latest()).first_where(it => it.is_mine) else never
+    tab = club.bo.open_tab(
+      each(
+        "/",
+        "/?swell=1.5&wind=west&tide=mid",
+        "/breaks",
+        "/breaks/{club.point}",
+        "/breaks/{club.bombie}",
+        "/log",
+        "/logbook",
+        "/logbook/{own.id}",
+        "/account",
+      )
+    )
+
+    wait(5s)
+    before = tab.received_text()
+    id = log_session(club.ann, surf(club.point))
+    wait(3s)
+    change_session(club.ann, id, surf(club.bombie))
+    wait(3s)
+    delete_session(club.ann, id)
+    wait(3s)
+    expect tab.received_text() == before
+
+    _ = club.bo.send(Server.account.rename(Edit.of("bo", "Bo")))
+    wait(3s)
+    expect tab.received_text() != before
   })
 }
 
