@@ -1,4 +1,5 @@
 import test_tabs
+import time
 import server/scenarios { wait }
 import ./account { joined }
 import ./main { play }
@@ -24,5 +25,7 @@ test "the club's clock doesn't tell the moment that it was read" with scenarios 
     first = ann.send(Server.club.clock())
     wait(1s)
     expect ann.send(Server.club.clock()) == first
+    wait(29m)
+    expect ann.send(Server.club.clock()).time == time.TimeOfDay.parse("20:15")
   })
 }

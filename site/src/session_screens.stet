@@ -3,7 +3,6 @@ import calls
 import drafts
 import editing { Draft }
 import router
-import time { TimeOfDay }
 import widgets/dialog
 import widgets/toasts
 import ../../share/conditions { Swell, Tide, Wind }
@@ -25,7 +24,7 @@ view LogScreen(
   live in_use = @all_spots.filter(it => not it.is_retired)
   var draft = Draft<SessionDetails>.blank().preset((edit new) => {
     new.date.set(@now.date)
-    new.time.set(last_quarter_hour(@now.time))
+    new.time.set(@now.time)
     if @in_use.any(it => it.id == spot) { new.spot_id.set(spot) }
     if swell is some(given) { new.conditions.swell.set(given) }
     if wind is some(given) { new.conditions.wind.set(given) }
@@ -60,10 +59,6 @@ view LogScreen(
       </form>
     }
   </div>
-}
-
-fn last_quarter_hour(now: TimeOfDay) -> TimeOfDay {
-  TimeOfDay { hour: now.hour, minute: now.minute / 15 * 15, second: 0, ms: 0 }
 }
 
 view EditScreen(id: Text) at "/logbook/{id}" in Shell {
@@ -104,7 +99,15 @@ view EditScreen(id: Text) at "/logbook/{id}" in Shell {
       <drafts.Autosave name="session"/>
       <SessionFields details={edit @draft} all_spots={@all_spots}/>
       <footer>
-        <button type="button" on.click={form.reset(); router.return_to("/logbook")}>"Cancel"</button>
+        <button
+          type="button"
+          on.click={
+            form.reset()
+            router.return_to("/logbook")
+          }
+        >
+          "Cancel"
+        </button>
         <button class="primary">"Save"</button>
       </footer>
     </form>
