@@ -166,3 +166,14 @@ test "the first screen has the latest sessions that a member may see, and offers
     expect joined("cy").open_tab("/").has_text(css("main"), "begin with your first session")
   })
 }
+
+test "a lapsed member isn't told that nobody has surfed their break in today's wind"
+    with test_tabs {
+  play(() => {
+    (ann, bo, point) = (joined("ann"), joined("bo"), add_spot(captain(), "The Point"))
+    _ = log_session(ann, surf(point, date: "2025-01-01", wind: :east))
+    _ = log_session(bo, surf(point))
+    tab = ann.open_tab("/?swell=1.5&wind=west&tide=mid")
+    expect not tab.has_text(css(".empty"), "Be the first")
+  })
+}
