@@ -177,3 +177,19 @@ test "a lapsed member isn't told that nobody has surfed their break in today's w
     expect not tab.has_text(css(".empty"), "Be the first")
   })
 }
+
+test "with no match, the page speaks for the whole club just if all my breaks are open"
+    with test_tabs {
+  play(() => {
+    (ann, cap) = (joined("ann"), captain())
+    are_open = [each(true, false), each(true, false)]
+    for i, is_open in are_open {
+      date = if is_open { "2027-01-01" } else { "2025-01-01" }
+      _ = log_session(ann, surf(add_spot(cap, "Break {i}"), date: date, at: "0{i}:00", wind: :east))
+    }
+
+    tab = ann.open_tab("/?swell=1.5&wind=west&tide=mid")
+    expect tab.has_text(css(".empty"), "Be the first") == not are_open.has(false)
+    expect tab.has_text(css(".empty"), "your year has run out") == are_open.has(false)
+  })
+}
