@@ -19,6 +19,8 @@ pub view OutlookView(outlook: Outlook) {
     <p class="empty">
       if outlook.unmatched.is_empty() {
         "Your forecasts begin with your first session. Log one at each break that you surf."
+      } else if outlook.unmatched.any(place => place.is_lapsed) {
+        "No session that you can see has this wind and tide. Where your year has run out, log a new one to see the club's."
       } else {
         "None of your breaks has a session with this wind and tide yet. Be the first to log one."
       }
