@@ -193,3 +193,12 @@ test "with no match, the page speaks for the whole club just if all my breaks ar
     expect tab.has_text(css(".empty"), "your year has run out") == are_open.has(false)
   })
 }
+
+test "a break with a long name doesn't push the first screen off a phone" with test_tabs {
+  play(() => {
+    _ = add_spot(captain(), "Second Reef, out past the old lighthouse at the north end")
+    tab = joined("ann").open_tab("/?swell=1.5&wind=west&tide=mid")
+    tab.resize(390, 800)
+    expect tab.count(css(".locked a")) == 1 and not tab.overflows_horizontally(css("html"))
+  })
+}
