@@ -5,6 +5,7 @@ import server/scenarios { TestClient, anonymous }
 import ./account { joined, signed_in }
 import ./main { play }
 import ./people { invited }
+import ./sessions { log_session, surf }
 
 pub fn captain() -> TestClient { invited("cap", :captain).0 }
 
@@ -162,5 +163,47 @@ test "one captain doesn't undo another's change from an old screen" with scenari
     expect cap.send(Server.spots.update(point, late_edit)) fails e and e.code == "changed_elsewhere"
     expect cap.send(Server.spots.set_retired(Seen.of(seen), true)) fails e
       and e.code == "changed_elsewhere"
+  })
+}
+
+test "every screen fits a phone, with the longest names and notes and no spaces in them"
+    with scenarios, test_tabs {
+  set_time_limit(2m)
+  play(() => {
+    (cap, ann) = (captain(), joined("ann"))
+    _ = ann.send(Server.account.rename(Edit.of("ann", "W".repeat(100))))
+    ids = ["A", "B", "C", "D"].map(letter => cap.send(Server.spots.add(SpotDetails {
+      name: letter.repeat(60),
+      description: "W".repeat(300),
+    })))
+
+    // The captain has a forecast at A, has lapsed at B and never surfed C, and D is retired.
+    note = "W".repeat(500)
+    _ = log_session(ann, surf(ids[0], note: note))
+    own = log_session(cap, surf(ids[0], note: note))
+    _ = log_session(cap, surf(ids[1], date: "2020-01-01", wind: :east))
+    retire(cap, ids[3])
+
+    tab = cap.open_tab("/")
+    tab.resize(390, 800)
+    var too_wide = List<Text>()
+    for address in [
+      "/",
+      "/?swell=1.5&wind=west&tide=mid",
+      "/breaks",
+      "/breaks/{ids[0]}",
+      "/breaks/{ids[1]}",
+      "/log",
+      "/logbook",
+      "/logbook/{own}",
+      "/club",
+      "/people",
+      "/account",
+    ] {
+      tab.visit(address)
+      if tab.overflows_horizontally(css("html")) { too_wide.push(address) }
+    }
+
+    expect too_wide == []
   })
 }
