@@ -5,5 +5,5 @@ li + li { border-top: 1px solid var(--border) }
 li > :is(small, p, button) { grid-column: 1 / -1; justify-self: start; margin: 0; overflow-wrap: anywhere }
 li > button { margin-top: .35rem }
 
-li a { color: inherit; font-weight: 600; text-decoration: none }
+li a { color: inherit; font-weight: 600; text-decoration: none; overflow-wrap: anywhere }
 li a:hover { text-decoration: underline }

@@ -37,12 +37,13 @@ h2 { font-size: 1.35rem }
 }
 .swell { display: grid }
 .swell small, .note { color: var(--muted-foreground) }
-.note { overflow-wrap: anywhere }
+.story { overflow-wrap: anywhere }
 
 .forecast > footer { display: flex; flex-wrap: wrap; justify-content: start; align-items: center; gap: .4rem; margin: 0; padding: .65rem 1.1rem }
 .forecast > footer a { margin-inline-start: auto }
 
 .aside-title { margin-block: .5rem; color: var(--muted-foreground); font: inherit; font-weight: 500 }
+.row .button { max-width: 100%; height: auto; white-space: normal; overflow-wrap: anywhere }
 
 /* On a phone, who it was and what they said go under the swell and the stars. */
 @media (max-width: 34rem) {
