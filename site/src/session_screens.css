@@ -4,3 +4,6 @@
 @media (max-width: 34rem) {
   .wraps { grid-template-columns: 1fr }
 }
+
+/* The buttons that offer an earlier draft. */
+form > :global(:not(footer) button + button) { margin-inline-start: .5rem }
