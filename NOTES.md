@@ -4,7 +4,16 @@
 The brief is silent on these. Each says what the app does today.
 
 - **Should a session have to be vouched for?** The app takes a member's word. Someone could make a
-  session up, read the break's ratings, and delete it. Their name is on it while it's there.
+  session up, read the break's ratings, and delete it. Or they could move one session from break to
+  break, and read them all. Their name is on it while it's there, and then the app shows no sign.
+  It could instead fix a session's break and date after a day, or show captains what was changed.
+- **May a new date reopen a retired break?** Yes. It takes no new sessions, but a lapsed member can
+  change an old one there to yesterday, even if it was retired by then.
+- **May a member go by any name?** Yes: another member's, one that draws nothing, or "You", which
+  makes their sessions look like the reader's own. Only a captain's list of members has the email
+  address beside it, and no screen lets a captain change it. Names could instead have to differ.
+- **Should there be a limit on a member's sessions?** There's none, so one with a script could slow
+  the club's screens or fill its server. With 20,000 at one break, a query takes 20 to 60 ms.
 - **Does a member whose year has run out still get a forecast there?** Yes, since they've
   contributed, but from their own sessions alone, and it says so.
 - **What if fewer than three sessions match?** The forecast uses the one or two that there are, and

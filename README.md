@@ -18,7 +18,7 @@ Who sees what:
 - At a break, a member's queries are given all of their own sessions, and the others' just if one of their own there is from the past year. Each comes once and as it was saved, and none is from another break. The list that their logbook starts from has all of their own sessions, and nobody else's.
 - Every session in a forecast, a table or the latest sessions is one that the member may see, with its own details and author. Which of those a table or the latest sessions show, and in what order, is only tested.
 - Logging, changing, moving or deleting sessions that are hidden from a member makes no difference to what they're given at any break, or to the ratings, table and refusals on a break's page. For the other screens' replies, that's only tested.
-- A member is told that a break is locked just if they've no session there, and that it's open just if they've one from the past year. The "open through" date is the last day that their sessions so far keep it open, and "last surfed" is their latest. That those two dates reach the reply is only tested.
+- A member is told that a break is locked just if they've no session there, and that it's open just if they've one from the past year. The "open through" date is the last day that their sessions so far keep it open, and "last surfed" is their latest. That those two dates reach the reply, and that the list of breaks leaves none out, are only tested.
 - A session is from the past year until the day before its anniversary, which is 365 or 366 days.
 
 The forecasts that a member is sent:
@@ -28,8 +28,8 @@ The forecasts that a member is sent:
 - No break is above one with a higher average. In a tie, the one with more sessions comes first, and then the one with closer swells. That the rest go by name is only tested.
 
 Who changes what:
-- No mutation lets anyone but its author log, change or delete a session, adds one to a retired or missing break, or dates one later than the club's clock.
-- Logging, correcting or deleting a session touches no other. Logging saves just what was sent, and a correction keeps the time that it was logged. Neither gives a session the start of another of its author's.
+- No mutation lets anyone but its author log, change or delete a session, adds one to a retired or missing break, or dates one later than the club's clock. A new time zone can still put the clock behind a session.
+- Logging, correcting or deleting a session touches no other. Logging saves just what was sent, and a correction keeps the time that it was logged. That a correction saves what was sent is only tested. Neither gives a session the start of another of its author's.
 - No mutation deletes a break, or lets anyone but a captain or an admin change the breaks or the time zone.
 
 Where the proofs stop:
@@ -50,11 +50,12 @@ Where the proofs stop:
 
 `stet test --scripts` covers the rest.
 
-- That no reply gives away a hidden session, not even by a count. Tests play the same scene with and without one being logged, changed, moved or deleted, or moved between a locked break and an open one, and compare the replies. They ask for forecasts with every wind and tide. Another compares a member's forecasts for all 5,427 conditions, before and after someone logs hidden sessions. None compares how long a reply takes.
+- That no reply gives away a hidden session, not even by a count. Tests play the same scene with and without one being logged, changed, moved or deleted, or moved between a locked break and an open one, and compare the replies. They ask for forecasts with every wind and tide. Another compares a member's forecasts for all 5,427 conditions, before and after someone logs hidden sessions. Another checks that an open screen is sent nothing as hidden sessions change. None compares how long a reply takes, and a member who timed replies might tell that someone had just saved something.
 - Three members' forecasts, logbooks and standings, against a plain list, after each step of random histories. Those have changes, refusals, lapses, retired breaks and crashes.
 - The built server's forecasts for four members, against a plain version, over 20,000 sessions. That meets open, lapsed, locked and retired breaks, changed and deleted sessions, and forecasts from one, two and three.
 - The figures, tables, bars and dates on each screen, against answers that were worked out by hand.
-- Signing in, roles, duplicate names, old screens, lost replies, races and crashes.
+- That a session's form lasts through a reload, Back or a closed tab, that its choices work from the keyboard, and that each of a member's screens fits a phone.
+- Searches, signing in, roles, duplicate names, old screens, lost replies, races and crashes.
 
 ## Where things are
 
