@@ -13,7 +13,7 @@ The brief is silent on these. Each says what the app does today.
   makes their sessions look like the reader's own. Only a captain's list of members has the email
   address beside it, and no screen lets a captain change it. Names could instead have to differ.
 - **Should there be a limit on a member's sessions?** There's none, so one with a script could slow
-  the club's screens or fill its server. With 20,000 at one break, a query takes 20 to 60 ms.
+  the club's screens or fill its server. With 20,000 at one break, a query takes 20 to 70 ms.
 - **Does a member whose year has run out still get a forecast there?** Yes, since they've
   contributed, but from their own sessions alone, and it says so.
 - **What if fewer than three sessions match?** The forecast uses the one or two that there are, and
