@@ -12,19 +12,6 @@ The brief is silent on these. Each says what the app does today.
 - **May a member go by any name?** Yes: another member's, one that draws nothing, or "You", which
   makes their sessions look like the reader's own. Only a captain's list of members has the email
   address beside it, and no screen lets a captain change it. Names could instead have to differ.
-- **Should there be a limit on a member's sessions?** There's none, so one with a script could slow
-  the club's screens or fill its server. With 20,000 at one break, a query takes 20 to 70 ms.
-- **Does a member whose year has run out still get a forecast there?** Yes, since they've
-  contributed, but from their own sessions alone, and it says so.
-- **What if fewer than three sessions match?** The forecast uses the one or two that there are, and
-  says so. With none, the break isn't ranked. Wind and tide are never stretched to find more.
-- **What if the closest swell isn't close?** It's still used. The forecast warns when one of its
-  sessions is a metre or more from today's swell.
-- **Who is a member?** Whoever a captain or an admin has invited. If anyone could join, a stranger
-  could read the club's ratings by making up a session.
-- **What if a new time zone puts a session in the future?** Moving the club west just after midnight
-  takes its date back a day. A session on the later date then opens nothing until that date comes
-  again, within three hours. If it's the member's only recent one there, they're shown as lapsed.
 
 ## Rules that must always hold
 Who sees what:
@@ -69,3 +56,16 @@ Forecasts:
   the surfers' at a break. There my own sessions go by my name, though they say "You".
 - A retired break gets no forecast. Its sessions can still be read under the same rule, and their
   authors can still correct or delete them. A captain can bring it back.
+
+The owner has settled these:
+- There's no limit on a member's sessions.
+- A member whose year has run out at a break still gets a forecast there, from their own sessions
+  alone, and it says so.
+- If only one or two sessions match, the forecast uses those, and says so. With none, the break
+  isn't ranked. Wind and tide are never stretched to find more.
+- The closest swell is used even if it isn't close. The forecast warns when one of its sessions is a
+  metre or more from today's swell.
+- A member is whoever a captain or an admin has invited.
+- Moving the club west just after midnight takes its date back a day. A session on the later date
+  then opens nothing until that date comes again, within three hours. If it's the member's only
+  recent one there, they're shown as lapsed.
