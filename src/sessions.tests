@@ -103,6 +103,20 @@ test "a retired break takes no new sessions, but its old ones can be corrected" 
   })
 }
 
+test "a new date doesn't reopen a retired break" {
+  play(() => {
+    (ann, cap) = (joined("ann"), captain())
+    reef = add_spot(cap, "Reef")
+    details = surf(reef, date: "2024-10-31")
+    id = log_session(ann, details)
+    retire(cap, reef)
+    expect change_session(ann, id, surf(reef, date: each("2027-02-28", "2024-11-01"))) fails e
+      and e.message.contains("retired")
+    expect ann.send(Server.sessions.own(id)).details == details
+    expect ann.send(Server.reports.report(reef)).summary.standing is :lapsed(_)
+  })
+}
+
 test "a surf that's logged from three devices at once is saved once" {
   play(() => {
     simulate(only: [], () => {
