@@ -54,6 +54,17 @@ export mutation update(
     start_is_free(old db, tx.user_id, id, result)
   }
 
+  // From the day of that session on, a retired break is only open when it would have been anyway.
+  claim if succeeds and access.saved_session(old db, id) is some(was) {
+    every spot_id: Text, later: Moment {
+      if db.spots.row(spot_id)?.is_retired == true
+          and club_time.at(db.region, later).date >= was.details.date
+          and access.has_surfed_lately(db, tx.user_id, spot_id, later) {
+        access.has_surfed_lately(old db, tx.user_id, spot_id, later)
+      }
+    }
+  }
+
   saved = access.own_entry(db, tx.user_id, id)
   details = change.over(saved.details)
   if details.spot_id != saved.details.spot_id { check_spot_is_open(db, details.spot_id) }

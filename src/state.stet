@@ -150,6 +150,16 @@ pub State is saved_state.Stored {
       tx.keeps_rule("a session is only added to a break that's in use", at_open_spots)
     proved require kept_open_spots
 
+    no_later_if_retired = sessions.all_changes(before.sessions, (_, old_row, new_row) => {
+      saved = details_in(new_row) else return true
+      spots.get(saved.spot_id)?.is_retired != true
+        or (details_in(old_row) is some(was) and saved.date <= was.date)
+    })
+
+    kept_no_later =
+      tx.keeps_rule("a session at a retired break isn't given a later date", no_later_if_retired)
+    proved require kept_no_later
+
     have_started = sessions.all_new_values(
       before.sessions,
       stored => stored.read(private_rows.read_as(stored.owner))?.details.start(),
@@ -161,4 +171,9 @@ pub State is saved_state.Stored {
     kept_started = tx.keeps_rule("a session isn't logged before it starts", have_started)
     proved require kept_started
   }
+}
+
+fn details_in(row: Private<LogEntry>?) -> SessionDetails? {
+  stored = try row
+  stored.read(private_rows.read_as(stored.owner))?.details
 }

@@ -14,6 +14,7 @@ fn sample_state() -> State {
   sample.spots.insert("point", spot_called("The Point"))
   sample.spots.insert("reef", Spot { ..spot_called("The Reef"), is_retired: true })
   sample.sessions.insert("1", session_by("ann", surf("point")))
+  sample.sessions.insert("old", session_by("ann", surf("reef", date: "2024-10-31")))
   sample
 }
 
@@ -67,6 +68,13 @@ test "only its author logs, changes or deletes a session" {
 test "a session is only added to a break that's in use" {
   session = session_by("ann", surf(each("reef", "nowhere"), at: "09:00"))
   expect not is_allowed("ann", db => db.sessions.put(each("1", "2"), session))
+}
+
+test "a session at a retired break isn't given a later date" {
+  later = session_by("ann", surf("reef", date: "2024-11-01"))
+  expect not is_allowed("ann", db => db.sessions.put("old", later))
+  no_later = session_by("ann", surf("reef", date: each("2024-10-30", "2024-10-31"), at: "09:00"))
+  expect is_allowed("ann", db => db.sessions.put("old", no_later))
 }
 
 test "a session isn't logged before it starts" {
