@@ -7,8 +7,6 @@ The brief is silent on these. Each says what the app does today.
   session up, read the break's ratings, and delete it. Or they could move one session from break to
   break, and read them all. Their name is on it while it's there, and then the app shows no sign.
   It could instead fix a session's break and date after a day, or show captains what was changed.
-- **May a new date reopen a retired break?** Yes. It takes no new sessions, but a lapsed member can
-  change an old one there to yesterday, even if it was retired by then.
 - **May a member go by any name?** Yes: another member's, one that draws nothing, or "You", which
   makes their sessions look like the reader's own. Only a captain's list of members has the email
   address beside it, and no screen lets a captain change it. Names could instead have to differ.
@@ -26,6 +24,7 @@ Who does what:
 - Only a captain or an admin adds, edits or retires a break, or sets the club's time zone.
 - A break is never deleted, so nobody loses their sessions there.
 - Nobody logs a session that hasn't started yet, or adds one to a retired break.
+- Nothing that I do at a retired break keeps it open to me for longer.
 - I can't have two sessions that start at the same time, so the same surf isn't counted twice.
 
 Forecasts:
@@ -55,7 +54,8 @@ Forecasts:
 - A table's search looks in the notes, and in the names that it lists: the breaks' in my logbook, and
   the surfers' at a break. There my own sessions go by my name, though they say "You".
 - A retired break gets no forecast. Its sessions can still be read under the same rule, and their
-  authors can still correct or delete them. A captain can bring it back.
+  authors can still delete or correct them, but not to a later date there. A captain can bring it
+  back.
 
 The owner has settled these:
 - There's no limit on a member's sessions.

@@ -29,6 +29,7 @@ The forecasts that a member is sent:
 
 Who changes what:
 - No mutation lets anyone but its author log, change or delete a session, adds one to a retired or missing break, or dates one later than the club's clock. A new time zone can still put the clock behind a session.
+- No mutation gives a session at a retired break a later date. From that session's day on, a correction leaves a retired break open only when it would have been anyway.
 - Logging, correcting or deleting a session touches no other. Logging saves just what was sent, and a correction keeps the time that it was logged. That a correction saves what was sent is only tested. Neither gives a session the start of another of its author's.
 - No mutation deletes a break, or lets anyone but a captain or an admin change the breaks or the time zone.
 

@@ -112,8 +112,12 @@ fn PlainClub.accepts(self, name: Str, details: SessionDetails, saved: PlainSessi
       and it.details.time == details.time
   })
 
+  stays_and_is_no_later = saved is some(was)
+    and was.details.spot_id == details.spot_id
+    and details.date <= was.details.date
+
   (saved is none or saved?.author == name)
-    and (saved?.details.spot_id == details.spot_id or not @spot(details.spot_id).is_retired)
+    and (stays_and_is_no_later or not @spot(details.spot_id).is_retired)
     and details.date <= @today
     and not is_repeat
 }

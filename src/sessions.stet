@@ -68,6 +68,7 @@ export mutation update(
   saved = access.own_entry(db, tx.user_id, id)
   details = change.over(saved.details)
   if details.spot_id != saved.details.spot_id { check_spot_is_open(db, details.spot_id) }
+  if details.date > saved.details.date { check_date_may_be_later(db, details.spot_id) }
   if details.start() != saved.details.start() { check_start(db, tx, id, details) }
   db.sessions.put(id, Private(tx.user_id, LogEntry { ..saved, details }))
   details
@@ -102,6 +103,17 @@ fn check_spot_is_open(db: State, spot_id: Str) {
     fail calls.invalid(
       "{spot.details.name} has been retired, so it takes no new sessions.",
       field: "spot_id",
+    )
+  }
+}
+
+// A later date would keep the break open for longer, just as a new session would.
+fn check_date_may_be_later(db: State, spot_id: Str) {
+  spot = access.spot(db, spot_id)
+  if spot.is_retired {
+    fail calls.invalid(
+      "{spot.details.name} has been retired, so a session there can't be given a later date.",
+      field: "date",
     )
   }
 }

@@ -6,7 +6,7 @@ import server/scenarios { TestClient, anonymous, kill, start, wait }
 import ../share/conditions { Conditions, Rating, Swell, Tide, Wind }
 import ./account { joined, sign_in_by_form }
 import ./main { play }
-import ./spots { add_spot, captain, retire }
+import ./spots { add_spot, captain, find_spot, retire }
 import ./reports
 
 // A scene starts just after 8 pm on 1 March 2027, by the club's clock.
@@ -117,6 +117,30 @@ test "a new date doesn't reopen a retired break" {
   })
 }
 
+type Correction = earlier | later_that_day | new_rating | moved | brought_back
+
+test "every other correction at a retired break is accepted" {
+  play(() => {
+    (ann, cap) = (joined("ann"), captain())
+    (reef, cove) = (add_spot(cap, "Reef"), add_spot(cap, "Cove"))
+    id = log_session(ann, surf(reef, date: "2024-10-31"))
+    retire(cap, reef)
+    details = match each(Correction.all) {
+      :earlier => surf(reef, date: "2024-10-30")
+      :later_that_day => surf(reef, date: "2024-10-31", at: "09:00")
+      :new_rating => surf(reef, date: "2024-10-31", rating: 1)
+      :moved => surf(cove, date: "2027-02-28")
+      :brought_back => {
+        cap.send(Server.spots.set_retired(Seen.of(find_spot(cap, reef)), false))
+        surf(reef, date: "2027-02-28")
+      }
+    }
+
+    change_session(ann, id, details)
+    expect ann.send(Server.sessions.own(id)).details == details
+  })
+}
+
 test "a surf that's logged from three devices at once is saved once" {
   play(() => {
     simulate(only: [], () => {
@@ -218,6 +242,21 @@ test "a member is told if the break was retired while their form was on its way"
     retire(cap, point)
     wait(10s)
     expect tab.has_text(css("body"), "The Point has been retired") and sessions_seen_by(ann) == 0
+  })
+}
+
+test "a later date at a retired break is explained beside the date" with test_tabs {
+  play(() => {
+    (ann, cap) = (joined("ann"), captain())
+    reef = add_spot(cap, "Reef")
+    id = log_session(ann, surf(reef, date: "2024-10-31"))
+    retire(cap, reef)
+    tab = ann.open_tab("/logbook/{id}")
+    tab.type("Date", "2027-02-28")
+    tab.click("Save")
+    expect tab.texts(css(".field-error"))
+      == ["Reef has been retired, so a session there can't be given a later date."]
+    expect tab.attribute("Date", "aria-invalid") == "true"
   })
 }
 

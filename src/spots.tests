@@ -14,7 +14,7 @@ pub fn add_spot(client: TestClient, name: Str) -> Text {
   client.send(Server.spots.add(SpotDetails { name }))
 }
 
-fn find_spot(client: TestClient, id: Str) -> ListedSpot {
+pub fn find_spot(client: TestClient, id: Str) -> ListedSpot {
   client.send(Server.spots.list()).first_where(spot => spot.id == id) else panic("not listed")
 }
 
