@@ -1,0 +1,66 @@
+// Nobody passes as someone else, whether by a rename or by an invitation.
+import calls { Edit }
+import server/scenarios { TestClient, checkpoint, wait }
+import ./account { joined, mailed_code, signed_in }
+import ./main { play }
+import ./people { id_of, invited }
+import ./spots { captain }
+
+with scenarios
+
+pub fn rename(member: TestClient, name: Str) {
+  _ = member.send(Server.account.rename(Edit.of(member.send(Server.account.my_name()), name)))
+}
+
+// Invites `mailbox`@example.com.
+fn invite(staff: TestClient, mailbox: Str, name: Str) {
+  staff.send(Server.people.invite(name, "{mailbox}@example.com", :member))
+}
+
+const is_taken = "Someone in the club already has that name. Try adding a surname or an initial."
+
+test "a member can't become You, another member or a blank" {
+  play(() => {
+    (_, bo) = (joined("Ann"), joined("Bo"))
+    for name in ["You", " y o u ", "\u{3164}", "\u{ad}"] {
+      expect rename(bo, name) fails e and e.kind is :invalid
+    }
+
+    expect rename(bo, "ANN") fails e and e.message == is_taken
+    expect bo.send(Server.account.my_name()) == "Bo"
+    for name in ["BO", "Ann B", "Young"] {
+      rename(bo, name)
+      expect bo.send(Server.account.my_name()) == name
+    }
+  })
+}
+
+test "an invitation under a taken name sends no mail and adds nobody, even once its owner has left" {
+  play(() => {
+    ((_, ann_id), cap) = (invited("Ann"), captain())
+    if each(false, true) { cap.send(Server.people.set_disabled(ann_id, true)) }
+    (everyone, since) = (cap.send(Server.people.list()), checkpoint())
+    expect invite(cap, "new", "ann") fails e and e.message == is_taken
+    for name in ["You", "\u{3164}"] {
+      expect invite(cap, "new", name) fails e and e.kind is :invalid
+    }
+
+    wait(1m)
+    expect since.outgoing_calls("MAIL").is_empty() and cap.send(Server.people.list()) == everyone
+  })
+}
+
+test "an invitation can be sent again, and holds its name until it's withdrawn" {
+  play(() => {
+    (bo, cap) = (joined("Bo"), captain())
+    for _ in 0..2 {
+      since = checkpoint()
+      invite(cap, "new", "Cy")
+      _ = mailed_code("new", since)
+    }
+
+    expect rename(bo, "Cy") fails e and e.message == is_taken
+    cap.send(Server.people.withdraw(id_of(cap, "new")))
+    rename(bo, "Cy")
+  })
+}
