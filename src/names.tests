@@ -1,10 +1,12 @@
 // Nobody passes as someone else, whether by a rename or by an invitation.
 import calls { Edit }
+import random
+import tasks
 import server/scenarios { TestClient, checkpoint, wait }
 import ./account { joined, mailed_code, signed_in }
 import ./main { play }
 import ./people { id_of, invited }
-import ./spots { captain }
+import ./spots { captain, respell }
 
 with scenarios
 
@@ -62,5 +64,54 @@ test "an invitation can be sent again, and holds its name until it's withdrawn" 
     expect rename(bo, "Cy") fails e and e.message == is_taken
     cap.send(Server.people.withdraw(id_of(cap, "new")))
     rename(bo, "Cy")
+  })
+}
+
+test "of several who ask for a name at once, one gets it" {
+  play(() => {
+    simulate(only: [], () => {
+      (ann, bo, cap) = (joined("Ann"), joined("Bo"), captain())
+      replies = tasks.map_index(3, i => match i {
+        0 => ann.post_call(Server.account.rename(Edit.of("Ann", "Kim")))
+        1 => bo.post_call(Server.account.rename(Edit.of("Bo", "KIM")))
+        else => cap.post_call(Server.people.invite("kim", "new@example.com", :member))
+      })
+
+      expect replies.count(reply => reply.status() == 200) == 1
+      expect replies.count(reply => reply.contains(is_taken)) == 2
+    })
+  })
+}
+
+test "a name is given just if it shows, isn't You and is nobody else's" (seed: u32) {
+  set_time_limit(2m)
+  play(() => {
+    (ann, bo, cap) = (joined("Ann"), joined("Bo"), captain())
+
+    // Each mailbox's name, before it's respelled.
+    var plain = Map.of(["ann", "bo", "cap", "admin"], name => (Text(name), Text(name)))
+    var rng = random.new(seed)
+    for step in 0..30 {
+      mailbox = ["ann", "bo", "new", "other"][rng.below(4)]
+      name = ["ann", "bo", "admin", "kim", "kím", "you", "young", ""][rng.below(8)]
+      typed = "{respell(name, seed +% u32(step))}\u{ad}"
+      reply = match mailbox {
+        "ann" | "bo" => {
+          member = if mailbox == "ann" { ann } else { bo }
+          was = member.send(Server.account.my_name())
+          member.post_call(Server.account.rename(Edit.of(was, typed)))
+        }
+        else => cap.post_call(Server.people.invite(typed, "{mailbox}@example.com", :member))
+      }
+
+      is_free = name != ""
+        and name != "you"
+        and plain.all((other, their_name) => other == mailbox or their_name != name)
+      expect reply.status() == if is_free { 200 } else { 400 }
+      if is_free { plain[mailbox] = name }
+      everyone = cap.send(Server.people.list())
+      expect everyone.size == plain.size
+      if is_free { expect everyone.any(it => it.email == "{mailbox}@example.com" and it.name == typed) }
+    }
   })
 }

@@ -62,7 +62,7 @@ const blanks: List<Text> = [
 ]
 
 // Writes the same name another way.
-fn respell(name: Str, seed: u32) -> Text {
+pub fn respell(name: Str, seed: u32) -> Text {
   var rng = random.new(seed), written = ""
   for c in name.chars {
     if rng.below(3) == 0 { written.add(blanks[rng.below(blanks.size)]) }

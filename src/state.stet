@@ -43,6 +43,16 @@ fn is_unseen(c: Char) -> Bool {
   c.is_space() or unicode.is_default_ignorable(c) or unicode.category(c) is :control
 }
 
+pub data NameIndexes { name: store.Index<Text> }
+
+// This isn't unique either, since members may have shared a name from before that was refused.
+pub NameIndexes is store.Indexes<Text, UserName> {
+  fn add_keys(edit self, _id: Text, name: UserName) { @name.add(name_key(name)) }
+}
+
+// The page says "You" in place of the reader's own name.
+pub const key_of_you = "you"
+
 pub type SessionDate = time.Date where it.year >= 1950, "Check the year."
 pub type StartTime = time.TimeOfDay where it.second == 0 and it.ms == 0, "Leave out the seconds."
 pub type Note = Text where it.char_count() <= 500, "Keep the note to 500 characters."
@@ -81,7 +91,7 @@ pub type State {
   pub region: Region = :sydney,
 
   // By user id. Show these to others, and not email addresses.
-  pub names: store.Table<Text, UserName> = store.Table(),
+  pub names: store.Table<Text, UserName, store.InMemory, NameIndexes> = store.Table(),
   pub spots: store.Table<Text, Spot, store.InMemory, SpotIndexes> = store.Table(),  // by id
   pub sessions: store.Table<Text, Private<LogEntry>, store.InMemory, SessionIndexes> =
     store.Table(),
@@ -115,6 +125,19 @@ pub State is saved_state.Stored {
 
     only_own_name = names.all_changes(before.names, (member_id, _, _) => member_id == tx.user_id)
     tx.guard_rule("only a captain can set someone else's name", only_own_name or is_captain)
+
+    own_names = names.all_changes(before.names, (member_id, old_name, new_name) => {
+      key = name_key(new_name else return true)
+
+      // Only the server's settings add an admin who is their own caller.
+      is_from_settings =
+        old_name is none and member_id == tx.user_id and tx.role >= Role.admin.rank()
+      is_from_settings
+        or (old_name is some(was) and name_key(was) == key)
+        or (not key.is_empty() and key != key_of_you and names.count_by(it => it.name, key) == 1)
+    })
+
+    tx.guard_rule("each member is given a name of their own", own_names)
 
     kept_region =
       tx.keeps_rule("only a captain sets the time zone", region == before.region or is_captain)

@@ -11,6 +11,8 @@ fn spot_called(name: Str) -> Spot { Spot { details: SpotDetails { name } } }
 
 fn sample_state() -> State {
   var sample = State {}
+  sample.names.insert("cy", "Cy")
+  sample.names.insert("admin", "Admin")
   sample.spots.insert("point", spot_called("The Point"))
   sample.spots.insert("reef", Spot { ..spot_called("The Reef"), is_retired: true })
   sample.sessions.insert("1", session_by("ann", surf("point")))
@@ -32,6 +34,15 @@ test "only a captain can set someone else's name" {
   expect is_allowed("ann", db => db.names.put("ann", "Ann"))
   expect not is_allowed("bo", db => db.names.put("ann", "Ann"))
   expect is_allowed("bo", :captain, db => db.names.put("ann", "Ann"))
+}
+
+test "each member is given a name of their own" {
+  name = each("c Y", "You", "y\u{200b}ou", "\u{3164}", "Admin")
+  expect not is_allowed("ann", db => db.names.put("ann", name))
+  expect not is_allowed("admin", :admin, db => db.names.put("ann", name))
+  expect not is_allowed("admin", :admin, db => db.names.put("admin", "Cy"))
+  expect is_allowed("cy", db => db.names.put("cy", "c Y"))
+  expect is_allowed("second", :admin, db => db.names.put("second", "Admin"))
 }
 
 test "only a captain changes the list of breaks" {
