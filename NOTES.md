@@ -7,9 +7,10 @@ The brief is silent on these. Each says what the app does today.
   session up, read the break's ratings, and delete it. Or they could move one session from break to
   break, and read them all. Their name is on it while it's there, and then the app shows no sign.
   It could instead fix a session's break and date after a day, or show captains what was changed.
-- **May a member go by any name?** Yes: another member's, one that draws nothing, or "You", which
-  makes their sessions look like the reader's own. Only a captain's list of members has the email
-  address beside it, and no screen lets a captain change it. Names could instead have to differ.
+- **Should names that only look alike be refused?** Names are compared as breaks' are, so "Ann" with
+  a Cyrillic А counts as a different name, and so does one that's typed backwards behind U+202E.
+- **May an old "You", or one of two old "Ann"s, be respelled?** Yes. Anyone may change the capitals
+  or spacing of their own name, even if it would be refused as a new one.
 
 ## Rules that must always hold
 Who sees what:
@@ -51,6 +52,12 @@ Forecasts:
   they go by name.
 - A break can't be given another's name, whatever its capitals, spacing or unseen characters, or a
   name with nothing to see. Two that already share one stay as they are until a captain renames one.
+- A rename or an invitation can't give "You", a name with nothing to see, or the name of another
+  account, even an invited or disabled one. Names are compared as breaks' are. A refused invitation
+  sends no mail and adds nobody.
+- I may change the capitals or spacing of my own name, and someone who hasn't accepted can be
+  invited again under theirs. Names that are already saved stay until their owners change them. An
+  admin from the server's settings is always added, as "Admin".
 - A table's search looks in the notes, and in the names that it lists: the breaks' in my logbook, and
   the surfers' at a break. There my own sessions go by my name, though they say "You".
 - A retired break gets no forecast. Its sessions can still be read under the same rule, and their

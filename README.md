@@ -44,6 +44,7 @@ Where the proofs stop:
 
 - Only a captain can set someone else's name. This is checked at each change.
 - No break is given another's name. This is checked at each change too.
+- No member is newly given "You", a blank name or another account's, apart from an admin whom the server's settings add. This is also checked at each change.
 - The store refuses a second session with the same author and start.
 - The limits on swell, ratings, dates, names and notes are checked as each request is read.
 

@@ -10,12 +10,33 @@ pub type UserName = state.UserName
 
 pub fn name_of(db: State, user_id: Str) -> Text { db.names.get(user_id) else "" }
 
+// Refuses a name by which a member could pass as someone else. They may always respell their own.
+pub fn check_name(db: State, member_id: Str, name: Str, field: Str? = none) {
+  key = state.name_key(name)
+  if db.names.get(member_id) is some(own) and state.name_key(own) == key { return }
+  if key.is_empty() { fail calls.invalid("Enter a name.", field: field) }
+  if key == state.key_of_you {
+    fail calls.invalid(
+      "Each member's own sessions say “You”, so choose another name.",
+      field: field,
+    )
+  }
+
+  if db.names.count_by(it => it.name, key) > 0 {
+    fail calls.invalid(
+      "Someone in the club already has that name. Try adding a surname or an initial.",
+      field: field,
+    )
+  }
+}
+
 export query my_name(user: User, db: State) -> UserName {
   db.names.get(user.id) else panic("every account has a name")
 }
 
 export mutation rename(edit db: State, edit tx: Tx, change: Edit<UserName>) -> UserName {
   name = change.over(db.names.get(tx.user_id) else panic("every account has a name"))
+  check_name(db, tx.user_id, name)
   db.names.put(tx.user_id, name)
   name
 }

@@ -2,11 +2,13 @@
 import calls { Edit }
 import random
 import tasks
-import server/scenarios { TestClient, checkpoint, wait }
+import test_tabs { css }
+import server/scenarios { TestClient, anonymous, checkpoint, wait }
 import ./account { joined, mailed_code, signed_in }
 import ./main { play }
 import ./people { id_of, invited }
 import ./spots { captain, respell }
+import ./reset
 
 with scenarios
 
@@ -67,6 +69,34 @@ test "an invitation can be sent again, and holds its name until it's withdrawn" 
   })
 }
 
+test "an invitation still works after a second one to that address is refused" {
+  play(() => {
+    (cap, since) = (captain(), checkpoint())
+    invite(cap, "new", "Cy")
+    code = mailed_code("new", since)
+    expect invite(cap, "new", "Cap") fails e and e.message == is_taken
+    anonymous().send(Server.reset.set_password(code, "a-password"))
+    expect signed_in("new").send(Server.account.my_name()) == "Cy"
+  })
+}
+
+test "both forms say why a name is refused" with test_tabs {
+  play(() => {
+    (_, tab) = (joined("Ann"), captain().open_tab("/people"))
+    tab.type("Their name", "ann")
+    tab.type("Their email", "new@example.com")
+    tab.click("Invite")
+    expect tab.texts(css(".field-error")) == [is_taken]
+    expect tab.attribute("Their name", "aria-invalid") == "true"
+
+    tab.visit("/account")
+    tab.type("The name on your sessions", "you")
+    tab.click("Change name")
+    expect tab.texts(css(".form-error"))
+      == ["Each member's own sessions say “You”, so choose another name."]
+  })
+}
+
 test "of several who ask for a name at once, one gets it" {
   play(() => {
     simulate(only: [], () => {
@@ -111,7 +141,9 @@ test "a name is given just if it shows, isn't You and is nobody else's" (seed: u
       if is_free { plain[mailbox] = name }
       everyone = cap.send(Server.people.list())
       expect everyone.size == plain.size
-      if is_free { expect everyone.any(it => it.email == "{mailbox}@example.com" and it.name == typed) }
+      if is_free {
+        expect everyone.any(it => it.email == "{mailbox}@example.com" and it.name == typed)
+      }
     }
   })
 }

@@ -64,6 +64,9 @@ Invitation is backend.Change {
     if @role is not :member { roles.check_at_least(staff.role, :admin) }
     member = password_reset.invite(edit tx, @email, members.as_staff(staff), database)
     members.set_role(edit tx, member.id, @role.rank(), members.as_staff(staff), database)
+
+    // Only now is it known whether they've been invited before. A refusal undoes the mail too.
+    account.check_name(db, member.id, @name, field: "name")
     db.names.put(member.id, @name)
   }
 }
