@@ -3,11 +3,16 @@ import calls { Edit }
 import random
 import tasks
 import test_tabs { css }
+import server/members
+import server/saved_state
 import server/scenarios { TestClient, anonymous, checkpoint, wait }
+import server/store
 import ./account { joined, mailed_code, signed_in }
-import ./main { play }
+import ./main { play, play_after_upgrade }
 import ./people { id_of, invited }
-import ./spots { captain, respell }
+import ./sessions { log_session, surf }
+import ./state
+import ./spots { add_spot, captain, respell }
 import ./reset
 
 with scenarios
@@ -145,5 +150,49 @@ test "a name is given just if it shows, isn't You and is nobody else's" (seed: u
         expect everyone.any(it => it.email == "{mailbox}@example.com" and it.name == typed)
       }
     }
+  })
+}
+
+// ## Names that were saved before they had to differ
+
+type EarlierState { names: store.Table<Text, state.UserName> = store.Table() }
+
+EarlierState is store.Tables
+
+EarlierState is saved_state.Stored {
+  keeps_members = true
+  keeps_jobs = true
+
+  fn rules(_before: EarlierState, _after: EarlierState, edit _tx: saved_state.Tx) {}
+}
+
+// Saves accounts as a release that took any name would have. Each one's address is in a variable.
+pub fn earlier_release() {
+  database = saved_state.Database<EarlierState>.new()
+  accounts: List<(Literal, Text)> = [
+    ("ANN", "Ann"), ("ANNE", "Ann"), ("YOU", "You"), ("FIRST", "Admin"),
+  ]
+  with saved_state.Store = database.open(state.store_options) {
+    for (setting, name) in accounts {
+      members.add_admin_from_env_with(setting, "ADMIN_PASSWORD", database, (draft, added) => {
+        draft.state.names.insert(added.id, name)
+      })
+    }
+  }
+}
+
+test "names that are already saved stay, and don't stop a start or a new admin" {
+  addresses = ["ANN", "ANNE", "YOU", "FIRST"].map(it => "{it}={it.lower_ascii()}@example.com")
+  play_after_upgrade(addresses.join(" "), () => {
+    admin = signed_in("admin")
+    expect admin.send(Server.people.list()).map(it => it.name).sorted()
+      == ["Admin", "Admin", "Ann", "Ann", "You"]
+    point = add_spot(admin, "The Point")
+    for name in ["ann", "anne", "you"] { _ = log_session(signed_in(name), surf(point)) }
+
+    ann = signed_in(each("ann", "anne"))
+    rename(ann, "ANN")
+    rename(ann, "Ann B")
+    expect rename(ann, "Ann") fails e and e.message == is_taken
   })
 }
