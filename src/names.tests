@@ -31,7 +31,7 @@ const is_taken = "Someone in the club already has that name. Try adding a surnam
 test "a member can't become You, another member or a blank" {
   play(() => {
     (_, bo) = (joined("Ann"), joined("Bo"))
-    for name in ["You", " y o u ", "\u{3164}", "\u{ad}"] {
+    for name in ["You", " y o u ", "\u{3164}", "\u{ad}", "\u{2800}", "You\u{2800}"] {
       expect rename(bo, name) fails e and e.kind is :invalid
     }
 

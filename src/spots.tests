@@ -57,8 +57,25 @@ test "a name that's pasted with a no-break space is still the same name" with sc
 
 // Spaces of each kind, and characters that draw nothing.
 const blanks: List<Text> = [
-  " ", "\t", "\n", "\u{0}", "\u{a0}", "\u{ad}", "\u{2009}", "\u{200b}", "\u{200e}", "\u{202f}",
-  "\u{2028}", "\u{2060}", "\u{3000}", "\u{3164}", "\u{feff}",
+  " ",
+  "\t",
+  "\n",
+  "\u{0}",
+  "\u{a0}",
+  "\u{ad}",
+  "\u{2009}",
+  "\u{200b}",
+  "\u{200e}",
+  "\u{202f}",
+  "\u{2028}",
+  "\u{2060}",
+  "\u{3000}",
+  "\u{3164}",
+  "\u{feff}",
+  "\u{2800}",
+  "\u{fff9}",
+  "\u{fffc}",
+  "\u{1d159}",
 ]
 
 // Writes the same name another way.
