@@ -40,7 +40,13 @@ pub fn name_key(name: Str) -> Text {
 }
 
 fn is_unseen(c: Char) -> Bool {
-  c.is_space() or unicode.is_default_ignorable(c) or unicode.category(c) is :control
+  // Unicode's classes leave out the Braille blank, the anchors for notes and objects, and music's
+  // empty notehead.
+  is_blank_sign = c is '\u{2800}' | '\u{fff9}'..='\u{fffc}' | '\u{1d159}'
+  is_blank_sign
+    or c.is_space()
+    or unicode.is_default_ignorable(c)
+    or unicode.category(c) is :control
 }
 
 pub data NameIndexes { name: store.Index<Text> }
