@@ -1,6 +1,7 @@
 // Who may see what. Queries and mutations get their rows from these functions.
 
 import calls
+import time { Date }
 import server/backend { User }
 import server/private_rows
 import ./club_time
@@ -58,6 +59,23 @@ pub fn own_entry(db: State, member_id: Str, id: Str) -> LogEntry {
   }
 
   fail calls.not_found("That session isn't in your logbook. It may have been deleted.")
+}
+
+// Whether a break is open to a member, by their sessions other than the one called `without`.
+pub fn is_open_to(db: State, member_id: Str, spot_id: Str, today: Date, without: Str? = none) -> Bool {
+  claim result == any id: Text {
+    id != without
+      and saved_session(db, id) is some(own)
+      and own.opens(spot_id, member_id, today)
+  }
+
+  db.sessions.all_by(it => it.start).under(member_id).keys().any(id => {
+    id != without
+      and db.sessions.get(id) is some(stored)
+      and stored.read(private_rows.read_as(member_id)) is some(entry)
+      and entry.details.spot_id == spot_id
+      and sharing.is_in_past_year(entry.details.date, today)
+  })
 }
 
 // Returns the sessions at a break that `user` may see. It's the only way to another member's.

@@ -21,6 +21,7 @@ import ./state { database }
 
 // Only these can look inside a saved session.
 claim never uses private_rows.read_as except [
+  access.is_open_to,
   access.own_entry,
   access.sessions_at,
   state.State.rules,
@@ -35,6 +36,9 @@ claim never uses access.own_entry except [
   sessions.update,
   sessions.delete,
 ]
+
+// `is_open_to` also answers for any member.
+claim never uses access.is_open_to except [state.State.rules]
 
 // An index can look inside too, so no other code may pose as one.
 claim never uses private_rows.Private.read_for_index except [state.SessionIndexes.add_keys]

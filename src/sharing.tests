@@ -1,6 +1,6 @@
 import ./sessions { surf }
 
-fn day(text: Str) -> Date { Date.parse(text) else panic("that isn't a date") }
+pub fn day(text: Str) -> Date { Date.parse(text) else panic("that isn't a date") }
 
 fn session(id: Str, author_id: Str, spot_id: Str, date: Str) -> Session {
   Session { id, author_id, details: surf(spot_id, date: date), logged_at: Moment.epoch() }

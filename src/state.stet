@@ -8,8 +8,10 @@ import server/saved_state
 import server/store
 import ../share/conditions { Conditions, Rating }
 import ../share/regions { Region }
+import ./access
 import ./club_time
 import ./roles { Role }
+import ./sharing
 
 // A form shows the message that follows each `where`.
 pub type UserName = Text
@@ -101,6 +103,11 @@ pub type State {
   pub spots: store.Table<Text, Spot, store.InMemory, SpotIndexes> = store.Table(),  // by id
   pub sessions: store.Table<Text, Private<LogEntry>, store.InMemory, SessionIndexes> =
     store.Table(),
+
+  // The club's date when a member last closed a break by taking a session back, by the break's id
+  // and theirs. A row stays if they reopen the break, since it may close again within the 30 days.
+  // Even a key is a secret, so the table is private to this file.
+  take_backs: store.Table<(Text, Text), time.Date> = store.Table(),
 }
 
 pub State is store.Tables
@@ -126,7 +133,7 @@ pub State is saved_state.Stored {
   // This runs after every change. If a rule is broken, nothing is saved. Each `proved require` has
   // `stet prove` show that no mutation can break its rule.
   fn rules(before: State, after: State, edit tx: saved_state.Tx) {
-    State { region, names, spots, sessions } = after
+    State { region, names, spots, sessions, take_backs } = after
     is_captain = tx.role >= Role.captain.rank()
 
     only_own_name = names.all_changes(before.names, (member_id, _, _) => member_id == tx.user_id)
@@ -199,6 +206,30 @@ pub State is saved_state.Stored {
     )
     kept_started = tx.keeps_rule("a session isn't logged before it starts", have_started)
     proved require kept_started
+
+    are_recorded = sessions.all_changes(before.sessions, (_, old_row, _) => {
+      (some(stored), some(was)) = (old_row, details_in(old_row)) else return true
+      today = club_time.at(region, tx.now).date
+      not sharing.is_in_past_year(was.date, today)
+        or access.is_open_to(after, stored.owner, was.spot_id, today)
+        or (take_backs.get((was.spot_id, stored.owner)) is some(date) and date >= today)
+    })
+
+    kept_recorded =
+      tx.keeps_rule("closing a break by taking a session back is recorded", are_recorded)
+    proved require kept_recorded
+
+    records_last = take_backs.all_changes(
+      before.take_backs,
+      ((_, member_id), old_date, new_date) => {
+        member_id == tx.user_id and new_date is some(date) and date >= (old_date else date)
+      },
+    )
+    kept_records_last = tx.keeps_rule(
+      "a take-back is its member's own, and is never erased or backdated",
+      records_last,
+    )
+    proved require kept_records_last
   }
 }
 

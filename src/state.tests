@@ -2,6 +2,7 @@
 // would notice if a rule were weakened or removed.
 
 import ./sessions { surf }
+import ./sharing { day }
 
 fn session_by(author_id: Str, details: SessionDetails) -> Private<LogEntry> {
   Private(author_id, LogEntry { details, logged_at: Moment.epoch() })
@@ -14,9 +15,13 @@ fn sample_state() -> State {
   sample.names.insert("cy", "Cy")
   sample.names.insert("admin", "Admin")
   sample.spots.insert("point", spot_called("The Point"))
+  sample.spots.insert("cove", spot_called("Cove"))
   sample.spots.insert("reef", Spot { ..spot_called("The Reef"), is_retired: true })
   sample.sessions.insert("1", session_by("ann", surf("point")))
+  sample.sessions.insert("spare", session_by("ann", surf("point", date: "2026-03-02")))
   sample.sessions.insert("old", session_by("ann", surf("reef", date: "2024-10-31")))
+  sample.sessions.insert("last", session_by("cy", surf("point")))
+  sample.take_backs.insert(("point", "cy"), day("2027-02-20"))
   sample
 }
 
@@ -95,6 +100,27 @@ test "a session isn't logged before it starts" {
     "ann",
     db => db.sessions.put(id, session_by("ann", surf("point", at: "12:01"))),
   )
+}
+
+test "closing a break by taking a session back is recorded" {
+  corrected = each(none, surf("point", date: "2026-03-01"), surf("cove"))
+  for is_recorded in [false, true] {
+    expect is_recorded == is_allowed("cy", db => {
+      if corrected is some(details) {
+        db.sessions.put("last", session_by("cy", details))
+      } else {
+        db.sessions.remove("last")
+      }
+
+      if is_recorded { db.take_backs.put(("point", "cy"), day("2027-03-01")) }
+    })
+  }
+}
+
+test "a take-back is its member's own, and is never erased or backdated" {
+  expect not is_allowed("cy", db => db.take_backs.remove(("point", "cy")))
+  expect not is_allowed("cy", db => db.take_backs.put(("point", "cy"), day("2027-02-19")))
+  expect not is_allowed("cap", :admin, db => db.take_backs.put(("point", "ann"), day("2027-03-01")))
 }
 
 test "the store itself refuses a repeated start, should a mutation forget to look" {
