@@ -69,10 +69,10 @@ pub fn is_open_to(db: State, member_id: Str, spot_id: Str, today: Date, without:
       and own.opens(spot_id, member_id, today)
   }
 
-  db.sessions.all_by(it => it.start).under(member_id).keys().any(id => {
-    id != without
-      and db.sessions.get(id) is some(stored)
-      and stored.read(private_rows.read_as(member_id)) is some(entry)
+  // The newest come first, so this seldom looks at many.
+  db.sessions.all_by(it => it.start).under(member_id).reversed().any(row => {
+    row.key() != without
+      and row.value().read(private_rows.read_as(member_id)) is some(entry)
       and entry.details.spot_id == spot_id
       and sharing.is_in_past_year(entry.details.date, today)
   })

@@ -38,7 +38,7 @@ claim never uses access.own_entry except [
 ]
 
 // `is_open_to` also answers for any member.
-claim never uses access.is_open_to except [state.State.rules]
+claim never uses access.is_open_to except [sessions.update, sessions.delete, state.State.rules]
 
 // An index can look inside too, so no other code may pose as one.
 claim never uses private_rows.Private.read_for_index except [state.SessionIndexes.add_keys]

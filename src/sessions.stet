@@ -65,12 +65,15 @@ export mutation update(
     }
   }
 
+  claim if succeeds { records_just_what_closed(old db, db, tx.user_id, tx.now) }
+
   saved = access.own_entry(db, tx.user_id, id)
   details = change.over(saved.details)
   if details.spot_id != saved.details.spot_id { check_spot_is_open(db, details.spot_id) }
   if details.date > saved.details.date { check_date_may_be_later(db, details.spot_id) }
   if details.start() != saved.details.start() { check_start(db, tx, id, details) }
   db.sessions.put(id, Private(tx.user_id, LogEntry { ..saved, details }))
+  record_if_closed(edit db, tx, saved.details)
   details
 }
 
@@ -80,10 +83,35 @@ export mutation delete(edit db: State, edit tx: Tx, seen: Seen<OwnSession>) {
       and db.sessions.differs_only_at(old db.sessions, seen.value.id)
   }
 
+  claim if succeeds { records_just_what_closed(old db, db, tx.user_id, tx.now) }
+
   id = seen.value.id
   saved = access.own_entry(db, tx.user_id, id)
   seen.check_unchanged(OwnSession { id, details: saved.details })
   db.sessions.remove(id)
+  record_if_closed(edit db, tx, saved.details)
+}
+
+// Each break that has just closed to the member has their take-back, dated today unless it had a
+// later one. Nobody is recorded for anything else.
+spec fn records_just_what_closed(before: State, after: State, member_id: Str, now: Moment) -> Bool {
+  today = club_time.at(before.region, now).date
+  every spot_id: Text, anyone: Text {
+    has_closed = anyone == member_id
+      and access.has_surfed_lately(before, member_id, spot_id, now)
+      and not access.has_surfed_lately(after, member_id, spot_id, now)
+    earlier = before.taken_back_on(spot_id, anyone)
+    after.taken_back_on(spot_id, anyone)
+      == if has_closed { some(max(earlier else today, today)) } else { earlier }
+  }
+}
+
+// Call this once the session that `was` describes has been corrected or deleted.
+fn record_if_closed(edit db: State, tx: Tx, was: SessionDetails) {
+  today = club_time.at(db.region, tx.now).date
+  if not sharing.is_in_past_year(was.date, today) { return }
+  if access.is_open_to(db, tx.user_id, was.spot_id, today) { return }
+  db.record_take_back(was.spot_id, tx.user_id, today)
 }
 
 // Whether none of the member's other sessions has this start, so that a surf isn't counted twice.

@@ -112,6 +112,16 @@ pub type State {
 
 pub State is store.Tables
 
+pub spec fn State.taken_back_on(self, spot_id: Str, member_id: Str) -> time.Date? {
+  @take_backs.row((spot_id, member_id))
+}
+
+// A new time zone can take the club's date back a day, so this keeps whichever date is later.
+pub fn State.record_take_back(edit self, spot_id: Str, member_id: Str, today: time.Date) {
+  earlier = @take_backs.get((spot_id, member_id)) else today
+  @take_backs.put((spot_id, member_id), max(earlier, today))
+}
+
 pub const database = saved_state.Database<State>.new()
 
 // Users sign in with an email address that they've shown is theirs. Their session is in a cookie.
