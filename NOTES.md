@@ -3,10 +3,6 @@
 ## Open questions
 The brief is silent on these. Each says what the app does today.
 
-- **Should a session have to be vouched for?** The app takes a member's word. Someone could make a
-  session up, read the break's ratings, and delete it. Or they could move one session from break to
-  break, and read them all. Their name is on it while it's there, and then the app shows no sign.
-  It could instead fix a session's break and date after a day, or show captains what was changed.
 - **Should names that only look alike be refused?** Names are compared as breaks' are, so "Ann" with
   a Cyrillic А counts as a different name, and so does one that's typed backwards behind U+202E.
 - **May an old "You", or one of two old "Ann"s, be respelled?** Yes. Anyone may change the capitals
@@ -15,8 +11,10 @@ The brief is silent on these. Each says what the app does today.
 ## Rules that must always hold
 Who sees what:
 - I see other members' sessions at a break only while I have a session of my own there from the past
-  year. Until then I learn nothing of them: no rating, note, average or count, and no forecast that
-  they've shaped. That goes for captains and admins too.
+  year. Until then I learn nothing of them: no rating, note, average or count, no forecast that
+  they've shaped, and not even that one was taken back. That goes for captains and admins too.
+- If I close a break by taking a session back, its contributors can see that for 30 days, unless
+  it's open to me again.
 - I can always see my own sessions.
 - Someone who isn't signed in sees nothing of the club.
 
@@ -40,6 +38,14 @@ Forecasts:
   9 January keeps its break open through the next 8 January, and one on 29 February through the next
   28 February.
 - Deleting a session, or moving it to another break or date, takes away the access that it gave.
+- I take a session back when I delete it, or change its break or date, and so close a break that was
+  open to me. A year that runs out by itself doesn't count.
+- For 30 days, counting that day as the first, the break's page lists me under "Sessions taken
+  back", by my present name and the club's date, with nothing of the session. Each member comes
+  once, with their latest date. The newest is first, and ties go by name. With nobody to list,
+  there's no heading.
+- I'm left off that list while the break is open to me again, and back on it if my year there runs
+  out within the 30 days.
 - Old sessions still count in forecasts, and so do those of members who have left or lapsed.
 - Dates and times are the club's, wherever I am. The time zone is Sydney's until a captain changes it.
 - Swell is the open-water height in metres, from 0 to 20 in tenths. Wind is one of eight compass

@@ -4,9 +4,10 @@ import calls
 import time { Date }
 import server/backend { User }
 import server/private_rows
+import ../share/take_backs { days_listed }
 import ./club_time
 import ./sharing { Session }
-import ./state { LogEntry, Spot, State }
+import ./state { LogEntry, Spot, State, TakeBack }
 
 // The claims say who may see what in these terms, which go by the saved rows and use no index.
 pub spec fn saved_session(db: State, id: Str) -> Session? {
@@ -36,6 +37,14 @@ pub spec fn may_see(db: State, member_id: Str, session: Session, now: Moment) ->
   saved_session(db, session.id) == session
     and (session.author_id == member_id
       or has_surfed_lately(db, member_id, session.details.spot_id, now))
+}
+
+// It's from the last 30 days, and the break is open to the reader but not to whoever took it back.
+pub spec fn may_see_take_back(db: State, reader_id: Str, spot_id: Str, taken: TakeBack, now: Moment) -> Bool {
+  db.taken_back_on(spot_id, taken.member_id) == taken.date
+    and time.days_between(taken.date, club_time.at(db.region, now).date) < 30
+    and has_surfed_lately(db, reader_id, spot_id, now)
+    and not has_surfed_lately(db, taken.member_id, spot_id, now)
 }
 
 // Every member may see every break, though not what's been logged there.
@@ -135,6 +144,22 @@ fn all_sessions_at(db: State, spot_id: Str) -> List<Session> {
   }
 
   sessions
+}
+
+// Returns the take-backs at a break that `user` may see. It's the only way to any.
+pub fn take_backs_at(db: State, user: User, spot_id: Str, now: Moment) -> List<TakeBack> {
+  claim every taken: TakeBack {
+    result.has(taken) == may_see_take_back(db, user.id, spot_id, taken, now)
+  }
+
+  claim result.strictly_sorted((one, next) => one.member_id < next.member_id)
+
+  today = club_time.at(db.region, now).date
+  if not is_open_to(db, user.id, spot_id, today) { return [] }
+  db.all_take_backs_at(spot_id).filter(taken => {
+    time.days_between(taken.date, today) < days_listed
+      and not is_open_to(db, taken.member_id, spot_id, today)
+  })
 }
 
 pub fn own_sessions(db: State, user: User) -> List<Session> {

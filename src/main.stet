@@ -38,7 +38,10 @@ claim never uses access.own_entry except [
 ]
 
 // `is_open_to` also answers for any member.
-claim never uses access.is_open_to except [sessions.update, sessions.delete, state.State.rules]
+claim never uses access.is_open_to except [access.take_backs_at, sessions.update, sessions.delete, state.State.rules]
+
+// Only this can tell who has taken a session back.
+claim never uses state.State.all_take_backs_at except [access.take_backs_at]
 
 // An index can look inside too, so no other code may pose as one.
 claim never uses private_rows.Private.read_for_index except [state.SessionIndexes.add_keys]

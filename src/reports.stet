@@ -5,10 +5,11 @@ import server/backend { Now, User }
 import ../share/conditions { Conditions, Metres, Tide, Wind }
 import ../share/scores { Score }
 import ./access
+import ./account
 import ./club_time
 import ./sharing { Session, Standing }
 import ./spots { ListedSpot }
-import ./state { State }
+import ./state { State, TakeBack }
 
 pub data Summary { spot: ListedSpot, standing: Standing, score: Score }
 
@@ -20,7 +21,10 @@ pub WindRow is fields.Fields
 // `through` is none for the biggest band.
 pub data SwellBand { from: Metres, through: Metres?, score: Score }
 
-pub data Report { summary: Summary, winds: List<WindRow>, swells: List<SwellBand> }
+// A member who has closed the break by taking a session back, and the club's date when they did.
+pub data TakenBack { name: Text, date: Date }
+
+pub data Report { summary: Summary, winds: List<WindRow>, swells: List<SwellBand>, taken_back: List<TakenBack> }
 
 const band_starts: List<Metres> = [0, 1, 1.5, 2, 2.5, 3]
 
@@ -48,13 +52,29 @@ export query report(user: User, db: State, now: Now, id: Text) -> Report {
     result.summary.spot.id == id and result.summary.is_right_for(user, db, now)
   }
 
+  // It has a line for each take-back that the member may see, and for no other.
+  claim if succeeds {
+    every line: TakenBack {
+      result.taken_back.has(line) == any member_id: Text {
+        access.may_see_take_back(db, user.id, id, TakeBack { member_id, date: line.date }, now)
+          and line.name == (db.names.row(member_id) else "")
+      }
+    }
+  }
+
   spot = spots.listed(id, access.spot(db, id))
   sessions = access.sessions_at(db, user, id, now)
   Report {
     summary: summarize(spot, sessions, user, club_time.at(db.region, now).date),
     winds: by_wind_and_tide(sessions),
     swells: by_swell(sessions),
+    taken_back: newest_first(db, access.take_backs_at(db, user, id, now)),
   }
+}
+
+fn newest_first(db: State, take_backs: [TakeBack]) -> List<TakenBack> {
+  lines = take_backs.map(it => TakenBack { name: account.name_of(db, it.member_id), date: it.date })
+  lines.sorted_by(line => (-line.date.day_number(), state.name_key(line.name)))
 }
 
 fn summarize(spot: ListedSpot, sessions: [Session], user: User, today: Date) -> Summary {

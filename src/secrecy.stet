@@ -8,7 +8,8 @@ import ./logbook
 import ./reports
 import ./state { State }
 
-// Between the two, any number of hidden sessions may have been logged, changed, moved or deleted.
+// Between the two, any number of hidden sessions may have been logged, changed, moved or deleted, and
+// anyone may have taken one back at a break that isn't open to the member.
 spec fn differ_only_in_secret(one: State, other: State, user: User, now: Moment) -> Bool {
   one.region == other.region
     and identical(one.names, other.names)
@@ -16,6 +17,10 @@ spec fn differ_only_in_secret(one: State, other: State, user: User, now: Moment)
     and every id: Text {
       access.saved_session(one, id) == access.saved_session(other, id)
         or (is_hidden_or_missing(one, user, id, now) and is_hidden_or_missing(other, user, id, now))
+    }
+    and every spot_id: Text, member_id: Text {
+      one.taken_back_on(spot_id, member_id) == other.taken_back_on(spot_id, member_id)
+        or not access.has_surfed_lately(one, user.id, spot_id, now)
     }
 }
 
@@ -38,6 +43,18 @@ pub fn same_sessions(one: State, other: State, user: User, now: Moment, spot_id:
   here == there
 }
 
+pub fn same_take_backs(one: State, other: State, user: User, now: Moment, spot_id: Str) -> Bool {
+  proved require differ_only_in_secret(one, other, user, now)
+  claim result
+
+  here = access.take_backs_at(one, user, spot_id, now)
+  there = access.take_backs_at(other, user, spot_id, now)
+  prove every taken in here { there.has(taken) }
+  prove every taken in there { here.has(taken) }
+  proof same_members_sorted(here, there, (taken, next) => taken.member_id < next.member_id)
+  here == there
+}
+
 // These two queries are all that a break's own page shows of its sessions.
 pub fn same_page(
   one: State,
@@ -51,6 +68,7 @@ pub fn same_page(
   claim result
 
   _ = same_sessions(one, other, user, now, id)
+  _ = same_take_backs(one, other, user, now, id)
   report = outcome(() => reports.report(user, one, now, id))
   other_report = outcome(() => reports.report(user, other, now, id))
   rows = outcome(() => logbook.at_spot(user, one, now, id, query))

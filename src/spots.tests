@@ -5,7 +5,7 @@ import server/scenarios { TestClient, anonymous }
 import ./account { joined, signed_in }
 import ./main { play }
 import ./people { invited }
-import ./sessions { log_session, surf }
+import ./sessions { delete_session, log_session, surf }
 
 pub fn captain() -> TestClient { invited("cap", :captain).0 }
 
@@ -200,6 +200,11 @@ test "every screen fits a phone, with the longest names and notes and no spaces 
     own = log_session(cap, surf(ids[0], note: note))
     _ = log_session(cap, surf(ids[1], date: "2020-01-01", wind: :east))
     retire(cap, ids[3])
+
+    // Bo is listed at A as having taken a session back.
+    bo = joined("bo")
+    _ = bo.send(Server.account.rename(Edit.of("bo", "M".repeat(100))))
+    delete_session(bo, log_session(bo, surf(ids[0])))
 
     tab = cap.open_tab("/")
     tab.resize(390, 800)

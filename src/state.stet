@@ -116,6 +116,20 @@ pub spec fn State.taken_back_on(self, spot_id: Str, member_id: Str) -> time.Date
   @take_backs.row((spot_id, member_id))
 }
 
+pub data TakeBack { member_id: Text, date: time.Date }
+
+// This has every one, however old. Use `access.take_backs_at` for those that a member may see.
+pub fn State.all_take_backs_at(self, spot_id: Str) -> List<TakeBack> {
+  claim every one in result { @taken_back_on(spot_id, one.member_id) == one.date }
+  claim every member_id: Text {
+    if @taken_back_on(spot_id, member_id) is some(date) { result.has(TakeBack { member_id, date }) }
+  }
+
+  claim result.strictly_sorted((one, next) => one.member_id < next.member_id)
+
+  @take_backs.all().under(spot_id).to_list().map(((key, date)) => TakeBack { member_id: key.1, date })
+}
+
 // A new time zone can take the club's date back a day, so this keeps whichever date is later.
 pub fn State.record_take_back(edit self, spot_id: Str, member_id: Str, today: time.Date) {
   earlier = @take_backs.get((spot_id, member_id)) else today

@@ -1,8 +1,13 @@
 // A member who closes a break by taking a session back is shown to its contributors.
+import calls { Edit }
 import test_tabs { css }
-import server/scenarios { TestClient }
-import ./account { joined }
+import server/scenarios { TestClient, day, kill, start, wait }
+import ../share/regions { Region }
+import ./account { joined, signed_in }
 import ./main { play }
+import ./names { rename }
+import ./reports
+import ./club
 import ./sessions { change_session, delete_session, log_session, surf }
 import ./spots { add_spot, captain }
 
@@ -28,6 +33,14 @@ fn Club.peek(self) {
   delete_session(@bo, id)
 }
 
+fn listed(reader: TestClient, spot: Str) -> List<Text> {
+  reader.send(Server.reports.report(spot)).taken_back.map(line => "{line.name} {line.date}")
+}
+
+fn log_and_delete(member: TestClient, spot: Str) {
+  delete_session(member, log_session(member, surf(spot)))
+}
+
 test "a break's page lists whoever has read it with a session and taken that back" with test_tabs {
   play(() => {
     club = new_club()
@@ -39,5 +52,85 @@ test "a break's page lists whoever has read it with a session and taken that bac
     }
 
     expect not club.ann.open_tab("/breaks/{club.cove}").is_visible("Sessions taken back")
+  })
+}
+
+test "a line lasts through a restart, and until the club's midnight on its thirtieth day" {
+  set_time_limit(2m)
+  play(() => {
+    club = new_club()
+    club.peek()
+    kill()
+    start([])
+    spots = [copy club.point, copy club.reef]
+    expect spots.all(spot => listed(club.ann, spot) == ["Bo 2027-03-01"])
+    wait(day * 29)
+    wait(3h + 55m)
+    expect spots.all(spot => listed(club.ann, spot) == ["Bo 2027-03-01"])
+    wait(5m)
+    expect spots.all(spot => listed(club.ann, spot) == [])
+  })
+}
+
+test "a member is left off while the break is open to them, and comes once with their latest date" {
+  set_time_limit(2m)
+  play(() => {
+    club = new_club()
+    (ann, bo, point) = (club.ann, club.bo, club.point)
+    club.peek()
+    wait(day * 2)
+    id = log_session(bo, surf(point, date: "2027-03-03"))
+    expect listed(ann, point) == [] and listed(ann, club.reef) == ["Bo 2027-03-01"]
+    wait(day * 2)
+    delete_session(bo, id)
+    expect listed(ann, point) == ["Bo 2027-03-05"]
+
+    // A sign-in only lasts for 30 days.
+    wait(day * 29)
+    expect listed(signed_in("ann"), point) == ["Bo 2027-03-05"]
+    wait(day)
+    expect listed(signed_in("ann"), point) == []
+  })
+}
+
+test "a session that's about to run out only hides a line until it does" {
+  play(() => {
+    club = new_club()
+    club.peek()
+    _ = log_session(club.bo, surf(club.point, date: "2026-03-02"))
+    expect listed(club.ann, club.point) == []
+    wait(day)
+    expect listed(club.ann, club.point) == ["Bo 2027-03-01"]
+  })
+}
+
+test "the newest is first, and ties go by their present names" {
+  play(() => {
+    club = new_club()
+    (cy, di) = (joined("cy"), joined("Di"))
+    for member in [copy di, copy club.bo, copy cy] { log_and_delete(member, club.point) }
+
+    // It's now the 2nd at the club, and still the 1st in UTC.
+    wait(5h)
+    log_and_delete(joined("Zed"), club.point)
+    expect listed(club.ann, club.point)
+      == ["Zed 2027-03-02", "Bo 2027-03-01", "cy 2027-03-01", "Di 2027-03-01"]
+    rename(di, "Al")
+    expect listed(club.ann, club.point)
+      == ["Zed 2027-03-02", "Al 2027-03-01", "Bo 2027-03-01", "cy 2027-03-01"]
+  })
+}
+
+test "a new time zone doesn't hide a line or shorten its stay" {
+  play(() => {
+    club = new_club()
+
+    // It's 12:30 am on the 2nd in Sydney, and 9:30 pm on the 1st in Perth.
+    wait(4h + 30m)
+    log_and_delete(club.bo, club.point)
+    _ = club.cap.send(Server.club.set_region(Edit.of(Region.sydney, Region.perth)))
+    expect listed(club.ann, club.point) == ["Bo 2027-03-02"]
+    log_and_delete(club.bo, club.point)
+    expect listed(club.ann, club.point) == ["Bo 2027-03-02"]
   })
 }

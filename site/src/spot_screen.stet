@@ -1,9 +1,11 @@
 // One break: when it works, and the sessions that say so.
 import icons { Icon }
+import locale
 import extra/data_table { Query }
+import ../../share/take_backs { days_listed }
 import ../../src/club
 import ../../src/logbook
-import ../../src/reports { Summary }
+import ../../src/reports { Summary, TakenBack }
 import ./layout { Shell }
 import ./patterns { SwellChart, WindAndTideTable }
 import ./session_table { SessionTable }
@@ -73,6 +75,21 @@ view SpotScreen(
       />
     </section>
   }
+  if not @report.taken_back.is_empty() { <TakenBackList lines={@report.taken_back}/> }
+}
+
+view TakenBackList(lines: [TakenBack]) {
+  <section class="taken-back">
+    <h2>"Sessions taken back"</h2>
+    <p class="muted">
+      "In the last {days_listed} days, these members deleted or changed the session that opened this break to them."
+    </p>
+    <ul class="list">
+      for i, line in lines key i {
+        <li><div>{line.name}</div><small class="muted">{locale.date(line.date)}</small></li>
+      }
+    </ul>
+  </section>
 }
 
 view WhyClosed(summary: Summary) {

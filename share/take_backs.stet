@@ -1,0 +1,3 @@
+// A break's page lists a member who has closed it by taking a session back for this many days,
+// counting that day as the first.
+pub const days_listed = 30
