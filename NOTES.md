@@ -46,6 +46,8 @@ Forecasts:
   there's no heading.
 - I'm left off that list while the break is open to me again, and back on it if my year there runs
   out within the 30 days.
+- Before I take a session back, the page says which break will close, and that its contributors will
+  see my name for 30 days. I can go ahead or back out.
 - Old sessions still count in forecasts, and so do those of members who have left or lapsed.
 - Dates and times are the club's, wherever I am. The time zone is Sydney's until a captain changes it.
 - Swell is the open-water height in metres, from 0 to 20 in tenths. Wind is one of eight compass

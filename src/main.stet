@@ -28,17 +28,18 @@ claim never uses private_rows.read_as except [
 ]
 
 // `own_entry` believes the member's id that it's given, so a new query could use it to read
-// anyone's session. The first two claim whose sessions they give, and `State.rules` covers the
-// others.
+// anyone's session. The first two claim whose sessions they give, the third claims whose it
+// answers for, and `State.rules` covers the others.
 claim never uses access.own_entry except [
   access.own_sessions,
   sessions.own,
+  sessions.warning_before_delete,
   sessions.update,
   sessions.delete,
 ]
 
 // `is_open_to` also answers for any member.
-claim never uses access.is_open_to except [access.take_backs_at, sessions.update, sessions.delete, state.State.rules]
+claim never uses access.is_open_to except [access.take_backs_at, sessions.warning_before_delete, sessions.update, sessions.delete, state.State.rules]
 
 // Only this can tell who has taken a session back.
 claim never uses state.State.all_take_backs_at except [access.take_backs_at]

@@ -1,7 +1,8 @@
 // Logging a session, and correcting or deleting one.
 import calls { Edit, Seen }
-import server/backend { Tx, User }
+import server/backend { Now, Tx, User }
 import server/private_rows { Private }
+import ../share/take_backs { days_listed, would_close }
 import ./access
 import ./club_time
 import ./ids
@@ -37,11 +38,15 @@ export mutation log(edit db: State, edit tx: Tx, details: SessionDetails) -> Tex
   id
 }
 
+// The page sets `must_stay_open`, here and in `delete`, until the member has been warned. So
+// they're warned even if their other sessions have changed, or a year has run out, since it was
+// drawn.
 export mutation update(
   edit db: State,
   edit tx: Tx,
   id: Text,
   change: Edit<SessionDetails>,
+  must_stay_open: Bool = false,
 ) -> SessionDetails {
   // A correction doesn't make a session newer, or it would jump ahead in a tie.
   claim if succeeds {
@@ -66,6 +71,7 @@ export mutation update(
   }
 
   claim if succeeds { records_just_what_closed(old db, db, tx.user_id, tx.now) }
+  claim if succeeds and must_stay_open { closes_nothing(old db, db, tx.user_id, tx.now) }
 
   saved = access.own_entry(db, tx.user_id, id)
   details = change.over(saved.details)
@@ -73,23 +79,29 @@ export mutation update(
   if details.date > saved.details.date { check_date_may_be_later(db, details.spot_id) }
   if details.start() != saved.details.start() { check_start(db, tx, id, details) }
   db.sessions.put(id, Private(tx.user_id, LogEntry { ..saved, details }))
-  record_if_closed(edit db, tx, saved.details)
+  record_if_closed(edit db, tx, saved.details, must_stay_open)
   details
 }
 
-export mutation delete(edit db: State, edit tx: Tx, seen: Seen<OwnSession>) {
+export mutation delete(
+  edit db: State,
+  edit tx: Tx,
+  seen: Seen<OwnSession>,
+  must_stay_open: Bool = false,
+) {
   claim if succeeds {
     access.saved_session(db, seen.value.id) is none
       and db.sessions.differs_only_at(old db.sessions, seen.value.id)
   }
 
   claim if succeeds { records_just_what_closed(old db, db, tx.user_id, tx.now) }
+  claim if succeeds and must_stay_open { closes_nothing(old db, db, tx.user_id, tx.now) }
 
   id = seen.value.id
   saved = access.own_entry(db, tx.user_id, id)
   seen.check_unchanged(OwnSession { id, details: saved.details })
   db.sessions.remove(id)
-  record_if_closed(edit db, tx, saved.details)
+  record_if_closed(edit db, tx, saved.details, must_stay_open)
 }
 
 // Each break that has just closed to the member has their take-back, dated today unless it had a
@@ -106,12 +118,51 @@ spec fn records_just_what_closed(before: State, after: State, member_id: Str, no
   }
 }
 
+spec fn closes_nothing(before: State, after: State, member_id: Str, now: Moment) -> Bool {
+  every spot_id: Text {
+    if access.has_surfed_lately(before, member_id, spot_id, now) {
+      access.has_surfed_lately(after, member_id, spot_id, now)
+    }
+  }
+}
+
 // Call this once the session that `was` describes has been corrected or deleted.
-fn record_if_closed(edit db: State, tx: Tx, was: SessionDetails) {
+fn record_if_closed(edit db: State, tx: Tx, was: SessionDetails, must_stay_open: Bool) {
   today = club_time.at(db.region, tx.now).date
   if not sharing.is_in_past_year(was.date, today) { return }
   if access.is_open_to(db, tx.user_id, was.spot_id, today) { return }
+  if must_stay_open {
+    fail calls.invalid(warning(db, was.spot_id)).with_code(would_close)
+  }
+
   db.record_take_back(was.spot_id, tx.user_id, today)
+}
+
+// Gives none if deleting the session wouldn't close its break.
+export query warning_before_delete(user: User, db: State, now: Now, id: Text) -> Text? {
+  claim if succeeds { access.saved_session(db, id)?.author_id == user.id }
+
+  // There's a warning just if the break is open to them, and only by this session.
+  claim if succeeds and access.saved_session(db, id)?.details.spot_id is some(spot_id) {
+    (result is not none)
+      == (access.has_surfed_lately(db, user.id, spot_id, now) and every other_id: Text {
+        other_id == id
+          or access.saved_session(db, other_id)
+              ?.opens(spot_id, user.id, club_time.at(db.region, now).date)
+            != true
+      })
+  }
+
+  details = access.own_entry(db, user.id, id).details
+  today = club_time.at(db.region, now).date
+  if not sharing.is_in_past_year(details.date, today) { return none }
+  if access.is_open_to(db, user.id, details.spot_id, today, without: id) { return none }
+  warning(db, details.spot_id)
+}
+
+fn warning(db: State, spot_id: Str) -> Text {
+  name = access.spot(db, spot_id).details.name
+  "{name} will close to you, and its contributors will see your name there for {days_listed} days."
 }
 
 // Whether none of the member's other sessions has this start, so that a surf isn't counted twice.

@@ -1,6 +1,6 @@
 // A member who closes a break by taking a session back is shown to its contributors.
 import calls { Edit }
-import test_tabs { css }
+import test_tabs { BrowserTab, css }
 import server/scenarios { TestClient, day, kill, start, wait }
 import ../share/regions { Region }
 import ./account { joined, signed_in }
@@ -9,6 +9,7 @@ import ./names { rename }
 import ./reports
 import ./club
 import ./sessions { change_session, delete_session, log_session, surf }
+import ./sharing { Standing }
 import ./spots { add_spot, captain }
 
 with scenarios
@@ -132,5 +133,131 @@ test "a new time zone doesn't hide a line or shorten its stay" {
     expect listed(club.ann, club.point) == ["Bo 2027-03-02"]
     log_and_delete(club.bo, club.point)
     expect listed(club.ann, club.point) == ["Bo 2027-03-02"]
+  })
+}
+
+// ## The warning
+
+fn warning_for(spot_name: Str) -> Text {
+  "{spot_name} will close to you, and its contributors will see your name there for 30 days."
+}
+
+fn click_in_dialog(tab: BrowserTab, label: Str) { tab.click(css("dialog button", text: label)) }
+
+fn standing(member: TestClient, spot: Str) -> Standing {
+  member.send(Server.reports.report(spot)).summary.standing
+}
+
+test "a member is told which break will close, before a move and before a deletion" with test_tabs {
+  play(() => {
+    club = new_club()
+    id = log_session(club.bo, surf(club.point, date: "2027-02-28"))
+    tab = club.bo.open_tab("/logbook/{id}")
+    tab.type("Break", club.reef)
+    tab.click("Save")
+    expect tab.is_visible(warning_for("The Point")) and listed(club.ann, club.point) == []
+    tab.click("Save anyway")
+    expect tab.address() == "/logbook" and listed(club.ann, club.point) == ["Bo 2027-03-01"]
+
+    // What's been typed but not saved makes no difference to which break that is.
+    tab.visit("/logbook/{id}")
+    expect not tab.is_visible("Discard")
+    tab.type("Break", club.cove)
+    tab.click("Delete")
+    click_in_dialog(tab, "Cancel")
+    expect listed(club.ann, club.reef) == []
+    tab.click("Delete")
+    expect tab.is_visible(warning_for("Reef"))
+    tab.click("Delete it")
+    expect tab.address() == "/logbook" and listed(club.ann, club.reef) == ["Bo 2027-03-01"]
+  })
+}
+
+test "only the last recent session brings a warning, and the member can back out" with test_tabs {
+  play(() => {
+    club = new_club()
+    (ann, bo, point) = (club.ann, club.bo, club.point)
+    first = log_session(bo, surf(point, date: "2027-01-10"))
+    tab = bo.open_tab("/logbook/{log_session(bo, surf(point, date: "2027-02-28"))}")
+    tab.click("Delete")
+    expect not tab.screen().contains("close")
+    tab.click("Delete it")
+    expect tab.address() == "/logbook" and listed(ann, point) == []
+
+    tab.visit("/logbook/{first}")
+    tab.type("Date", "2026-03-01")
+    tab.click("Save")
+    expect tab.is_visible(warning_for("The Point"))
+    click_in_dialog(tab, "Cancel")
+    expect bo.send(Server.sessions.own(first)).details == surf(point, date: "2027-01-10")
+    expect listed(ann, point) == [] and tab.value("Date") == "2026-03-01"
+    expect tab.count(css(".form-error")) == 0
+
+    tab.click("Save")
+    tab.click("Save anyway")
+    expect standing(bo, point) is :lapsed(_) and listed(ann, point) == ["Bo 2027-03-01"]
+  })
+}
+
+test "a year that runs out by itself brings no warning and no line" with test_tabs {
+  play(() => {
+    club = new_club()
+    (ann, bo, point) = (club.ann, club.bo, club.point)
+    id = log_session(bo, surf(point, date: "2027-01-10"))
+    tab = bo.open_tab("/logbook/{id}")
+    tab.type("Date", "2026-03-02")
+    tab.click("Save")
+    expect tab.address() == "/logbook"
+    expect standing(bo, point) is :open(_) and listed(ann, point) == []
+    wait(day)
+    expect standing(bo, point) is :lapsed(_) and listed(ann, point) == []
+
+    expect bo.send(Server.sessions.warning_before_delete(id)) is none
+    delete_session(bo, id)
+    expect listed(ann, point) == []
+  })
+}
+
+test "a member is still warned if their other session goes while they're deciding" with test_tabs {
+  play(() => {
+    club = new_club()
+    other = log_session(club.bo, surf(club.point, date: "2027-01-10"))
+    tab = club.bo.open_tab("/logbook/{log_session(club.bo, surf(club.point))}")
+    tab.click("Delete")
+    delete_session(club.bo, other)
+    tab.click("Delete it")
+    expect tab.is_visible(warning_for("The Point")) and listed(club.ann, club.point) == []
+    tab.click("Delete it anyway")
+    expect tab.address() == "/logbook" and listed(club.ann, club.point) == ["Bo 2027-03-01"]
+  })
+}
+
+test "a correction is asked about once and saved once, whatever the network does" with test_tabs {
+  play(() => {
+    club = new_club()
+    tab = club.bo.open_tab("/logbook/{log_session(club.bo, surf(club.point))}")
+    tab.type("Break", club.reef)
+    for label in ["Save", "Save anyway"] {
+      tab.set_network(each(:lost_request(1), :lost_reply(1), :repeat(5s)))
+      tab.click(label)
+      wait(45s)
+    }
+
+    expect tab.address() == "/logbook" and listed(club.ann, club.point) == ["Bo 2027-03-01"]
+  })
+}
+
+test "going ahead doesn't undo a change from another device" with test_tabs {
+  play(() => {
+    club = new_club()
+    id = log_session(club.bo, surf(club.point))
+    tab = club.bo.open_tab("/logbook/{id}")
+    tab.type("Date", "2026-03-01")
+    tab.click("Save")
+    change_session(club.bo, id, surf(club.cove))
+    wait(5s)
+    tab.click("Save anyway")
+    expect club.bo.send(Server.sessions.own(id)).details == surf(club.cove)
+    expect tab.address() == "/logbook/{id}" and listed(club.ann, club.cove) == []
   })
 }

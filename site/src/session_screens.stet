@@ -1,11 +1,12 @@
 // The screens for logging a session, and for correcting or deleting one.
-import calls
+import calls { CallError, Edit }
 import drafts
 import editing { Draft }
 import router
 import widgets/dialog
 import widgets/toasts
 import ../../share/conditions { Swell, Tide, Wind }
+import ../../share/take_backs { would_close }
 import ../../src/club
 import ../../src/sessions { SessionDetails }
 import ../../src/spots { ListedSpot }
@@ -68,17 +69,29 @@ view EditScreen(id: Text) at "/logbook/{id}" in Shell {
   var draft = Draft.of(@session.details)
 
   fn delete() {
-    detail =
-      "If it's your only one there from the past year, that break's ratings will close to you."
+    warning = await Server.sessions.warning_before_delete(id)
     if await dialog.confirm(
       "Delete this session?",
-      detail: detail,
+      detail: warning else "",
       accept: "Delete it",
       is_destructive: true,
     ) {
-      await Server.sessions.delete(@decision.seen)
+      await Server.sessions.delete(@decision.seen, must_stay_open: warning is none) catch e {
+        if not await agrees_to_close(e, "Delete it anyway") { return }
+        await Server.sessions.delete(@decision.seen)
+      }
+
       router.replace("/logbook")
     }
+  }
+
+  fn save(change: Edit<SessionDetails>) {
+    await Server.sessions.update(id, change, must_stay_open: true) catch e {
+      if not await agrees_to_close(e, "Save anyway") { return }
+      await Server.sessions.update(id, change)
+    }
+
+    router.return_to("/logbook")
   }
 
   <title>"Edit a session"</title>
@@ -91,10 +104,7 @@ view EditScreen(id: Text) at "/logbook/{id}" in Shell {
       class="card"
       edits={edit @draft}
       key={id}
-      on.submit={
-        await Server.sessions.update(id, form)
-        router.return_to("/logbook")
-      }
+      on.submit={await save(form)}
     >
       <drafts.Autosave name="session"/>
       <SessionFields details={edit @draft} all_spots={@all_spots}/>
@@ -112,6 +122,17 @@ view EditScreen(id: Text) at "/logbook/{id}" in Shell {
       </footer>
     </form>
   </div>
+}
+
+// Asks whether to go ahead with a change that would close a break. Any other refusal is passed on.
+fn agrees_to_close(refusal: CallError, accept: Str) -> Bool {
+  if refusal.code != would_close { fail refusal }
+  await dialog.confirm(
+    "Take this session back?",
+    detail: refusal.message,
+    accept: accept,
+    is_destructive: true,
+  )
 }
 
 view SessionFields(edit details: Draft<SessionDetails>, all_spots: [ListedSpot]) {
