@@ -150,6 +150,23 @@ test "a session that's moved to an open break shows nothing of what it was at a 
   })
 }
 
+test "nobody can tell that a session was taken back at a break that isn't open to them"
+    with scenarios {
+  set_time_limit(5m)
+  two_worlds.run(play, worlds => {
+    (club, cy) = (new_club(), joined("cy"))
+    _ = log_session(club.ann, surf(club.point))
+    outsiders = club.outsiders() + [signed_in("admin")]
+    _ = worlds.secretly(owner: club.ann, outsiders: outsiders, () => {
+      id = log_session(cy, surf(club.point))
+      change_session(cy, id, surf(club.bombie))
+      post_delete(cy, id)
+    })
+
+    club.pry()
+  })
+}
+
 test "hidden sessions make no difference to the forecast for any conditions at all" with scenarios {
   set_time_limit(5m)
   every_swell = List.filled_by(201, tenths => Swell.of(Metres.units(tenths)) else never)

@@ -11,7 +11,7 @@ import ./account { joined }
 import ./forecasts { Outlook, Place, RankedSpot }
 import ./logbook { ShownSession }
 import ./main { play }
-import ./reports
+import ./reports { TakenBack }
 import ./sessions { OwnSession, surf }
 import ./sharing { Standing }
 import ./spots { add_spot, captain }
@@ -22,9 +22,15 @@ with scenarios
 data Member { name: Text, client: TestClient }
 data PlainSpot { id: Text, name: Text, is_retired: Bool = false }
 data PlainSession { id: Text, author: Text, details: SessionDetails }
+data PlainTakeBack { name: Text, spot_id: Text, date: Date }
 
 // The breaks are in the order of their names, and the sessions in the order that they were logged.
-data PlainClub { today: Date, spots: List<PlainSpot>, sessions: List<PlainSession> = [] }
+data PlainClub {
+  today: Date,
+  spots: List<PlainSpot>,
+  sessions: List<PlainSession> = [],
+  take_backs: List<PlainTakeBack> = [],
+}
 
 // ## The plain version
 
@@ -122,6 +128,36 @@ fn PlainClub.accepts(self, name: Str, details: SessionDetails, saved: PlainSessi
     and not is_repeat
 }
 
+// Notes each break that was open to the member `before`, and no longer is. Returns whether any was.
+fn PlainClub.note_take_backs(edit self, before: PlainClub, name: Str) -> Bool {
+  closed = before.spots.filter(spot => {
+    before.standing(name, spot.id) is :open(_) and @standing(name, spot.id) is not :open(_)
+  })
+
+  for spot in closed {
+    @take_backs.push(PlainTakeBack { name, spot_id: spot.id, date: @today })
+  }
+
+  not closed.is_empty()
+}
+
+fn PlainClub.taken_back(self, reader: Str, spot_id: Str) -> List<TakenBack> {
+  var lines = List<TakenBack>()
+  if @standing(reader, spot_id) is not :open(_) { return lines }
+  for days_ago in 0..30 {
+    date = @today.plus_days(-days_ago) else never
+    for name in ["ann", "bo", "cap"] {
+      if @take_backs.has(PlainTakeBack { name, spot_id, date })
+          and @standing(name, spot_id) is not :open(_)
+          and not lines.any(it => it.name == name) {
+        lines.push(TakenBack { name, date })
+      }
+    }
+  }
+
+  lines
+}
+
 // ## A random history
 
 fn pick<T: Copy>(edit rng: Rng, choices: [T]) -> T { choices[rng.below(choices.size)] }
@@ -161,7 +197,7 @@ const actions: List<Action> = [
 // The first member is a captain.
 fn take_step(edit rng: Rng, edit club: PlainClub, members: [Member], step: Int) {
   (member, details) = (pick(edit rng, members), any_details(edit rng, club, step))
-  at = rng.below(max(1, club.sessions.size))
+  (at, before) = (rng.below(max(1, club.sessions.size)), copy club)
   match pick(edit rng, actions) {
     :log => {
       id = member.client.send(Server.sessions.log(details)) catch e {
@@ -174,19 +210,34 @@ fn take_step(edit rng: Rng, edit club: PlainClub, members: [Member], step: Int) 
     }
     :change => {
       saved = copy (club.sessions.get(at) else return)
-      reply =
-        member.client.post_call(Server.sessions.update(saved.id, Edit.of(saved.details, details)))
       is_accepted = club.accepts(member.name, details, saved)
+      if is_accepted { club.sessions[at].details = details }
+      change = Edit.of(saved.details, details)
+      closes = club.note_take_backs(before, member.name)
+      if closes {
+        unwarned = Server.sessions.update(saved.id, change, must_stay_open: true)
+        expect member.client.send(unwarned) fails e and e.code == "would_close"
+      }
+
+      reply = member.client.post_call(
+        Server.sessions.update(saved.id, change, must_stay_open: not closes)
+      )
       expect reply.status()
         == if is_accepted { 200 } else if saved.author == member.name { 400 } else { 404 }
-      if is_accepted { club.sessions[at].details = details }
     }
     :delete => {
       saved = copy (club.sessions.get(at) else return)
+      is_own = saved.author == member.name
+      if is_own { _ = club.sessions.remove(at) }
+      closes = club.note_take_backs(before, member.name)
+      if is_own {
+        expect (member.client.send(Server.sessions.warning_before_delete(saved.id)) is not none)
+          == closes
+      }
+
       seen = Seen.of(OwnSession { id: saved.id, details: saved.details })
-      reply = member.client.post_call(Server.sessions.delete(seen))
-      expect reply.status() == if saved.author == member.name { 200 } else { 404 }
-      if saved.author == member.name { _ = club.sessions.remove(at) }
+      reply = member.client.post_call(Server.sessions.delete(seen, must_stay_open: not closes))
+      expect reply.status() == if is_own { 200 } else { 404 }
     }
     :retire_or_restore => {
       which = rng.below(2)
@@ -220,7 +271,8 @@ fn compare(club: PlainClub, member: Member, today: Conditions) {
   for summary in summaries {
     (id, here) = (summary.spot.id, seen.filter(it => it.spot_id == summary.spot.id))
     expect summary.standing == club.standing(member.name, id) and summary.score == score(here)
-    expect client.send(Server.reports.report(id)).summary == summary
+    report = client.send(Server.reports.report(id))
+    expect report.summary == summary and report.taken_back == club.taken_back(member.name, id)
 
     // The table doesn't say which of two sessions that started together comes first.
     rows = client.send(Server.logbook.at_spot(id, all)).rows
@@ -228,9 +280,9 @@ fn compare(club: PlainClub, member: Member, today: Conditions) {
   }
 }
 
-// Returns the outlooks that were compared.
-fn play_history(seed: u32, step_count: Int) -> List<Outlook> {
-  var rng = random.new(seed), outlooks = List<Outlook>()
+// Returns the outlooks and the lines of take-backs that were compared.
+fn play_history(seed: u32, step_count: Int) -> (List<Outlook>, List<TakenBack>) {
+  var rng = random.new(seed), outlooks = List<Outlook>(), lines = List<TakenBack>()
   members = [
     Member { name: "cap", client: captain() },
     Member { name: "ann", client: joined("ann") },
@@ -249,10 +301,11 @@ fn play_history(seed: u32, step_count: Int) -> List<Outlook> {
       today = any_conditions(edit rng)
       compare(club, member, today)
       outlooks.push(club.outlook(member.name, today))
+      lines += club.spots.flat_map(spot => club.taken_back(member.name, spot.id))
     }
   }
 
-  outlooks
+  (outlooks, lines)
 }
 
 test "the server agrees with a plain list, whatever the members do" (seed: u32) {
@@ -263,7 +316,8 @@ test "the server agrees with a plain list, whatever the members do" (seed: u32) 
 test "a long history agrees too, and meets each kind of forecast" {
   set_time_limit(2m)
   play(() => {
-    outlooks = play_history(1, 150)
+    (outlooks, lines) = play_history(1, 150)
+    expect not lines.is_empty()
     ranked = outlooks.flat_map(it => it.ranked)
     for count in 1..=3 {
       expect ranked.any(it => it.score.count == count and it.place.is_lapsed)
