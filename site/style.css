@@ -11,7 +11,7 @@
   --background: light-dark(#fcf9f3, #12100e);
 }
 
-hgroup { overflow-wrap: anywhere }
+hgroup, dialog.confirm p { overflow-wrap: anywhere }
 main section { border-top-color: var(--shallows) }
 
 .welcome {

@@ -1,5 +1,6 @@
 // A member who closes a break by taking a session back is shown to its contributors.
 import calls { Edit }
+import tasks
 import test_tabs { BrowserTab, css }
 import server/scenarios { TestClient, day, kill, start, wait }
 import ../share/regions { Region }
@@ -10,7 +11,7 @@ import ./reports
 import ./club
 import ./sessions { change_session, delete_session, log_session, surf }
 import ./sharing { Standing }
-import ./spots { add_spot, captain }
+import ./spots { add_spot, captain, retire }
 
 with scenarios
 
@@ -133,6 +134,40 @@ test "a new time zone doesn't hide a line or shorten its stay" {
     expect listed(club.ann, club.point) == ["Bo 2027-03-02"]
     log_and_delete(club.bo, club.point)
     expect listed(club.ann, club.point) == ["Bo 2027-03-02"]
+  })
+}
+
+test "deleting the last two sessions at once still leaves a line" {
+  play(() => {
+    simulate(only: [], () => {
+      club = new_club()
+      ids = ["06:00", "09:00"].map(at => log_session(club.bo, surf(club.point, at: at)))
+      _ = tasks.map_index(2, i => delete_session(club.bo, ids[i]))
+      expect listed(club.ann, club.point) == ["Bo 2027-03-01"]
+    })
+  })
+}
+
+test "a correction at a retired break is only listed if it closes the break" {
+  play(() => {
+    club = new_club()
+    (ann, bo, reef) = (club.ann, club.bo, club.reef)
+    long_ago = log_session(bo, surf(reef, date: "2024-10-31"))
+    recent = log_session(club.cap, surf(reef))
+    retire(club.cap, reef)
+    change_session(
+      bo,
+      long_ago,
+      each(
+        surf(reef, date: "2024-10-30"),
+        surf(reef, date: "2024-10-31", at: "09:00"),
+        surf(reef, date: "2024-10-31", rating: 1),
+        surf(club.cove, date: "2027-02-28"),
+      ),
+    )
+    expect listed(ann, reef) == [] and listed(ann, club.cove) == []
+    change_session(club.cap, recent, surf(reef, date: "2026-03-01"))
+    expect listed(ann, reef) == ["cap 2027-03-01"]
   })
 }
 
@@ -259,5 +294,16 @@ test "going ahead doesn't undo a change from another device" with test_tabs {
     tab.click("Save anyway")
     expect club.bo.send(Server.sessions.own(id)).details == surf(club.cove)
     expect tab.address() == "/logbook/{id}" and listed(club.ann, club.cove) == []
+  })
+}
+
+test "the warning fits a phone, with the longest name that a break can have" with test_tabs {
+  play(() => {
+    (bo, spot) = (joined("Bo"), add_spot(captain(), "W".repeat(60)))
+    tab = bo.open_tab("/logbook/{log_session(bo, surf(spot))}")
+    tab.resize(390, 800)
+    tab.click("Delete")
+    expect tab.is_visible(warning_for("W".repeat(60)))
+    expect not tab.overflows_horizontally(css("dialog"))
   })
 }
