@@ -40,7 +40,13 @@ pub spec fn may_see(db: State, member_id: Str, session: Session, now: Moment) ->
 }
 
 // It's from the last 30 days, and the break is open to the reader but not to whoever took it back.
-pub spec fn may_see_take_back(db: State, reader_id: Str, spot_id: Str, taken: TakeBack, now: Moment) -> Bool {
+pub spec fn may_see_take_back(
+  db: State,
+  reader_id: Str,
+  spot_id: Str,
+  taken: TakeBack,
+  now: Moment,
+) -> Bool {
   db.taken_back_on(spot_id, taken.member_id) == taken.date
     and time.days_between(taken.date, club_time.at(db.region, now).date) < 30
     and has_surfed_lately(db, reader_id, spot_id, now)
@@ -71,18 +77,29 @@ pub fn own_entry(db: State, member_id: Str, id: Str) -> LogEntry {
 }
 
 // Whether a break is open to a member, by their sessions other than the one called `without`.
-pub fn is_open_to(db: State, member_id: Str, spot_id: Str, today: Date, without: Str? = none) -> Bool {
+pub fn is_open_to(
+  db: State,
+  member_id: Str,
+  spot_id: Str,
+  today: Date,
+  without: Str? = none,
+) -> Bool {
   claim result == any id: Text {
-    id != without
-      and saved_session(db, id) is some(own)
-      and own.opens(spot_id, member_id, today)
+    id != without and saved_session(db, id) is some(own) and own.opens(spot_id, member_id, today)
   }
 
-  // The newest come first, so this seldom looks at many.
-  db.sessions.all_by(it => it.start).under(member_id).reversed().any(row => {
-    row.key() != without
-      and row.value().read(private_rows.read_as(member_id)) is some(entry)
-      and entry.details.spot_id == spot_id
+  ids = db.sessions.all_with_key(it => it.author_and_spot, (member_id, spot_id)).keys()
+  prove every id: Text {
+    ids.has(id)
+      == (saved_session(db, id) is some(own)
+        and own.author_id == member_id
+        and own.details.spot_id == spot_id)
+  }
+
+  ids.any(id => {
+    id != without
+      and db.sessions.get(id) is some(stored)
+      and stored.read(private_rows.read_as(member_id)) is some(entry)
       and sharing.is_in_past_year(entry.details.date, today)
   })
 }

@@ -39,7 +39,13 @@ claim never uses access.own_entry except [
 ]
 
 // `is_open_to` also answers for any member.
-claim never uses access.is_open_to except [access.take_backs_at, sessions.warning_before_delete, sessions.update, sessions.delete, state.State.rules]
+claim never uses access.is_open_to except [
+  access.take_backs_at,
+  sessions.warning_before_delete,
+  sessions.update,
+  sessions.delete,
+  state.State.rules,
+]
 
 // Only this can tell who has taken a session back.
 claim never uses state.State.all_take_backs_at except [access.take_backs_at]

@@ -24,7 +24,12 @@ pub data SwellBand { from: Metres, through: Metres?, score: Score }
 // A member who has closed the break by taking a session back, and the club's date when they did.
 pub data TakenBack { name: Text, date: Date }
 
-pub data Report { summary: Summary, winds: List<WindRow>, swells: List<SwellBand>, taken_back: List<TakenBack> }
+pub data Report {
+  summary: Summary,
+  winds: List<WindRow>,
+  swells: List<SwellBand>,
+  taken_back: List<TakenBack>,
+}
 
 const band_starts: List<Metres> = [0, 1, 1.5, 2, 2.5, 3]
 

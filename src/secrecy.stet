@@ -8,8 +8,8 @@ import ./logbook
 import ./reports
 import ./state { State }
 
-// Between the two, any number of hidden sessions may have been logged, changed, moved or deleted, and
-// anyone may have taken one back at a break that isn't open to the member.
+// Between the two, any number of hidden sessions may have been logged, changed, moved or deleted,
+// and anyone may have taken one back at a break that isn't open to the member.
 spec fn differ_only_in_secret(one: State, other: State, user: User, now: Moment) -> Bool {
   one.region == other.region
     and identical(one.names, other.names)

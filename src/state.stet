@@ -80,12 +80,17 @@ pub fn SessionDetails.start(self) -> (time.Date, time.TimeOfDay) { (@date, @time
 // A session as it's saved, inside a `Private` that its author owns.
 pub data LogEntry { details: SessionDetails, logged_at: Moment }
 
-pub data SessionIndexes { spot: store.Index<Text>, start: store.Index<(Text, time.Date, Int)> }
+pub data SessionIndexes {
+  spot: store.Index<Text>,
+  author_and_spot: store.Index<(Text, Text)>,
+  start: store.Index<(Text, time.Date, Int)>,
+}
 
 pub SessionIndexes is store.Indexes<Text, Private<LogEntry>> {
   fn add_keys(edit self, _id: Text, stored: Private<LogEntry>) {
     details = stored.read_for_index(@spot).details
     @spot.add(details.spot_id)
+    @author_and_spot.add((stored.owner, details.spot_id))
     @start.add_unique(start_key(stored.owner, details))
   }
 }
@@ -127,7 +132,10 @@ pub fn State.all_take_backs_at(self, spot_id: Str) -> List<TakeBack> {
 
   claim result.strictly_sorted((one, next) => one.member_id < next.member_id)
 
-  @take_backs.all().under(spot_id).to_list().map(((key, date)) => TakeBack { member_id: key.1, date })
+  @take_backs.all()
+    .under(spot_id)
+    .to_list()
+    .map(((key, date)) => TakeBack { member_id: key.1, date })
 }
 
 // A new time zone can take the club's date back a day, so this keeps whichever date is later.

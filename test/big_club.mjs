@@ -219,6 +219,13 @@ try {
   await setRetired(admin, spots[3], true);
   await compare(members);
 
+  // The admin still contributes at those three. Ann's own list is empty, since they've closed to her.
+  for (const spot of busy) {
+    const takenBack = async member => (await call(member, "reports/report", { id: spot.id })).taken_back;
+    assert.deepEqual((await takenBack(admin)).map(line => line.name), spots.indexOf(spot) < 3 ? ["Ann"] : []);
+    assert.deepEqual(await takenBack(ann), []);
+  }
+
   await setRetired(admin, spots[3], false);
   await compare(members);
 
@@ -229,6 +236,13 @@ try {
   await printTime(admin, "reports/summaries", {});
   await printTime(admin, "logbook/latest", {});
   await printTime(admin, "logbook/at_spot", { spot_id: spots[0].id, query: { search: "123" } });
+  await printTime(admin, "reports/report", { id: spots[0].id });
+
+  // Finding that a break will close shouldn't be slowed by the member's sessions elsewhere.
+  const { id, details } = await log(admin, recentDetails(quiet));
+  await printTime(admin, "sessions/warning_before_delete", { id });
+  await printTime(admin, "sessions/delete", { seen: { id, details } });
+  await printTime(admin, "reports/report", { id: quiet.id });
 } finally {
   server.kill();
   await stopped;

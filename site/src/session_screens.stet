@@ -100,12 +100,7 @@ view EditScreen(id: Text) at "/logbook/{id}" in Shell {
       <h1>"Edit a session"</h1>
       <button class="ghost danger end" on.click={await delete()}>"Delete"</button>
     </div>
-    <form
-      class="card"
-      edits={edit @draft}
-      key={id}
-      on.submit={await save(form)}
-    >
+    <form class="card" edits={edit @draft} key={id} on.submit={await save(form)}>
       <drafts.Autosave name="session"/>
       <SessionFields details={edit @draft} all_spots={@all_spots}/>
       <footer>
