@@ -1,8 +1,11 @@
 # Notes
 
 ## Open questions
-The brief is silent on these. Each says what the app does today.
+Each says what the app does today.
 
+- **Should a session that's dated almost a year ago leave a sign?** It leaves none. Someone can make
+  one up on its last open day, read the break's ratings, and delete it the next day, once the year
+  has run out by itself. Their name is on it until then.
 - **Should names that only look alike be refused?** Names are compared as breaks' are, so "Ann" with
   a Cyrillic А counts as a different name, and so does one that's typed backwards behind U+202E.
 - **May an old "You", or one of two old "Ann"s, be respelled?** Yes. Anyone may change the capitals

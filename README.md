@@ -1,6 +1,8 @@
 # Days Like Today
 
-A web app for an Australian surf club. Members rate their sessions at the club's breaks. Before heading out, they enter today's swell, wind and tide, and get their breaks ranked by how the three most similar sessions went. A break's ratings are open only to members who have logged a session of their own there in the past year. NOTES.md has the rules, and the questions that the brief left open.
+A web app for an Australian surf club. Members rate their sessions at the club's breaks. Before heading out, they enter today's swell, wind and tide, and get their breaks ranked by how the three most similar sessions went. A break's ratings are open only to members who have logged a session of their own there in the past year. NOTES.md has the rules, and the questions that are still open.
+
+The app takes a member's word for a session, and can't tell a made-up one from a real one. A member who closes a break by deleting or changing a session is shown to its contributors for 30 days. One who leaves a made-up session in place, or lets its year run out, isn't.
 
 ## Starting it
 
@@ -17,8 +19,9 @@ Captains keep the list of breaks, and invite and disable members. Admins can als
 Who sees what:
 - At a break, a member's queries are given all of their own sessions, and the others' just if one of their own there is from the past year. Each comes once and as it was saved, and none is from another break. The list that their logbook starts from has all of their own sessions, and nobody else's.
 - Every session in a forecast, a table or the latest sessions is one that the member may see, with its own details and author. Which of those a table or the latest sessions show, and in what order, is only tested.
-- Logging, changing, moving or deleting sessions that are hidden from a member makes no difference to what they're given at any break, or to the ratings, table and refusals on a break's page. For the other screens' replies, that's only tested.
+- Logging, changing, moving or deleting sessions that are hidden from a member makes no difference to what they're given at any break, or to the ratings, table, sessions taken back and refusals on a break's page. Nor does a take-back at a break that isn't open to that member. For the other screens' replies, that's only tested.
 - A member is told that a break is locked just if they've no session there, and that it's open just if they've one from the past year. The "open through" date is the last day that their sessions so far keep it open, and "last surfed" is their latest. That those two dates reach the reply, and that the list of breaks leaves none out, are only tested.
+- A member is sent a break's sessions taken back only while it's open to them. There's then a line, with the present name and the recorded date, for just those members who took one back less than 30 days ago and to whom it isn't open again. That each comes only once in the reply, and their order, are only tested.
 - A session is from the past year until the day before its anniversary, which is 365 or 366 days.
 
 The forecasts that a member is sent:
@@ -31,20 +34,22 @@ Who changes what:
 - No mutation lets anyone but its author log, change or delete a session, adds one to a retired or missing break, or dates one later than the club's clock. A new time zone can still put the clock behind a session.
 - No mutation gives a session at a retired break a later date. From that session's day on, a correction leaves a retired break open only when it would have been anyway.
 - Logging, correcting or deleting a session touches no other. Logging saves just what was sent, and a correction keeps the time that it was logged. That a correction saves what was sent is only tested. Neither gives a session the start of another of its author's.
+- No mutation closes a break by deleting or changing a session without recording that member's take-back, and none erases or backdates a take-back, or records someone else's. A correction or a deletion records one just if it closes the break. Its date is the club's, unless the member already has a later one there.
+- A correction or a deletion that asks to keep the member's breaks open closes none, and the server has a warning for a deletion just if it would close one. That the page asks for that until it has warned them, and what the warning says, are only tested.
 - No mutation deletes a break, or lets anyone but a captain or an admin change the breaks or the time zone.
 
 Where the proofs stop:
 - They trust Stet's store, and that its server passes on the real caller and time and sends the reply as it was made. They're about calls that don't panic.
 - The code and the claims both get the club's date and time from `club_time.at`, which is only tested.
 - A mutation that refused everything would meet its claims, so accepting valid changes is only tested.
-- The compiler checks that only the functions listed in src/main.stet can look inside a session. But any query could count sessions, or find one's author, break or start by an index. Only the tests would notice a new one that did.
+- The compiler checks that only the functions listed in src/main.stet can look inside a session, or list who has taken one back. But any query could count sessions, or find one's author, break or start by an index. Only the tests would notice a new one that did.
 - Nothing about the page is proved.
 
 ## What's checked at run time
 
 - Only a captain can set someone else's name. This is checked at each change.
 - No break is given another's name. This is checked at each change too.
-- No member is newly given "You", a blank name or another account's, apart from an admin whom the server's settings add. This is also checked at each change.
+- No member is given "You", a blank name or another account's, unless it's a respelling of their own or they're an admin whom the server's settings add. This is also checked at each change.
 - The store refuses a second session with the same author and start.
 - The limits on swell, ratings, dates, names and notes are checked as each request is read.
 
@@ -52,11 +57,12 @@ Where the proofs stop:
 
 `stet test --scripts` covers the rest.
 
-- That no reply gives away a hidden session, not even by a count. Tests play the same scene with and without one being logged, changed, moved or deleted, or moved between a locked break and an open one, and compare the replies. They ask for forecasts with every wind and tide. Another compares a member's forecasts for all 5,427 conditions, before and after someone logs hidden sessions. Another checks that an open screen is sent nothing as hidden sessions change. None compares how long a reply takes, and a member who timed replies might tell that someone had just saved something.
-- Three members' forecasts, logbooks and standings, against a plain list, after each step of random histories. Those have changes, refusals, lapses, retired breaks and crashes.
+- That no reply gives away a hidden session, not even by a count. Tests play the same scene with and without one being logged, changed, moved or deleted, or moved between a locked break and an open one, or taken back, and compare the replies. They ask for forecasts with every wind and tide. Another compares a member's forecasts for all 5,427 conditions, before and after someone logs hidden sessions. Another checks that an open screen is sent nothing as hidden sessions change. None compares how long a reply takes, and a member who timed replies might tell that someone had just saved something.
+- Three members' forecasts, logbooks, standings, warnings and lists of sessions taken back, against a plain list, after each step of random histories. Those have changes, refusals, lapses, retired breaks and crashes.
 - The built server's forecasts for four members, against a plain version, over 20,000 sessions. That meets open, lapsed, locked and retired breaks, changed and deleted sessions, and forecasts from one, two and three.
 - The figures, tables, bars and dates on each screen, against answers that were worked out by hand.
 - That a session's form lasts through a reload, Back or a closed tab, that its choices work from the keyboard, and that each of a member's screens fits a phone.
+- Which names are accepted, against a plain list, over random renames and invitations in any spelling. That a refused invitation sends no mail, and that the server starts on names that already clash.
 - Searches, signing in, roles, duplicate names, old screens, lost replies, races and crashes.
 
 ## Where things are
@@ -65,7 +71,7 @@ Where the proofs stop:
 - site/ is the page, which starts in site/src/app.stet. share/ has what both sides use.
 - After changing a saved type, run `stet accept` and commit saved/.
 
-The page uses Stet's look, data table, dialogs, menus, toasts, avatars and icons. It leaves out the combobox, since a club has few enough breaks for a plain select, which is quicker on a phone. Stet has no part for charts, so the swell bars are plain CSS.
+The page uses Stet's look, data table, dialogs, menus, toasts, avatars and icons. It leaves out the combobox, since a club has few enough breaks for a plain select, which is quicker on a phone. The sessions taken back are a plain list, since they've one fixed order and nothing to search. Stet has no part for charts, so the swell bars are plain CSS.
 
 ## Putting it online
 Stet's pages are experimental, and `stet doc KNOWN.pages` lists their known bugs.

@@ -1,5 +1,6 @@
 // Logging a session, and correcting or deleting one.
 import calls { Edit, Seen }
+import time { Date }
 import server/backend { Now, Tx, User }
 import server/private_rows { Private }
 import ../share/take_backs { days_listed, would_close }
@@ -141,16 +142,8 @@ fn record_if_closed(edit db: State, tx: Tx, was: SessionDetails, must_stay_open:
 // Gives none if deleting the session wouldn't close its break.
 export query warning_before_delete(user: User, db: State, now: Now, id: Text) -> Text? {
   claim if succeeds { access.saved_session(db, id)?.author_id == user.id }
-
-  // There's a warning just if the break is open to them, and only by this session.
-  claim if succeeds and access.saved_session(db, id)?.details.spot_id is some(spot_id) {
-    (result is not none)
-      == (access.has_surfed_lately(db, user.id, spot_id, now) and every other_id: Text {
-        other_id == id
-          or access.saved_session(db, other_id)
-              ?.opens(spot_id, user.id, club_time.at(db.region, now).date)
-            != true
-      })
+  claim if succeeds and access.saved_session(db, id) is some(session) {
+    (result is not none) == is_only_way_in(db, session, club_time.at(db.region, now).date)
   }
 
   details = access.own_entry(db, user.id, id).details
@@ -158,6 +151,15 @@ export query warning_before_delete(user: User, db: State, now: Now, id: Text) ->
   if not sharing.is_in_past_year(details.date, today) { return none }
   if access.is_open_to(db, user.id, details.spot_id, today, without: id) { return none }
   warning(db, details.spot_id)
+}
+
+// Whether this session keeps its break open to its author, and no other does.
+spec fn is_only_way_in(db: State, session: Session, today: Date) -> Bool {
+  every id: Text {
+    opens = access.saved_session(db, id) is some(other)
+      and other.opens(session.details.spot_id, session.author_id, today)
+    opens == (id == session.id)
+  }
 }
 
 fn warning(db: State, spot_id: Str) -> Text {
