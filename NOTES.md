@@ -1,15 +1,7 @@
 # Notes
 
 ## Open questions
-Each says what the app does today.
-
-- **Should a session that's dated almost a year ago leave a sign?** It leaves none. Someone can make
-  one up on its last open day, read the break's ratings, and delete it the next day, once the year
-  has run out by itself. Their name is on it until then.
-- **Should names that only look alike be refused?** Names are compared as breaks' are, so "Ann" with
-  a Cyrillic А counts as a different name, and so does one that's typed backwards behind U+202E.
-- **May an old "You", or one of two old "Ann"s, be respelled?** Yes. Anyone may change the capitals
-  or spacing of their own name, even if it would be refused as a new one.
+There are none.
 
 ## Rules that must always hold
 Who sees what:
@@ -35,6 +27,16 @@ Forecasts:
   today's wind and tide. Of two that are equally close, it takes the newer.
 - The sessions shown under a forecast are the ones that it was worked out from.
 - A break never ranks below one with a lower forecast.
+
+Day sheets and plans:
+- Every forecast in my plan is the one I'd get now by typing in that window's conditions, so it
+  tells me nothing that's hidden from me.
+- Each hour still to come in a planned day is in exactly one window, and no sound forecast there
+  beats my best bet.
+- A day sheet never changes a saved session or opens a break.
+- Only the sheets for today and the next six days can be entered, corrected or removed. Earlier ones
+  are kept as they are.
+- An out-of-date screen never silently undoes someone's save of a sheet.
 
 ## Other rules
 - The past year goes by the day that I surfed, and not the day that I logged it. A session on
@@ -75,6 +77,38 @@ Forecasts:
   authors can still delete or correct them, but not to a later date there. A captain can bring it
   back.
 
+Day sheets:
+- The club shares one sheet for each date, which any member can change. It shows who last saved it,
+  by their present name.
+- It has one to four turns of the tide, at rising club times, alternating high and low. It has one
+  to six lines of swell and wind, each from a later whole hour and lasting until the next. The first
+  is from 5 am, and none is after 6 pm. Anything else is refused, with the reason beside it.
+- If someone has saved or removed a sheet since I opened it, my next Save or Remove is stopped, and
+  I'm told.
+
+The plan:
+- It covers 5 am to 7 pm. Each hour takes the conditions at its start. Its tide is the nearest
+  turn's if that's within two hours, inclusive, and otherwise mid. Of two equally near, it takes the
+  earlier.
+- Neighbouring hours with the same conditions make one window. One that has ended is left off, and
+  one that's under way keeps its start.
+- I pick a day, and see each of my breaks' forecasts in each window. Choosing one shows its sessions
+  and warnings. What's open to me goes by today, whichever day I pick. Lapsed breaks are marked,
+  locked ones are only named, and retired ones are left out.
+- Forecasts compare as in the ranking, except that the earlier window comes before the name. Breaks
+  are listed by their best forecast, and those with none come last, by name.
+- A forecast is sound if it has three sessions, each less than a metre from the window's swell. The
+  "Best bet" is the best sound forecast. The "Long shot" is the best that isn't sound, if its
+  average is higher or there's no best bet. They come above the plan, and with neither it says so.
+- The first screen leads to today's plan, or from 7 pm to tomorrow's. With no sheet, it invites one.
+
+Logging from a sheet:
+- A new session's form fills in swell, wind and tide from the window that holds its date and time,
+  even an ended one, and says so. They follow the date and time, and are emptied when no window
+  holds it. Correcting a session fills in nothing.
+- What I chose, or a link or my unsaved form supplied, is never replaced.
+- The form says that the year for which a session opens its break runs from the day surfed.
+
 The owner has settled these:
 - There's no limit on a member's sessions.
 - A member whose year has run out at a break still gets a forecast there, from their own sessions
@@ -87,3 +121,9 @@ The owner has settled these:
 - Moving the club west just after midnight takes its date back a day. A session on the later date
   then opens nothing until that date comes again, within three hours. If it's the member's only
   recent one there, they're shown as lapsed.
+- A session that's dated almost a year ago leaves no sign if it's deleted once its year has run out,
+  even if it was made up on its last open day. Its author's name is on it until then.
+- Names that only look alike are different names, such as "Ann" with a Cyrillic А, or one that's
+  typed backwards behind U+202E.
+- An old "You", or one of two old "Ann"s, may change its capitals or spacing, even though it would
+  be refused as a new name.
