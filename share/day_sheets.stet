@@ -1,5 +1,5 @@
 // What a day's tide, swell and wind will do, as one member enters it for the whole club.
-import time { Hour, TimeOfDay }
+import time { Date, Hour, TimeOfDay }
 import ./conditions { Conditions, Swell, Wind }
 
 // A plan covers the hours from the first of these until the second.
@@ -8,6 +8,11 @@ pub const end_hour = 19
 
 pub const max_turns = 4
 pub const max_lines = 6
+
+// Whether the sheet for `date` may be entered, corrected or removed.
+pub fn is_in_coming_week(date: Date, today: Date) -> Bool {
+  0 <= time.days_between(today, date) <= 6
+}
 
 pub type Water = low | high
 

@@ -9,6 +9,8 @@ import ./main { play }
 import ./people { invited }
 import ./sessions { change_session, delete_session, log_session, surf }
 import ./spots { add_spot, captain }
+import ./sheets { remove_sheet, save_sheet }
+import ./windows { usual_sheet }
 import ./forecasts { Outlook }
 import ./logbook
 import ./state { SessionDetails }
@@ -21,6 +23,7 @@ test "each route keeps users apart" with scenarios {
     :shared("/_calls/account/join"),
     :shared("/_calls/reset/*"),
     :shared("/_calls/spots/list"),
+    :shared("/_calls/sheets/*"),
     // This test has each member log a session at the other's break, which rightly opens it. The
     // next test checks that it's closed until then.
     :shared_reply("/_calls/logbook/at_spot /_calls/logbook/latest"),
@@ -265,6 +268,7 @@ const only_for_admins = """
 fn play_with_spots(scene: fn()) {
   play(() => {
     for name in ["North Wall", "South Wall"] { _ = add_spot(signed_in("admin"), name) }
+    save_sheet(signed_in("admin"), usual_sheet())
     scene()
   })
 }
@@ -283,6 +287,9 @@ fn set_up_users(name: Str) -> Customer {
     change_session(surfer, id, surf(spot, note: "{name}'s note"))
     delete_session(surfer, log_session(surfer, surf(spot, at: "09:00")))
   }
+
+  save_sheet(user, usual_sheet(), date: "2027-03-03")
+  remove_sheet(user, date: "2027-03-03")
 
   Customer {
     people: [user],

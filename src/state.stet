@@ -7,6 +7,7 @@ import server/private_rows { Private }
 import server/saved_state
 import server/store
 import ../share/conditions { Conditions, Rating }
+import ../share/day_sheets { DaySheet }
 import ../share/regions { Region }
 import ./access
 import ./club_time
@@ -100,6 +101,9 @@ pub fn start_key(author_id: Str, details: SessionDetails) -> (Text, time.Date, I
   (author_id, details.date, details.time.ms_since_midnight())
 }
 
+// Each save gives a new `revision`, so that one is noticed even if it puts back an earlier sheet.
+pub data SavedSheet { entries: DaySheet, saved_by: Text, revision: Text }
+
 pub type State {
   pub region: Region = :sydney,
 
@@ -108,6 +112,7 @@ pub type State {
   pub spots: store.Table<Text, Spot, store.InMemory, SpotIndexes> = store.Table(),  // by id
   pub sessions: store.Table<Text, Private<LogEntry>, store.InMemory, SessionIndexes> =
     store.Table(),
+  pub sheets: store.Table<time.Date, SavedSheet> = store.Table(),
 
   // The club's date when a member last closed a break by taking a session back, by the break's id
   // and theirs. A row stays if they reopen the break, since it may close again within the 30 days.
@@ -165,7 +170,7 @@ pub State is saved_state.Stored {
   // This runs after every change. If a rule is broken, nothing is saved. Each `proved require` has
   // `stet prove` show that no mutation can break its rule.
   fn rules(before: State, after: State, edit tx: saved_state.Tx) {
-    State { region, names, spots, sessions, take_backs } = after
+    State { region, names, spots, sessions, sheets, take_backs } = after
     is_captain = tx.role >= Role.captain.rank()
 
     only_own_name = names.all_changes(before.names, (member_id, _, _) => member_id == tx.user_id)
@@ -262,6 +267,27 @@ pub State is saved_state.Stored {
       records_last,
     )
     proved require kept_records_last
+
+    in_coming_week = sheets.all_changes(before.sheets, (date, _, _) => {
+      day_sheets.is_in_coming_week(date, club_time.at(region, tx.now).date)
+    })
+
+    kept_coming_week =
+      tx.keeps_rule("only the sheets for today and the next six days change", in_coming_week)
+    proved require kept_coming_week
+
+    are_signed = sheets.all_changes(before.sheets, (_, _, sheet) => {
+      sheet is none or sheet?.saved_by == tx.user_id
+    })
+
+    kept_signed = tx.keeps_rule("a sheet names whoever last saved it", are_signed)
+    proved require kept_signed
+
+    sheets_stand_alone = sheets.all_changes(before.sheets, (_, _, _) => false)
+      or (sessions.all_changes(before.sessions, (_, _, _) => false) and region == before.region)
+    kept_alone =
+      tx.keeps_rule("a sheet never changes a session or opens a break", sheets_stand_alone)
+    proved require kept_alone
   }
 }
 

@@ -3,12 +3,17 @@
 
 import ./sessions { surf }
 import ./sharing { day }
+import ./windows { usual_sheet }
 
 fn session_by(author_id: Str, details: SessionDetails) -> Private<LogEntry> {
   Private(author_id, LogEntry { details, logged_at: Moment.epoch() })
 }
 
 fn spot_called(name: Str) -> Spot { Spot { details: SpotDetails { name } } }
+
+fn sheet_by(saved_by: Str) -> SavedSheet {
+  SavedSheet { entries: usual_sheet(), saved_by, revision: "1" }
+}
 
 fn sample_state() -> State {
   var sample = State {}
@@ -22,6 +27,8 @@ fn sample_state() -> State {
   sample.sessions.insert("old", session_by("ann", surf("reef", date: "2024-10-31")))
   sample.sessions.insert("last", session_by("cy", surf("point")))
   sample.take_backs.insert(("point", "cy"), day("2027-02-20"))
+  sample.sheets.insert(day("2027-02-28"), sheet_by("cy"))
+  sample.sheets.insert(day("2027-03-01"), sheet_by("cy"))
   sample
 }
 
@@ -121,6 +128,34 @@ test "a take-back is its member's own, and is never erased or backdated" {
   expect not is_allowed("cy", db => db.take_backs.remove(("point", "cy")))
   expect not is_allowed("cy", db => db.take_backs.put(("point", "cy"), day("2027-02-19")))
   expect not is_allowed("cap", :admin, db => db.take_backs.put(("point", "ann"), day("2027-03-01")))
+}
+
+test "only the sheets for today and the next six days change" {
+  inside = day(each("2027-03-01", "2027-03-07"))
+  expect is_allowed("ann", db => db.sheets.put(inside, sheet_by("ann")))
+  expect is_allowed("ann", db => db.sheets.remove(day("2027-03-01")))
+  outside = day(each("2027-02-28", "2027-03-08"))
+  expect not is_allowed("ann", :admin, db => db.sheets.put(outside, sheet_by("ann")))
+  expect not is_allowed("ann", :admin, db => db.sheets.remove(day("2027-02-28")))
+}
+
+test "a sheet names whoever last saved it" {
+  changed = SavedSheet { ..sheet_by("cy"), revision: "2" }
+  expect not is_allowed("ann", :admin, db => db.sheets.put(day("2027-03-01"), changed))
+}
+
+test "a sheet never changes a session or opens a break" {
+  is_new_session = each(true, false)
+  for has_sheet in [false, true] {
+    expect has_sheet != is_allowed("ann", :captain, db => {
+      if has_sheet { db.sheets.put(day("2027-03-01"), sheet_by("ann")) }
+      if is_new_session {
+        db.sessions.put("2", session_by("ann", surf("cove", at: "09:00")))
+      } else {
+        db.region = :perth
+      }
+    })
+  }
 }
 
 test "the store itself refuses a repeated start, should a mutation forget to look" {

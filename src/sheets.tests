@@ -1,0 +1,173 @@
+import random
+import tasks
+import server/scenarios { TestClient, anonymous, kill, start, wait }
+import ../share/conditions { Swell }
+import ./account { joined }
+import ./main { play }
+import ./sharing { day }
+import ./windows { any_sheet, line, turn, usual_sheet }
+
+pub fn sheet_on(member: TestClient, date: Str = "2027-03-02") -> ShownSheet {
+  member.send(Server.sheets.on_day(day(date)))
+}
+
+pub fn save_sheet(member: TestClient, entries: Entries, date: Str = "2027-03-02") {
+  save_over(member, sheet_on(member, date: date), entries)
+}
+
+fn save_over(member: TestClient, seen: ShownSheet, entries: Entries) {
+  _ = member.send(Server.sheets.save(Seen.of(seen.version), Edit.of(seen.entries, entries)))
+}
+
+pub fn remove_sheet(member: TestClient, date: Str = "2027-03-02") {
+  member.send(Server.sheets.remove(Seen.of(sheet_on(member, date: date).version)))
+}
+
+fn with_first_swell(swell: Swell) -> Entries {
+  var entries: Entries = usual_sheet()
+  entries.lines[0].swell = swell
+  entries
+}
+
+test "any member enters, corrects and removes a sheet, and it names the last to save it"
+    with scenarios {
+  play(() => {
+    (ann, bo) = (joined("ann"), joined("bo"))
+    expect sheet_on(bo).saved_by is none
+    save_sheet(ann, usual_sheet())
+    expect sheet_on(bo).entries == usual_sheet() and sheet_on(bo).saved_by == "ann"
+    save_sheet(bo, with_first_swell(2))
+    _ = bo.send(Server.account.rename(Edit.of("bo", "Bodhi")))
+    kill()
+    start([])
+    expect sheet_on(ann).entries == with_first_swell(2) and sheet_on(ann).saved_by == "Bodhi"
+    expect sheet_on(ann, date: "2027-03-03").saved_by is none
+    expect sheet_on(anonymous()) fails e and e.kind is :signed_out
+    remove_sheet(ann)
+    expect sheet_on(bo).saved_by is none and sheet_on(bo).entries.turns.is_empty()
+  })
+}
+
+test "only the sheets for today and the next six days can change, by the club's clock"
+    with scenarios {
+  play(() => {
+    ann = joined("ann")
+    for date in ["2027-03-01", "2027-03-02", "2027-03-07"] {
+      save_sheet(ann, usual_sheet(), date: date)
+    }
+
+    for date in ["2027-02-28", "2027-03-08", "0000-01-01", "9999-12-31"] {
+      expect save_sheet(ann, usual_sheet(), date: date) fails e and e.kind is :invalid
+      expect sheet_on(ann, date: date).saved_by is none
+    }
+
+    // It's now midnight on the 3rd at the club, and still the 2nd in UTC.
+    wait(28h)
+    expect save_sheet(ann, with_first_swell(2)) fails e and e.message.contains("day is over")
+    expect remove_sheet(ann) fails e and e.message.contains("day is over")
+    expect sheet_on(ann).entries == usual_sheet()
+    save_sheet(ann, usual_sheet(), date: "2027-03-09")
+  })
+}
+
+test "a sheet that breaks a rule is refused, and the field is named" with scenarios {
+  play(() => {
+    ann = joined("ann")
+    save_sheet(ann, usual_sheet())
+    (saved, dawn) = (sheet_on(ann), line(5, 1.5, :west))
+    four: List<Turn> = [
+      turn(:low, "00:00"), turn(:high, "06:00"), turn(:low, "12:00"), turn(:high, "18:00"),
+    ]
+    six = List.filled_by(6, i => line(5 + i, 1.5, :west))
+    refused: List<(Entries, Text)> = [
+      (Entries { turns: [], lines: six }, "turns"),
+      (Entries { turns: four + [turn(:low, "23:59")], lines: six }, "turns"),
+      (
+        Entries { turns: [turn(:high, "06:10"), turn(:high, "12:20")], lines: six },
+        "turns[1].tide",
+      ),
+      (Entries { turns: [turn(:low, "06:10"), turn(:high, "06:10")], lines: six }, "turns[1].time"),
+      (Entries { turns: [turn(:low, "06:10"), turn(:high, "06:09")], lines: six }, "turns[1].time"),
+      (Entries { turns: four, lines: [] }, "lines"),
+      (Entries { turns: four, lines: six + [line(18, 1, :calm)] }, "lines"),
+      (Entries { turns: four, lines: [line(4, 1, :calm)] }, "lines[0].from"),
+      (Entries { turns: four, lines: [line(6, 1, :calm)] }, "lines[0].from"),
+      (
+        Entries { turns: four, lines: [dawn, line(11, 1, :calm), line(11, 2, :calm)] },
+        "lines[2].from",
+      ),
+      (Entries { turns: four, lines: [dawn, line(19, 1, :calm)] }, "lines[1].from"),
+    ]
+
+    for (entries, field) in refused {
+      expect save_sheet(ann, entries) fails e and e.kind is :invalid and e.field == field
+    }
+
+    var too_big =
+      Server.sheets.save(Seen.of(saved.version), Edit.of(saved.entries, with_first_swell(19.9)))
+    too_big.body = too_big.body.replace("19.9", "20.1")
+    expect ann.send(too_big) fails e and e.message.contains("from 0 to 20")
+    expect sheet_on(ann) == saved
+    save_sheet(ann, Entries { turns: four, lines: six })
+  })
+}
+
+test "a sheet is refused just if there's a reason to give" (seed: u32, stray: Entries) {
+  var rng = random.new(seed)
+  var entries: Entries = any_sheet(edit rng)
+  if stray.turns.first() is some(one) { entries.turns.insert(rng.below(entries.turns.size), one) }
+  if stray.lines.first() is some(one) { entries.lines.push(one) }
+  for sheet in [entries, stray] {
+    problems = turn_problems(sheet.turns) + line_problems(sheet.lines)
+    expect problems.is_empty() == day_sheets.is_well_formed(sheet)
+  }
+}
+
+type Meanwhile = corrected | saved_as_it_was | removed | entered_again
+
+test "a screen that's out of date doesn't undo someone's save" with scenarios {
+  play(() => {
+    (ann, bo) = (joined("ann"), joined("bo"))
+    blank = sheet_on(ann)
+    save_sheet(bo, usual_sheet())
+    expect save_over(ann, blank, with_first_swell(1.2)) fails e and e.code == "changed_elsewhere"
+
+    seen = sheet_on(ann)
+    match each(Meanwhile.all) {
+      :corrected => save_sheet(bo, with_first_swell(2))
+      :saved_as_it_was => save_sheet(bo, usual_sheet())
+      :removed => remove_sheet(bo)
+      :entered_again => {
+        remove_sheet(bo)
+        save_sheet(bo, usual_sheet())
+      }
+    }
+
+    latest = sheet_on(bo)
+    expect save_over(ann, seen, with_first_swell(1.2)) fails e and e.code == "changed_elsewhere"
+    expect ann.send(Server.sheets.remove(Seen.of(seen.version))) fails e
+      and e.code == "changed_elsewhere"
+    expect sheet_on(ann) == latest
+  })
+}
+
+test "of three members who save a sheet at once, one is saved and two are told" with scenarios {
+  play(() => {
+    simulate(only: [], () => {
+      names: List<Text> = ["ann", "bo", "cy"]
+      (members, sheets) =
+        (names.map(joined), [with_first_swell(1), with_first_swell(2), with_first_swell(3)])
+      seen = sheet_on(members[0])
+      replies = tasks.map_index(3, i => {
+        members[i].post_call(
+          Server.sheets.save(Seen.of(seen.version), Edit.of(seen.entries, sheets[i]))
+        )
+      })
+
+      winner = replies.find_where(reply => reply.status() == 200) else panic("nobody was saved")
+      expect replies.count(reply => reply.contains("changed_elsewhere")) == 2
+      saved = sheet_on(members[0])
+      expect saved.entries == sheets[winner] and saved.saved_by == names[winner]
+    })
+  })
+}
