@@ -83,7 +83,8 @@ fn to_change(db: State, tx: Tx, seen: Seen<Version>) -> ShownSheet {
   }
 
   saved = shown(db, date)
-  seen.check_unchanged(saved.version)
+  message = "That wasn't saved, because this sheet has changed since you opened it. Please check it and try again."
+  seen.check_unchanged(saved.version, message: message)
   saved
 }
 

@@ -1,5 +1,6 @@
 import random
 import tasks
+import test_tabs { BrowserTab, css }
 import server/scenarios { TestClient, anonymous, kill, start, wait }
 import ../share/conditions { Swell }
 import ./account { joined }
@@ -169,5 +170,171 @@ test "of three members who save a sheet at once, one is saved and two are told" 
       saved = sheet_on(members[0])
       expect saved.entries == sheets[winner] and saved.saved_by == names[winner]
     })
+  })
+}
+
+// ## Through the page
+
+pub fn enter_usual_sheet(tab: BrowserTab) {
+  tab.type("Turn 1 tide", "low")
+  for i, at in ["06:10", "12:20", "18:40"] {
+    if i > 0 { tab.click("Add a turn") }
+    tab.type("Turn {i + 1} time", at)
+  }
+
+  tab.type("Line 1 swell (m)", "1.5")
+  tab.type("Line 1 wind", "west")
+  tab.click("Add a line")
+  tab.type("Line 2 from", "11")
+  tab.type("Line 2 swell (m)", "1.8")
+  tab.type("Line 2 wind", "north_east")
+}
+
+test "a sheet is entered, corrected and removed on its screen" with scenarios, test_tabs {
+  play(() => {
+    (ann, bo) = (joined("ann"), joined("bo"))
+    tab = ann.open_tab("/sheets/2027-03-02")
+    expect tab.is_visible("There's no sheet for this day.") and not tab.is_visible("Remove sheet")
+    enter_usual_sheet(tab)
+    tab.click("Save sheet")
+    expect sheet_on(bo).entries == usual_sheet()
+
+    bos = bo.open_tab("/sheets/2027-03-02")
+    expect bos.is_visible("Last saved by ann.") and bos.value("Line 2 from") == "11"
+    bos.double_click("Remove turn 1")
+    bos.click("Remove line 2")
+    bos.click("Save sheet")
+    expect sheet_on(ann).entries == Entries {
+      turns: [turn(:high, "12:20"), turn(:low, "18:40")],
+      lines: [line(5, 1.5, :west)],
+    }
+
+    bos.visit("/sheets/2027-03-02")
+    expect bos.is_visible("Last saved by bo.")
+    bos.click("Remove sheet")
+    bos.click("Remove it")
+    expect sheet_on(ann).saved_by is none
+  })
+}
+
+test "each mistake in a sheet is explained beside it" with scenarios, test_tabs {
+  play(() => {
+    ann = joined("ann")
+    tab = ann.open_tab("/sheets/2027-03-02")
+    enter_usual_sheet(tab)
+    tab.type("Line 2 swell (m)", "20.1")
+    tab.click("Save sheet")
+    expect tab.texts(css(".line .field-error")) == ["Enter the swell in metres, from 0 to 20."]
+
+    tab.type("Line 2 swell (m)", "20")
+    tab.type("Turn 2 time", "06:10")
+    tab.type("Turn 3 tide", "high")
+    tab.type("Line 1 from", "11")
+    tab.click("Save sheet")
+    expect tab.texts(css(".entry .field-error")) == [
+      "This has to be later than the turn above.",
+      "High and low have to take turns.",
+      "The first line has to be from 5 am.",
+      "This has to be later than the line above.",
+    ]
+    for label in ["Turn 2 time", "Turn 3 tide", "Line 1 from", "Line 2 from"] {
+      expect tab.attribute(label, "aria-invalid") == "true"
+    }
+
+    tab.click("Add a turn")
+    expect tab.is_disabled("Add a turn")
+    for number in reverse 1..=4 { tab.click("Remove turn {number}") }
+    tab.click("Save sheet")
+    expect tab.texts(css("[name=turns] .field-error, [name=turns] + .field-error"))
+      == ["Enter from one to four turns of the tide."]
+    expect sheet_on(ann).saved_by is none
+  })
+}
+
+type OlderScreen = typed_before | typed_after | offline | removing
+
+test "a member on an older screen is told of a save, and doesn't undo it"
+    with scenarios, test_tabs {
+  play(() => {
+    (ann, bo, how) = (joined("ann"), joined("bo"), each(OlderScreen.all))
+    save_sheet(ann, usual_sheet())
+    (anns, bos) = (ann.open_tab("/sheets/2027-03-02"), bo.open_tab("/sheets/2027-03-02"))
+    if how is :typed_before { anns.type("Line 1 swell (m)", "1.2") }
+    if how is :offline { anns.set_network(:offline) }
+    bos.type("Line 1 swell (m)", "2.0")
+    bos.click("Save sheet")
+    wait(3s)
+    if how is not :removing { anns.type("Line 1 swell (m)", "1.2") }
+    presses: List<Text> = if how is :removing {
+      ["Remove sheet", "Remove it"]
+    } else {
+      ["Save sheet"]
+    }
+
+    for button in presses { anns.click(button) }
+    anns.set_network(:ok)
+    wait(20s)
+    expect anns.has_text(css("body"), "has changed since you opened it")
+    expect anns.is_visible("Last saved by bo.") and anns.is_visible("From 5 am: 2.0 m, westerly")
+    expect sheet_on(ann).entries == with_first_swell(2) and sheet_on(ann).saved_by == "bo"
+
+    // Now that she knows, she can go ahead.
+    if anns.is_visible("Keep mine") { anns.click("Keep mine") }
+    for button in presses { anns.click(button) }
+    if how is :removing {
+      expect sheet_on(bo).saved_by is none
+    } else {
+      expect sheet_on(bo).entries == with_first_swell(1.2) and sheet_on(bo).saved_by == "ann"
+    }
+  })
+}
+
+test "two members who both begin a day's sheet don't overwrite each other"
+    with scenarios, test_tabs {
+  play(() => {
+    (ann, bo) = (joined("ann"), joined("bo"))
+    tab = ann.open_tab("/sheets/2027-03-02")
+    enter_usual_sheet(tab)
+    save_sheet(bo, with_first_swell(2))
+    wait(3s)
+    tab.click("Save sheet")
+    expect sheet_on(ann).entries == with_first_swell(2)
+    while tab.is_visible("Use theirs") { tab.click("Use theirs") }
+    expect tab.value("Line 1 swell (m)") == "2.0"
+  })
+}
+
+test "a sheet that's removed as a member corrects it isn't put back unasked"
+    with scenarios, test_tabs {
+  play(() => {
+    (ann, bo) = (joined("ann"), joined("bo"))
+    save_sheet(ann, usual_sheet())
+    tab = ann.open_tab("/sheets/2027-03-02")
+    tab.type("Line 1 swell (m)", "1.2")
+    remove_sheet(bo)
+    wait(3s)
+    tab.click("Save sheet")
+    expect sheet_on(ann).saved_by is none and tab.is_visible("There's no sheet for this day.")
+    expect tab.value("Line 1 swell (m)") == "1.2"
+  })
+}
+
+test "an earlier day's sheet can be read, and not changed" with scenarios, test_tabs {
+  play(() => {
+    ann = joined("ann")
+    save_sheet(ann, usual_sheet())
+    wait(28h)
+    tab = ann.open_tab("/sheets/2027-03-02")
+    expect tab.count(css("main form")) == 0 and tab.is_visible("Last saved by ann.")
+    expect tab.texts(css(".as-saved li")) == [
+      "Low tide at 6:10 am",
+      "High tide at 12:20 pm",
+      "Low tide at 6:40 pm",
+      "From 5 am: 1.5 m, westerly",
+      "From 11 am: 1.8 m, north-easterly",
+    ]
+
+    tab.visit("/sheets/2027-03-10")
+    expect tab.count(css("main form")) == 0 and tab.has_text(css(".alert"), "the next six days")
   })
 }

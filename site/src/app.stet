@@ -5,6 +5,7 @@ import site
 import ./layout { Layout }
 import ./account_screen
 import ./session_screens
+import ./sheet_screen
 import ./spot_screen
 import ./spots_screen
 import ./today_screen

@@ -1,4 +1,6 @@
 // How the screens put conditions and ratings into words.
+import locale
+import time { Date, Hour }
 import ../../share/conditions as sea { Conditions, Swell }
 import ../../share/scores { Score }
 import ../../src/logbook { ShownSession }
@@ -7,6 +9,13 @@ import ../../src/reports { Summary }
 pub fn conditions(given: Conditions) -> Text {
   "{given.swell} m, {given.wind.label.lower_ascii()}, {given.tide.name} tide"
 }
+
+pub fn day(date: Date) -> Text { locale.date(date, :full) }
+
+pub fn hour(at: Hour) -> Text { "{on_clock_face(at)} {half_of_day(at)}" }
+
+fn on_clock_face(at: Hour) -> Int { (at + 11) % 12 + 1 }
+fn half_of_day(at: Hour) -> Str { if at < 12 { "am" } else { "pm" } }
 
 pub fn swell_difference(swell: Swell, today: Swell) -> Text {
   if swell > today { return "{swell - today} m bigger" }
