@@ -84,6 +84,26 @@ spec fn RankedSpot.beats(self, other: RankedSpot, today: Conditions) -> Bool {
 
 // ## For the proof alone
 
+pub spec fn is_whole_survey(surveys: [Survey], db: State, member_id: Str, now: Moment) -> Bool {
+  surveys.all(one => one.is_true(db, member_id, now)) and every id: Text {
+    surveys.count(it => it.place.id == id)
+      == if db.spots.row(id)?.is_retired == false { 1 } else { 0 }
+  }
+}
+
+spec fn Survey.is_true(self, db: State, member_id: Str, now: Moment) -> Bool {
+  id = @place.id
+  db.spots.row(id)?.details.name == @place.name
+    and @is_locked == not access.has_surfed(db, member_id, id)
+    and @place.is_lapsed
+      == (not @is_locked and not access.has_surfed_lately(db, member_id, id, now))
+    and @sessions.all_distinct(it => it.id)
+    and every session: Session {
+      @sessions.has(session)
+        == (session.details.spot_id == id and access.may_see(db, member_id, session, now))
+    }
+}
+
 // Like `shows_best_matches` and `adds_up`, for a forecast that hasn't been made ready for the page.
 spec fn Question.uses_best_matches(self, made: Forecast) -> Bool {
   made.sessions.all_distinct(it => it.id)

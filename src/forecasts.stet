@@ -53,13 +53,74 @@ export query outlook(user: User, db: State, now: Now, given: Conditions?) -> Out
   claim if succeeds and result is some(reply) { reply.has_best_first() }
 
   conditions = try given
-  spec asked = Question { db, member_id: user.id, now, today: conditions }
-  var outlook = Outlook { conditions }, forecasts = List<Forecast>(), places = Map<Text, Place>()
+  outlook_from(db, user, now, survey(db, user, now), conditions)
+}
+
+// All that a member may see at a break. Reading that is most of a forecast's work, so a plan does
+// it once for all of its windows.
+pub data Survey { place: Place, is_locked: Bool, sessions: List<Session> }
+
+// Has each break that's in use, by name.
+pub fn survey(db: State, user: User, now: Moment) -> List<Survey> {
+  claim is_whole_survey(result, db, user.id, now)
+
   listed = spots.by_name(db)
+  prove every id: Text {
+    listed.count(it => it.id == id and not it.is_retired)
+      == if db.spots.row(id)?.is_retired == false { 1 } else { 0 }
+  }
+
+  var surveys = List<Survey>()
   for done, spot in listed {
+    invariant every one in surveys { one.is_true(db, user.id, now) }
+    invariant every id: Text {
+      surveys.count(it => it.place.id == id)
+        == listed[..done].count(it => it.id == id and not it.is_retired)
+    }
+
+    if not spot.is_retired { surveys.push(look_at(db, user, now, spot)) }
+  }
+
+  surveys
+}
+
+fn look_at(db: State, user: User, now: Moment, spot: ListedSpot) -> Survey {
+  proved require db.spots.row(spot.id)?.details == spot.details
+  claim result.place.id == spot.id and result.is_true(db, user.id, now)
+
+  sessions = access.sessions_at(db, user, spot.id, now)
+  standing = sharing.standing(sessions, user.id, club_time.at(db.region, now).date)
+  prove (standing is :locked) == not access.has_surfed(db, user.id, spot.id)
+  prove (standing is :open(_)) == access.has_surfed_lately(db, user.id, spot.id, now)
+  place = Place { id: spot.id, name: spot.details.name, is_lapsed: standing is :lapsed(_) }
+  Survey { place, is_locked: standing is :locked, sessions }
+}
+
+// This makes `outlook`'s reply, and so has the same claims.
+pub fn outlook_from(
+  db: State,
+  user: User,
+  now: Moment,
+  surveys: [Survey],
+  conditions: Conditions,
+) -> Outlook {
+  proved require is_whole_survey(surveys, db, user.id, now)
+  spec asked = Question { db, member_id: user.id, now, today: conditions }
+  claim result.conditions == conditions and result.has_best_first()
+  claim every id: Text {
+    result.times_listed(id) == if db.spots.row(id)?.is_retired == false { 1 } else { 0 }
+  }
+
+  claim result.locked.all(place => asked.is_locked(place))
+    and result.unmatched.all(place => asked.is_unmatched(place))
+    and result.ranked.all(spot => asked.is_surfed(spot.place))
+  claim every spot in result.ranked { asked.shows_best_matches(spot) and spot.adds_up(conditions) }
+
+  var outlook = Outlook { conditions }, forecasts = List<Forecast>(), places = Map<Text, Place>()
+  for done, one in surveys {
     invariant every id: Text {
       outlook.times_listed(id) + forecasts.count(it => it.spot_id == id)
-        == listed[..done].count(it => it.id == id and not it.is_retired)
+        == surveys[..done].count(it => it.place.id == id)
     }
 
     invariant every place in outlook.locked { asked.is_locked(place) }
@@ -67,14 +128,13 @@ export query outlook(user: User, db: State, now: Now, given: Conditions?) -> Out
     invariant every id, place in places { place.id == id and asked.is_surfed(place) }
     invariant every forecast in forecasts { asked.uses_best_matches(forecast) }
 
-    if spot.is_retired { continue }
-    (place, finding) = look_at(db, user, now, spot, conditions)
+    finding = finding_at(db, user, now, one, conditions)
     match take finding {
-      :locked => outlook.locked.push(place)
-      :unmatched => outlook.unmatched.push(place)
+      :locked => outlook.locked.push(one.place)
+      :unmatched => outlook.unmatched.push(one.place)
       :forecast(forecast) => {
         forecasts.push(forecast)
-        places[spot.id] = place
+        places[one.place.id] = one.place
       }
     }
   }
@@ -95,11 +155,6 @@ export query outlook(user: User, db: State, now: Now, given: Conditions?) -> Out
     best_first.count(it => it.spot_id == id) == forecasts.count(it => it.spot_id == id)
   }
 
-  prove every id: Text {
-    listed.count(it => it.id == id and not it.is_retired)
-      == if db.spots.row(id)?.is_retired == false { 1 } else { 0 }
-  }
-
   prove every forecast in best_first { asked.uses_best_matches(forecast) }
   prove every i in 0..best_first.size {
     asked.shows_best_matches(outlook.ranked[i])
@@ -115,30 +170,18 @@ export query outlook(user: User, db: State, now: Now, given: Conditions?) -> Out
 
 type Finding = locked | unmatched | forecast(Forecast)
 
-fn look_at(
-  db: State,
-  user: User,
-  now: Moment,
-  spot: ListedSpot,
-  today: Conditions,
-) -> (Place, Finding) {
-  proved require db.spots.row(spot.id)?.details == spot.details
+fn finding_at(db: State, user: User, now: Moment, one: Survey, today: Conditions) -> Finding {
+  proved require one.is_true(db, user.id, now)
   spec asked = Question { db, member_id: user.id, now, today }
-  claim result.0.id == spot.id and match result.1 {
-    :locked => asked.is_locked(result.0)
-    :unmatched => asked.is_unmatched(result.0)
+  claim match result {
+    :locked => asked.is_locked(one.place)
+    :unmatched => asked.is_unmatched(one.place)
     :forecast(made) =>
-      asked.is_surfed(result.0) and made.spot_id == spot.id and asked.uses_best_matches(made)
+      asked.is_surfed(one.place) and made.spot_id == one.place.id and asked.uses_best_matches(made)
   }
 
-  sessions = access.sessions_at(db, user, spot.id, now)
-  standing = sharing.standing(sessions, user.id, club_time.at(db.region, now).date)
-  prove (standing is :locked) == not access.has_surfed(db, user.id, spot.id)
-  prove (standing is :open(_)) == access.has_surfed_lately(db, user.id, spot.id, now)
-  place = Place { id: spot.id, name: spot.details.name, is_lapsed: standing is :lapsed(_) }
-  if standing is :locked { return (place, :locked) }
-  forecast = matching.forecast(spot.id, sessions, today) else return (place, :unmatched)
-  (place, :forecast(forecast))
+  if one.is_locked { return :locked }
+  :forecast(matching.forecast(one.place.id, one.sessions, today) else return :unmatched)
 }
 
 fn ranked_spot(
