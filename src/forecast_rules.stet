@@ -56,7 +56,7 @@ spec fn Question.shows_best_matches(self, spot: RankedSpot) -> Bool {
     and none_is_missed
 }
 
-spec fn RankedSpot.adds_up(self, today: Conditions) -> Bool {
+pub spec fn RankedSpot.adds_up(self, today: Conditions) -> Bool {
   @score.count == @sessions.size
     and @score.stars == @sessions.sum(it => Int(it.rating))
     and @sessions.all(it => gap(it, today) <= @widest_gap.units)
@@ -64,7 +64,7 @@ spec fn RankedSpot.adds_up(self, today: Conditions) -> Bool {
 }
 
 // In tenths of a metre.
-spec fn gap(shown: ShownSession, today: Conditions) -> Int {
+pub spec fn gap(shown: ShownSession, today: Conditions) -> Int {
   (shown.conditions.swell.units - today.swell.units).abs()
 }
 
@@ -91,16 +91,18 @@ pub spec fn is_whole_survey(surveys: [Survey], db: State, member_id: Str, now: M
   }
 }
 
+pub spec fn Place.is_true(self, is_locked: Bool, db: State, member_id: Str, now: Moment) -> Bool {
+  db.spots.row(@id)?.details.name == @name
+    and is_locked == not access.has_surfed(db, member_id, @id)
+    and @is_lapsed == (not is_locked and not access.has_surfed_lately(db, member_id, @id, now))
+}
+
 spec fn Survey.is_true(self, db: State, member_id: Str, now: Moment) -> Bool {
-  id = @place.id
-  db.spots.row(id)?.details.name == @place.name
-    and @is_locked == not access.has_surfed(db, member_id, id)
-    and @place.is_lapsed
-      == (not @is_locked and not access.has_surfed_lately(db, member_id, id, now))
+  @place.is_true(@is_locked, db, member_id, now)
     and @sessions.all_distinct(it => it.id)
     and every session: Session {
       @sessions.has(session)
-        == (session.details.spot_id == id and access.may_see(db, member_id, session, now))
+        == (session.details.spot_id == @place.id and access.may_see(db, member_id, session, now))
     }
 }
 

@@ -3,7 +3,7 @@ import ../share/conditions { Conditions, Metres }
 import ../share/scores { Score }
 import ./sharing { Session }
 
-const sessions_per_forecast = 3
+pub const sessions_per_forecast = 3
 
 pub fn swell_gap(session: Session, today: Conditions) -> Metres {
   claim result >= 0
@@ -112,9 +112,9 @@ pub fn ranked(forecasts: [Forecast], today: Conditions) -> List<Forecast> {
   }
 
   forecasts.sorted_by(it => {
-    (-sixths(it), -it.score.count, it.sessions.sum(session => swell_gap(session, today)))
+    (-sixths(it.score), -it.score.count, it.sessions.sum(session => swell_gap(session, today)))
   })
 }
 
 // An average of up to three ratings is a whole number of sixths, so this rounds nothing.
-fn sixths(made: Forecast) -> Int { made.score.stars * 6 / made.score.count }
+pub fn sixths(score: Score) -> Int { score.stars * 6 / score.count }

@@ -9,6 +9,7 @@ import ./club
 import ./forecasts
 import ./logbook
 import ./people
+import ./plans
 import ./reports
 import ./reset
 import ./sheets
@@ -30,6 +31,7 @@ pub fn add(edit router: backend.Router) {
   forecasts.add_routes(edit router)
   logbook.add_routes(edit router)
   people.add_routes(edit router)
+  plans.add_routes(edit router)
   reports.add_routes(edit router)
   reset.add_routes(edit router)
   sheets.add_routes(edit router)

@@ -1,14 +1,11 @@
 // The ranking for one day's conditions, with the sessions behind each forecast.
 import icons { Icon }
 import locale
-import ../../share/conditions { Conditions, Metres }
+import ../../share/conditions { Conditions, wide_gap }
 import ../../src/forecasts { Outlook, Place, RankedSpot }
 import ../../src/logbook { ShownSession }
 import ./marks { Stars }
 import ./wording
-
-// A session this far from today's swell is a poor guide to it.
-const wide_gap: Metres = 1
 
 pub view OutlookView(outlook: Outlook) {
   <hgroup role="status">

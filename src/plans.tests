@@ -1,0 +1,194 @@
+import server/scenarios { TestClient, anonymous, kill, start, wait }
+import ../share/conditions { Swell, Tide }
+import ../share/day_sheets { Entries }
+import ./account { joined }
+import ./main { play }
+import ./sessions { change_session, log_session, surf }
+import ./sharing { day }
+import ./sheets { save_sheet }
+import ./spots { add_spot, captain, retire }
+import ./windows { in_words, line, turn, usual_sheet }
+
+with scenarios
+
+// `at_point` is Ann's session in 1.7 m there, and `at_reef` is her only one at the Reef.
+pub data Club {
+  ann: TestClient,
+  bo: TestClient,
+  cap: TestClient,
+  point: Text,
+  reef: Text,
+  cove: Text,
+  at_point: Text,
+  at_reef: Text,
+}
+
+// Ann has saved the usual sheet for 2 March, and the captain has no sessions.
+pub fn club_with_sheet() -> Club {
+  (ann, bo, cap) = (joined("ann"), joined("bo"), captain())
+  (point, reef) = (add_spot(cap, "The Point"), add_spot(cap, "Reef"))
+  (cove, bombie) = (add_spot(cap, "Cove"), add_spot(cap, "Bombie"))
+  _ = log_session(ann, surf(point, date: "2027-02-01", swell: 1.4, tide: :low, rating: 5))
+  _ = log_session(ann, surf(point, date: "2027-02-02", swell: 1.5, tide: :low, rating: 4))
+  at_point = log_session(ann, surf(point, date: "2027-02-03", swell: 1.7, tide: :low, rating: 5))
+  at_reef = log_session(ann, surf(reef, date: "2027-02-04", swell: 1.3, rating: 3))
+  _ = log_session(bo, surf(reef, date: "2027-02-05", swell: 1.5, rating: 4))
+  _ = log_session(bo, surf(reef, date: "2027-02-06", swell: 1.6, rating: 4))
+  _ = log_session(
+    ann,
+    surf(cove, date: "2027-02-07", swell: 1.8, wind: :north_east, tide: :high, rating: 5),
+  )
+  for date in ["2027-02-08", "2027-02-09", "2027-02-10"] {
+    _ = log_session(
+      bo,
+      surf(bombie, date: date, swell: 1.8, wind: :north_east, tide: :low, rating: 5),
+    )
+  }
+
+  save_sheet(ann, usual_sheet())
+  Club { ann, bo, cap, point, reef, cove, at_point, at_reef }
+}
+
+fn Club.correct_point(self, swell: Swell) {
+  details = surf(@point, date: "2027-02-03", swell: swell, tide: :low, rating: 5)
+  change_session(@ann, @at_point, details)
+}
+
+pub fn plan_of(member: TestClient, date: Str = "2027-03-02") -> Plan {
+  member.send(Server.plans.on_day(day(date))) else panic("that day has a sheet")
+}
+
+fn Slot.in_words(self) -> Text {
+  "{@spot.place.name} {@spot.score.average() else never} at {@window.from}"
+}
+
+fn picks_of(member: TestClient) -> (Text?, Text?) {
+  plan = plan_of(member)
+  (plan.best_bet.map(it => it.in_words()), plan.long_shot.map(it => it.in_words()))
+}
+
+fn slots_of(member: TestClient) -> List<Text> { plan_of(member).slots.map(it => it.in_words()) }
+fn names(places: [Place]) -> List<Text> { places.map(it => it.name) }
+
+test "each member has their own plan from the one sheet, and it lasts through a restart" {
+  play(() => {
+    club = club_with_sheet()
+    for _ in 0..2 {
+      (anns, bos) = (plan_of(club.ann), plan_of(club.bo))
+      expect anns.windows == windows.of_day(usual_sheet())
+      expect slots_of(club.ann) == ["Cove 5.0 at 11", "The Point 4.7 at 5", "Reef 3.7 at 9"]
+      expect names(anns.places) == ["Cove", "The Point", "Reef"]
+        and names(anns.locked) == ["Bombie"]
+      expect picks_of(club.ann) == (some("The Point 4.7 at 5"), some("Cove 5.0 at 11"))
+      expect names(bos.places) == ["Bombie", "Reef"] and names(bos.locked) == ["Cove", "The Point"]
+      expect picks_of(club.bo) == (some("Bombie 5.0 at 17"), none)
+      kill()
+      start([])
+    }
+
+    expect club.ann.send(Server.plans.on_day(day("2027-03-03"))) is none
+    expect plan_of(anonymous()) fails e and e.kind is :signed_out
+  })
+}
+
+test "a window leaves the plan as it ends" {
+  play(() => {
+    ann = club_with_sheet().ann
+    wait(12h + 59m)
+    expect picks_of(ann).0 == "The Point 4.7 at 5" and plan_of(ann).windows.size == 5
+    wait(1m)
+    expect picks_of(ann).0 == "Reef 3.7 at 9" and plan_of(ann).windows[0].from == 9
+    expect names(plan_of(ann).places) == ["Cove", "Reef", "The Point"]
+    wait(2h)
+    expect picks_of(ann) == (none, some("Cove 5.0 at 11"))
+    wait(4h)
+    expect picks_of(ann) == (none, none)
+    expect in_words(plan_of(ann).windows)
+      == ["15-17 1.8 north_east mid", "17-19 1.8 north_east low"]
+    wait(4h)
+    expect plan_of(ann).windows.is_empty()
+    wait(11h)
+    expect plan_of(ann).windows.is_empty()
+  })
+}
+
+test "a session that's a metre out makes a forecast a long shot, and an earlier window wins a tie" {
+  play(() => {
+    club = club_with_sheet()
+    club.correct_point(2.4)
+    expect picks_of(club.ann).0 == "The Point 4.7 at 5"
+    club.correct_point(2.5)
+    expect picks_of(club.ann) == (some("Reef 3.7 at 9"), some("Cove 5.0 at 11"))
+    retire(club.cap, club.cove)
+    expect picks_of(club.ann) == (some("Reef 3.7 at 9"), some("The Point 4.7 at 5"))
+    plan = plan_of(club.ann)
+    expect names(plan.places + plan.locked) == ["The Point", "Reef", "Bombie"]
+
+    club.correct_point(1.7)
+    save_sheet(club.ann, Entries { ..usual_sheet(), lines: [line(5, 1.5, :west)] })
+    expect slots_of(club.ann)
+      == ["The Point 4.7 at 5", "The Point 4.7 at 17", "Reef 3.7 at 9", "Reef 3.7 at 15"]
+    expect picks_of(club.ann) == (some("The Point 4.7 at 5"), none)
+  })
+}
+
+test "forecasts tie by sessions, swell, window and name, and an equal average is no long shot" {
+  play(() => {
+    (ann, cap) = (joined("ann"), captain())
+    surfs: List<(Text, Int, Swell, Tide)> = [
+      ("A", 1, 1.5, :low),
+      ("B", 2, 1.6, :low),
+      ("C", 2, 1.5, :mid),
+      ("e", 2, 1.5, :low),
+      ("D", 2, 1.5, :low),
+      ("F", 3, 2.4, :mid),
+      ("h", 1, 1.5, :high),
+      ("G", 1, 1.5, :high),
+    ]
+
+    for i, (name, count, swell, tide) in surfs {
+      spot = add_spot(cap, name)
+      for n in 0..count {
+        _ = log_session(ann, surf(spot, at: "0{i}:0{n}", swell: swell, tide: tide))
+      }
+    }
+
+    save_sheet(ann, Entries { turns: [turn(:low, "05:00")], lines: [line(5, 1.5, :west)] })
+    expect names(plan_of(ann).places) == ["F", "D", "e", "C", "B", "A", "G", "h"]
+    expect picks_of(ann) == (some("F 4.0 at 8"), none)
+  })
+}
+
+test "what's open goes by today, whichever day is planned" {
+  play(() => {
+    club = club_with_sheet()
+    change_session(
+      club.ann,
+      club.at_reef,
+      surf(club.reef, date: "2026-03-02", swell: 1.3, rating: 3),
+    )
+    expect slots_of(club.ann).has("Reef 3.7 at 9")
+    expect not plan_of(club.ann).places.any(it => it.is_lapsed)
+    wait(9h)
+    plan = plan_of(club.ann)
+    expect slots_of(club.ann).last() == "Reef 3.0 at 9"
+    expect plan.slots.last()?.spot.sessions.map(it => it.id) == [club.at_reef]
+    expect names(plan.places.filter(it => it.is_lapsed)) == ["Reef"]
+  })
+}
+
+test "saving a sheet opens no break" {
+  play(() => {
+    cap = club_with_sheet().cap
+    save_sheet(cap, usual_sheet())
+    expect plan_of(cap) == Plan {
+      windows: windows.of_day(usual_sheet()),
+      slots: [],
+      places: [],
+      locked: cap.send(Server.spots.list())
+        .map(it => Place { id: it.id, name: it.details.name, is_lapsed: false }),
+      best_bet: none,
+      long_shot: none,
+    }
+  })
+}
