@@ -9,6 +9,7 @@ import ./main { play }
 import ./people { invited }
 import ./sessions { change_session, delete_session, log_session, surf }
 import ./spots { add_spot, captain }
+import ./plans { plan_of }
 import ./sheets { remove_sheet, save_sheet }
 import ./windows { usual_sheet }
 import ./forecasts { Outlook }
@@ -41,6 +42,7 @@ test "a member with no recent session at a break can't tell that anyone has surf
 
     // Bo's year at the Point ran out today. The captain has never surfed it.
     _ = log_session(bo, surf(point, date: "2026-03-01"))
+    save_sheet(ann, usual_sheet())
     _ = worlds.secretly(
       owner: ann,
       outsiders: [copy bo, copy cap, anonymous()],
@@ -49,6 +51,7 @@ test "a member with no recent session at a break can't tell that anyone has surf
 
     for outsider in [bo, cap] {
       _ = forecasts_for(outsider, [0, 1.5, 20])
+      _ = plan_of(outsider)
       surf_elsewhere(outsider, reef)
     }
   })
@@ -74,6 +77,8 @@ fn new_club() -> Club {
     _ = log_session(member, surf(reef, date: "2027-02-01"))
   }
 
+  // One of its windows has the conditions of the hidden sessions.
+  save_sheet(ann, usual_sheet())
   Club { ann, bo, cap, point, bombie, reef }
 }
 
@@ -82,6 +87,7 @@ fn Club.outsiders(self) -> List<TestClient> { [copy @bo, copy @cap, anonymous()]
 fn Club.pry(self) {
   for outsider in [copy @bo, copy @cap] {
     _ = forecasts_for(outsider, [0, 1.5, 20])
+    _ = plan_of(outsider)
     surf_elsewhere(outsider, @reef)
   }
 }
@@ -206,6 +212,7 @@ test "no open screen is sent anything as hidden sessions are logged, changed and
         "/logbook",
         "/logbook/{own.id}",
         "/account",
+        "/sheets/2027-03-02",
       )
     )
 
@@ -256,6 +263,7 @@ test "only a captain can tell what a member's email address is" with scenarios {
     )
 
     surf_elsewhere(bo, add_spot(admin, "The Reef"))
+    save_sheet(bo, usual_sheet())
   })
 }
 
@@ -290,6 +298,7 @@ fn set_up_users(name: Str) -> Customer {
 
   save_sheet(user, usual_sheet(), date: "2027-03-03")
   remove_sheet(user, date: "2027-03-03")
+  _ = plan_of(user)
 
   Customer {
     people: [user],

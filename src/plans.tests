@@ -1,13 +1,15 @@
+import extra/data_table { Query }
 import server/scenarios { TestClient, anonymous, kill, start, wait }
 import ../share/conditions { Swell, Tide }
 import ../share/day_sheets { Entries }
 import ./account { joined }
 import ./main { play }
-import ./sessions { change_session, log_session, surf }
+import ./sessions { change_session, delete_session, log_session, surf }
 import ./sharing { day }
 import ./sheets { save_sheet }
 import ./spots { add_spot, captain, retire }
 import ./windows { in_words, line, turn, usual_sheet }
+import ./logbook
 
 with scenarios
 
@@ -177,10 +179,19 @@ test "what's open goes by today, whichever day is planned" {
   })
 }
 
-test "saving a sheet opens no break" {
+test "saving a sheet opens no break, and the plan doesn't tell whether anyone has surfed" {
   play(() => {
-    cap = club_with_sheet().cap
+    club = club_with_sheet()
+    cap = club.cap
     save_sheet(cap, usual_sheet())
+    if each(true, false) {
+      for member in [club.ann, club.bo] {
+        for row in member.send(Server.logbook.mine(Query {})).rows {
+          delete_session(member, row.id)
+        }
+      }
+    }
+
     expect plan_of(cap) == Plan {
       windows: windows.of_day(usual_sheet()),
       slots: [],
