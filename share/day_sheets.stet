@@ -8,10 +8,11 @@ pub const end_hour = 19
 
 pub const max_turns = 4
 pub const max_lines = 6
+pub const days_ahead = 6
 
 // Whether the sheet for `date` may be entered, corrected or removed.
 pub fn is_in_coming_week(date: Date, today: Date) -> Bool {
-  0 <= time.days_between(today, date) <= 6
+  0 <= time.days_between(today, date) <= days_ahead
 }
 
 pub type Water = low | high

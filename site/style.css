@@ -14,6 +14,14 @@
 hgroup, dialog.confirm p { overflow-wrap: anywhere }
 main section { border-top-color: var(--shallows) }
 
+/* The better the rating, the deeper the water. */
+.heat-0 { color: var(--muted-foreground) }
+.heat-1 { --depth: 8% }
+.heat-2 { --depth: 18% }
+.heat-3 { --depth: 38% }
+.heat-4 { --depth: 88%; color: var(--primary-foreground) }
+.heat-5 { --depth: 100%; color: var(--primary-foreground) }
+
 .welcome {
   display: grid;
   gap: 1.5rem;

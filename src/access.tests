@@ -212,6 +212,7 @@ test "no open screen is sent anything as hidden sessions are logged, changed and
         "/logbook",
         "/logbook/{own.id}",
         "/account",
+        "/plan",
         "/sheets/2027-03-02",
       )
     )

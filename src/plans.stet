@@ -4,7 +4,7 @@ part plan_rules
 import time { Date, Hour }
 import server/backend { Now, User }
 import ../share/conditions { wide_gap }
-import ../share/day_sheets { DaySheet, Window }
+import ../share/day_sheets { DaySheet, Window, end_hour }
 import ./club_time { ClubTime }
 import ./forecasts { Place, RankedSpot, Survey }
 import ./matching { sessions_per_forecast }
@@ -24,34 +24,41 @@ pub data Plan {
   long_shot: Slot?,
 }
 
-// It's none if the day has no sheet. plan_rules.stet has its claims' terms.
-export query on_day(user: User, db: State, now: Now, date: Date) -> Plan? {
-  claim succeeds and (result is none) == (db.sheets.row(date) is none)
+// `plan` is none if the day has no sheet.
+pub data PlannedDay { date: Date, plan: Plan? }
+
+// With no day picked, it's for the next one that has hours to come. plan_rules.stet has its claims'
+// terms.
+export query on_day(user: User, db: State, now: Now, picked: Date?) -> PlannedDay {
+  claim succeeds and (picked is none or picked == result.date)
+  claim succeeds and (result.plan is none) == (db.sheets.row(result.date) is none)
 
   // Each hour that's still to come is in exactly one window, and no window has ended.
-  claim if succeeds and result is some(plan) and db.sheets.row(date) is some(sheet) {
-    cover_rest_of_day(plan.windows, sheet.entries, date, club_time.at(db.region, now))
+  claim if succeeds and result.plan is some(plan) and db.sheets.row(result.date) is some(sheet) {
+    cover_rest_of_day(plan.windows, sheet.entries, result.date, club_time.at(db.region, now))
   }
 
   // It has just the forecasts that the member would get now by typing in each window's conditions.
-  claim if succeeds and result is some(plan) {
+  claim if succeeds and result.plan is some(plan) {
     are_as_typed(plan.slots, plan.windows, user, db, now)
   }
 
-  claim if succeeds and result is some(plan) { is_best_bet(plan.best_bet, plan.slots) }
-  claim if succeeds and result is some(plan) {
+  claim if succeeds and result.plan is some(plan) { is_best_bet(plan.best_bet, plan.slots) }
+  claim if succeeds and result.plan is some(plan) {
     is_long_shot(plan.long_shot, plan.slots, plan.best_bet)
   }
 
-  claim if succeeds and result is some(plan) {
+  claim if succeeds and result.plan is some(plan) {
     list_each_break(plan.places, plan.locked, db, user.id, now)
   }
 
   // No break is listed above one that has a better forecast than all of its own.
-  claim if succeeds and result is some(plan) { are_by_best_slot(plan.places, plan.slots) }
+  claim if succeeds and result.plan is some(plan) { are_by_best_slot(plan.places, plan.slots) }
 
-  sheet = try db.sheets.get(date)
-  to_come = windows_to_come(sheet.entries, date, club_time.at(db.region, now))
+  at_club = club_time.at(db.region, now)
+  date = picked else next_date(at_club)
+  sheet = db.sheets.get(date) else return PlannedDay { date, plan: none }
+  to_come = windows_to_come(sheet.entries, date, at_club)
   surveys = forecasts.survey(db, user, now)
   slots = best_first(slots_in(db, user, now, surveys, to_come))
   best_bet = best_bet_of(slots)
@@ -62,7 +69,13 @@ export query on_day(user: User, db: State, now: Now, date: Date) -> Plan? {
     places.count(it => it.id == id) == surfed.count(it => it.id == id)
   }
 
-  Plan { windows: to_come, slots, places, locked, best_bet, long_shot }
+  PlannedDay { date, plan: Plan { windows: to_come, slots, places, locked, best_bet, long_shot } }
+}
+
+// Today, or from 7 pm tomorrow.
+fn next_date(now: ClubTime) -> Date {
+  if now.time.hour < end_hour { return now.date }
+  now.date.plus_days(1) else panic("it isn't the year 9999")
 }
 
 fn windows_to_come(sheet: DaySheet, date: Date, now: ClubTime) -> List<Window> {

@@ -1,3 +1,4 @@
+import test_tabs { BrowserTab, css }
 import extra/data_table { Query }
 import server/scenarios { TestClient, anonymous, kill, start, wait }
 import ../share/conditions { Swell, Tide }
@@ -6,7 +7,7 @@ import ./account { joined }
 import ./main { play }
 import ./sessions { change_session, delete_session, log_session, surf }
 import ./sharing { day }
-import ./sheets { save_sheet }
+import ./sheets { enter_usual_sheet, save_sheet }
 import ./spots { add_spot, captain, retire }
 import ./windows { in_words, line, turn, usual_sheet }
 import ./logbook
@@ -57,7 +58,7 @@ fn Club.correct_point(self, swell: Swell) {
 }
 
 pub fn plan_of(member: TestClient, date: Str = "2027-03-02") -> Plan {
-  member.send(Server.plans.on_day(day(date))) else panic("that day has a sheet")
+  member.send(Server.plans.on_day(day(date))).plan else panic("that day has a sheet")
 }
 
 fn Slot.in_words(self) -> Text {
@@ -88,7 +89,7 @@ test "each member has their own plan from the one sheet, and it lasts through a 
       start([])
     }
 
-    expect club.ann.send(Server.plans.on_day(day("2027-03-03"))) is none
+    expect club.ann.send(Server.plans.on_day(day("2027-03-03"))).plan is none
     expect plan_of(anonymous()) fails e and e.kind is :signed_out
   })
 }
@@ -201,5 +202,107 @@ test "saving a sheet opens no break, and the plan doesn't tell whether anyone ha
       best_bet: none,
       long_shot: none,
     }
+  })
+}
+
+// ## Through the page
+
+fn pick_shown(tab: BrowserTab, class: Str) -> List<Text> {
+  tab.texts(css(".{class} :is(.title, .name, .when, .stars strong)"))
+}
+
+test "the page shows the picks, the windows and each break's forecasts" with test_tabs {
+  play(() => {
+    club = club_with_sheet()
+    tab = club.ann.open_tab("/plan")
+    expect tab.is_visible("Plan for Tuesday, 2 March 2027")
+    expect pick_shown(tab, "best-bet") == ["Best bet", "The Point", "5 to 9 am", "4.7"]
+    expect pick_shown(tab, "long-shot") == ["Long shot", "Cove", "11 am to 3 pm", "5.0"]
+    expect tab.texts(css(".windows .cell > *")).chunks(4).map(cell => cell.join(" ")) == [
+      "5–9am 1.5 m W Low tide",
+      "9–11am 1.5 m W Mid tide",
+      "11am–3pm 1.8 m NE High tide",
+      "3–5pm 1.8 m NE Mid tide",
+      "5–7pm 1.8 m NE Low tide",
+    ]
+    expect tab.texts(css(".place h2, .place strong")).chunks(6).map(row => row.join(" "))
+      == ["Cove – – 5.0 – –", "The Point 4.7 – – – –", "Reef – 3.7 – – –"]
+    expect tab.texts(css(".locked a")) == ["Bombie"] and tab.count(css(".badge")) == 0
+
+    bos = club.bo.open_tab("/plan")
+    expect pick_shown(bos, "best-bet") == ["Best bet", "Bombie", "5 to 7 pm", "5.0"]
+    expect pick_shown(bos, "long-shot") == []
+    expect club.cap.open_tab("/plan").has_text(css(".picks"), "begin with your first session")
+  })
+}
+
+test "choosing a forecast shows its sessions and warnings" with test_tabs {
+  play(() => {
+    club = club_with_sheet()
+    club.correct_point(2.5)
+    tab = club.ann.open_tab("/plan")
+    tab.click("The Point, 5 to 9 am, 4.7 stars")
+    expect tab.texts(css("dialog hgroup > *")) == ["5 to 9 am", "1.5 m, westerly, low tide"]
+    expect tab.texts(css("dialog .swell strong")) == ["1.5 m", "1.4 m", "2.5 m"]
+    expect tab.texts(css("dialog .badge")) == ["Swell differs by up to 1.0 m"]
+    tab.click("Close")
+    tab.click(css(".long-shot"))
+    expect tab.texts(css("dialog .byline")) == ["You, 7 Feb 2027"]
+    expect tab.texts(css("dialog .badge")) == ["Only 1 match"]
+  })
+}
+
+test "an open plan follows the clock, and says when there's nothing left to pick" with test_tabs {
+  play(() => {
+    club = club_with_sheet()
+    change_session(
+      club.ann,
+      club.at_reef,
+      surf(club.reef, date: "2026-03-02", swell: 1.3, rating: 3),
+    )
+    wait(12h + 59m)
+    tab = club.ann.open_tab("/plan?day=2027-03-02")
+    expect tab.texts(css(".place:has(.badge) :is(h2, .badge, button strong)"))
+      == ["Reef", "Lapsed: your sessions only", "3.0"]
+    tab.click(css(".best-bet"))
+    wait(65s)
+    expect tab.count(css(".best-bet, dialog[open]")) == 0
+    expect tab.texts(css(".place h2")) == ["Cove", "Reef", "The Point"]
+
+    tab.hide()
+    wait(6h)
+    tab.show()
+    expect tab.has_text(css(".picks"), "There's no best bet or long shot. No session that you can")
+    tab.hide()
+    wait(24h)
+    tab.show()
+    expect tab.has_text(css(".picks"), "ended at 7 pm") and tab.is_visible("See the day sheet")
+  })
+}
+
+test "a member picks a day that has no sheet, enters one, and gets its plan" with test_tabs {
+  play(() => {
+    tab = club_with_sheet().ann.open_tab("/plan")
+    expect tab.texts(css("[role=tab]"))
+      == ["Today 1", "Tue 2", "Wed 3", "Thu 4", "Fri 5", "Sat 6", "Sun 7"]
+    tab.click("Sun 7")
+    expect tab.is_visible("There's no sheet for this day.") and tab.count(css(".pick")) == 0
+    tab.click("Enter the day sheet")
+    enter_usual_sheet(tab)
+    tab.click("Save sheet")
+    tab.reload()
+    expect tab.is_visible("Plan for Sunday, 7 March 2027") and tab.count(css(".pick")) == 2
+  })
+}
+
+test "on a phone the picks come first, and are in view with the day's conditions" with test_tabs {
+  play(() => {
+    tab = club_with_sheet().ann.open_tab("/plan")
+    tab.resize(390, 700)
+    boxes = [".best-bet", ".long-shot", ".windows"].map(it => tab.bounding_box(css(it)))
+    expect boxes[0].y < boxes[1].y < boxes[2].y and boxes[2].y + boxes[2].height < 600.0
+    expect not tab.overflows_horizontally(css("[role=tablist]"))
+    tab.click(css(".best-bet"))
+    expect not tab.overflows_horizontally(css("dialog[open]"))
   })
 }

@@ -2,10 +2,13 @@ import random
 import test_tabs { css }
 import unicode
 import server/scenarios { TestClient, anonymous }
+import ../share/day_sheets { Entries }
 import ./account { joined, signed_in }
 import ./main { play }
 import ./people { invited }
 import ./sessions { delete_session, log_session, surf }
+import ./sheets { save_sheet }
+import ./windows { line, turn }
 
 pub fn captain() -> TestClient { invited("cap", :captain).0 }
 
@@ -206,12 +209,21 @@ test "every screen fits a phone, with the longest names and notes and no spaces 
     _ = bo.send(Server.account.rename(Edit.of("bo", "M".repeat(100))))
     delete_session(bo, log_session(bo, surf(ids[0])))
 
+    busy_day = Entries {
+      turns: [turn(:low, "06:00"), turn(:high, "12:00"), turn(:low, "18:00")],
+      lines: List.filled_by(6, i => line(5 + 2 * i, if i % 2 == 0 { 19.9 } else { 20 }, :west)),
+    }
+
+    save_sheet(bo, busy_day)
+
     tab = cap.open_tab("/")
     tab.resize(390, 800)
     var too_wide = List<Text>()
     for address in [
       "/",
       "/?swell=1.5&wind=west&tide=mid",
+      "/plan",
+      "/sheets/2027-03-02",
       "/breaks",
       "/breaks/{ids[0]}",
       "/breaks/{ids[1]}",

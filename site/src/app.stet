@@ -12,6 +12,7 @@ import ./today_screen
 import ./club_screen
 import ./logbook_screen
 import ./people_screen
+import ./plan_screen
 import ./reset_screens
 import ./sign_in { Welcome }
 

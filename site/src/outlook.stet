@@ -36,12 +36,16 @@ pub view OutlookView(outlook: Outlook) {
   <OtherPlaces title="Log a session to get a forecast" places={outlook.locked} class="locked"/>
 }
 
-view ForecastCard(spot: RankedSpot, rank: Int, today: Conditions) {
+pub view OneForecast(spot: RankedSpot, today: Conditions) {
+  <ul><ForecastCard spot={spot} rank={none} today={today}/></ul>
+}
+
+view ForecastCard(spot: RankedSpot, rank: Int?, today: Conditions) {
   live place = spot.place
 
   <li class="card forecast">
     <header>
-      <span class="rank">"{rank}"</span>
+      if rank is some(number) { <span class="rank">"{number}"</span> }
       <h3><a href="/breaks/{@place.id}">{@place.name}</a></h3>
       <p class="score">
         <span class="verdict">{wording.verdict(spot.score)}</span>
@@ -86,7 +90,7 @@ view Evidence(session: ShownSession, today: Conditions) {
   </li>
 }
 
-view OtherPlaces(title: Str, places: [Place], ...div) {
+pub view OtherPlaces(title: Str, places: [Place], ...div) {
   if places.is_empty() { return }
   <div ...>
     <h3 class="aside-title">{title}</h3>

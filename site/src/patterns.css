@@ -1,10 +1,3 @@
-/* The better the rating, the deeper the water. */
-.heat-0 { color: var(--muted-foreground) }
-.heat-1 { --depth: 8% }
-.heat-2 { --depth: 18% }
-.heat-3 { --depth: 38% }
-.heat-4 { --depth: 88%; color: var(--primary-foreground) }
-.heat-5 { --depth: 100%; color: var(--primary-foreground) }
 .heat, .bar { background: color-mix(in oklab, var(--primary) var(--depth, 0%), transparent) }
 
 .heat { display: block; padding: .3rem .4rem; white-space: nowrap; border-radius: .4rem; text-align: center }

@@ -62,15 +62,15 @@ view SheetForm(sheet: ShownSheet) {
       fail e
     }
 
-    @known = @version
     toasts.show("The sheet is saved.", kind: :success)
+    router.replace("/plan?day={@version.date}")
   }
 
   fn remove() {
     detail = "Nobody will have a plan for that day. Sessions that are already logged won't change."
     if await dialog.confirm("Remove this sheet?", detail: detail, accept: "Remove it", is_destructive: true) {
       await Server.sheets.remove(@decision.seen)
-      router.replace("/")
+      router.replace("/plan?day={@version.date}")
     }
   }
 

@@ -2,6 +2,7 @@
 import locale
 import time { Date, Hour }
 import ../../share/conditions as sea { Conditions, Swell }
+import ../../share/day_sheets { Window }
 import ../../share/scores { Score }
 import ../../src/logbook { ShownSession }
 import ../../src/reports { Summary }
@@ -13,6 +14,15 @@ pub fn conditions(given: Conditions) -> Text {
 pub fn day(date: Date) -> Text { locale.date(date, :full) }
 
 pub fn hour(at: Hour) -> Text { "{on_clock_face(at)} {half_of_day(at)}" }
+
+pub fn window(span: Window) -> Text {
+  is_one_half = half_of_day(span.from) == half_of_day(span.until)
+  from = if is_one_half { "{on_clock_face(span.from)}" } else { hour(span.from) }
+  "{from} to {hour(span.until)}"
+}
+
+// Such as "11am–3pm", where there's little room.
+pub fn short_window(span: Window) -> Text { window(span).replace(" to ", "–").replace(" ", "") }
 
 fn on_clock_face(at: Hour) -> Int { (at + 11) % 12 + 1 }
 fn half_of_day(at: Hour) -> Str { if at < 12 { "am" } else { "pm" } }
