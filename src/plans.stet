@@ -72,6 +72,15 @@ export query on_day(user: User, db: State, now: Now, picked: Date?) -> PlannedDa
   PlannedDay { date, plan: Plan { windows: to_come, slots, places, locked, best_bet, long_shot } }
 }
 
+pub data NextDay { date: Date, is_today: Bool, has_sheet: Bool }
+
+// The first screen leads to this day's plan.
+export query next_day(_: User, db: State, now: Now) -> NextDay {
+  at_club = club_time.at(db.region, now)
+  date = next_date(at_club)
+  NextDay { date, is_today: date == at_club.date, has_sheet: db.sheets.has(date) }
+}
+
 // Today, or from 7 pm tomorrow.
 fn next_date(now: ClubTime) -> Date {
   if now.time.hour < end_hour { return now.date }

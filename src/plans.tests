@@ -306,3 +306,26 @@ test "on a phone the picks come first, and are in view with the day's conditions
     expect not tab.overflows_horizontally(css("dialog[open]"))
   })
 }
+
+test "the first screen leads to today's plan, or from 7 pm to tomorrow's" with test_tabs {
+  play(() => {
+    ann = club_with_sheet().ann
+    tab = ann.open_tab("/")
+    tab.click("See tomorrow's plan")
+    expect tab.is_visible("Plan for Tuesday, 2 March 2027")
+    tab.close()
+
+    wait(22h + 59m)
+    (first, later) = (ann.open_tab("/"), ann.open_tab("/"))
+    first.click("See today's plan")
+    expect first.is_visible("Plan for Tuesday, 2 March 2027")
+    wait(65s)
+    expect later.texts(css(".way-to-plan strong")) == ["Wednesday, 3 March 2027"]
+    later.click("Enter tomorrow's sheet")
+    expect later.address() == "/sheets/2027-03-03"
+
+    later.click("Today")
+    later.click("Other days")
+    expect later.is_visible("Plan for Wednesday, 3 March 2027")
+  })
+}

@@ -3,11 +3,13 @@ import ../../share/conditions { Conditions, Swell, Tide, Wind }
 import ../../src/club
 import ../../src/forecasts
 import ../../src/logbook
+import ../../src/plans { NextDay }
 import ./banner { Banner }
 import ./latest { Latest }
 import ./layout { Shell }
 import ./outlook { OutlookView }
 import ./pickers { Compass, TideChoice, Tides, WindChoice }
+import ./wording
 
 // The conditions are kept in the address, so they last through a reload and can be sent to a mate.
 view TodayScreen(
@@ -18,6 +20,7 @@ view TodayScreen(
   live outlook = await Server.forecasts.outlook(entered(@swell, @wind, @tide))
   live latest = await Server.logbook.latest()
   live now = await Server.club.clock()
+  live next_day = await Server.plans.next_day()
   live is_bad_swell = not @swell.is_blank() and read_swell(@swell) is none
 
   task remember {
@@ -30,6 +33,7 @@ view TodayScreen(
   }
 
   <title>"Days Like Today"</title>
+  <WayToPlan day={@next_day}/>
   <div class="today">
     <div class="card stack conditions">
       <h1>"What's it doing today?"</h1>
@@ -72,6 +76,29 @@ view TodayScreen(
           today={@now.date}
           on.use={(@swell, @wind, @tide) = ("{value.swell}", some(value.wind), some(value.tide))}
         />
+      }
+    </div>
+  </div>
+}
+
+view WayToPlan(day: NextDay) {
+  live whose = if day.is_today { "today's" } else { "tomorrow's" }
+
+  <div class="card way-to-plan">
+    <p>
+      <strong>{wording.day(day.date)}</strong>
+      if day.has_sheet {
+        "The tide, swell and wind are in. See where and when to surf."
+      } else {
+        "There's no sheet yet. Enter the tide, swell and wind, and everyone gets a plan."
+      }
+    </p>
+    <div class="row">
+      if day.has_sheet {
+        <a class="button primary" href="/plan?day={day.date}">"See {@whose} plan"</a>
+      } else {
+        <a class="button primary" href="/sheets/{day.date}">"Enter {@whose} sheet"</a>
+        <a class="button ghost" href="/plan">"Other days"</a>
       }
     </div>
   </div>
