@@ -208,6 +208,13 @@ test "a session is logged once, whatever the network does" with test_tabs {
   })
 }
 
+test "the form says that a session's year runs from the day surfed" with test_tabs {
+  play(() => {
+    tab = joined("ann").open_tab("/log")
+    expect tab.has_text(css("hgroup"), "for a year from the day that you surfed.")
+  })
+}
+
 test "each mistake is explained, and what was entered stays" with test_tabs {
   play(() => {
     (ann, point) = (joined("ann"), add_spot(captain(), "The Point"))

@@ -37,7 +37,7 @@ view LogScreen(
     <hgroup>
       <h1>"Log a session"</h1>
       <p>
-        "It opens that break's ratings to you for a year. The bad days count as much as the good."
+        "It opens that break's ratings to you for a year from the day that you surfed. The bad days count as much as the good."
       </p>
     </hgroup>
     if @in_use.is_empty() {
