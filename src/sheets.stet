@@ -1,15 +1,16 @@
 // The club's day sheets, which any member may enter, correct or remove.
 import calls { CallError, Edit, Problem, Seen }
 import time { Date }
-import server/backend { Tx, User }
+import server/backend { Now, Tx, User }
 import ../share/day_sheets {
-  DaySheet, Entries, Line, Turn, end_hour, first_hour, max_lines, max_turns,
+  DaySheet, Entries, Line, Turn, Window, end_hour, first_hour, max_lines, max_turns,
 }
 import ./access
 import ./account
 import ./club_time
 import ./ids
 import ./state { SavedSheet, State }
+import ./windows
 
 // Says which save of a day's sheet is on a member's screen. With no sheet, `revision` is none.
 pub data Version { date: Date, revision: Text? }
@@ -18,6 +19,15 @@ pub data Version { date: Date, revision: Text? }
 pub data ShownSheet { version: Version, entries: Entries, saved_by: Text? }
 
 export query on_day(_: User, db: State, date: Date) -> ShownSheet { shown(db, date) }
+
+pub data DayWindows { date: Date, windows: List<Window> }
+
+// Gives a day's windows, even those that have ended, for a session's form. With no day, it's today.
+export query windows_on(_: User, db: State, now: Now, day: Date?) -> DayWindows {
+  date = day else club_time.at(db.region, now).date
+  sheet = db.sheets.get(date) else return DayWindows { date, windows: [] }
+  DayWindows { date, windows: windows.of_day(sheet.entries) }
+}
 
 fn shown(db: State, date: Date) -> ShownSheet {
   saved = db.sheets.get(date) else return ShownSheet {

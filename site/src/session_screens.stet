@@ -2,6 +2,7 @@
 import calls { CallError, Edit }
 import drafts
 import editing { Draft }
+import form_state
 import router
 import widgets/dialog
 import widgets/toasts
@@ -9,11 +10,13 @@ import ../../share/conditions { Swell, Tide, Wind }
 import ../../share/take_backs { would_close }
 import ../../src/club
 import ../../src/sessions { SessionDetails }
+import ../../src/sheets
 import ../../src/spots { ListedSpot }
+import ./from_sheet { Part }
 import ./layout { Field, Shell }
 import ./pickers { Compass, RatingPicker, TideChoice, Tides, WindChoice }
 
-// A link can fill in the break and the conditions.
+// A link can fill in the break and the conditions. The day's sheet fills in those that it doesn't.
 view LogScreen(
   spot: Text = "",
   swell: Swell? = none,
@@ -22,15 +25,28 @@ view LogScreen(
 ) at "/log" in Shell {
   live all_spots = await Server.spots.list()
   live now = await Server.club.clock()
+  live today = await Server.sheets.windows_on(none)
   live in_use = @all_spots.filter(it => not it.is_retired)
   var draft = Draft<SessionDetails>.blank().preset((edit new) => {
     new.date.set(@now.date)
     new.time.set(@now.time)
     if @in_use.any(it => it.id == spot) { new.spot_id.set(spot) }
+    if from_sheet.window_at(@today, @now.date, @now.time) is some(window) {
+      new.conditions.set(window.conditions)
+    }
+
     if swell is some(given) { new.conditions.swell.set(given) }
     if wind is some(given) { new.conditions.wind.set(given) }
     if tide is some(given) { new.conditions.tide.set(given) }
   })
+
+  live filling = from_sheet.filling(
+    @draft,
+    @today,
+    is_begun: form_state.is_dirty("new-session"),
+    linked: from_sheet.given(swell, wind, tide),
+    on.fill: from_sheet.enter(edit @draft.conditions, value),
+  )
 
   <title>"Log a session"</title>
   <div class="session-form flow">
@@ -44,6 +60,7 @@ view LogScreen(
       <p class="empty">"There's nowhere to log one until the captain adds a break."</p>
     } else {
       <form
+        id="new-session"
         class="card"
         edits={edit @draft}
         key={1}
@@ -55,7 +72,13 @@ view LogScreen(
         }
       >
         <drafts.Autosave name="session"/>
-        <SessionFields details={edit @draft} all_spots={@all_spots}/>
+        <SessionFields
+          details={edit @draft}
+          all_spots={@all_spots}
+          hint={@filling.hint}
+          on.move={@filling.follow_start()}
+          on.choose={@filling.keep(value)}
+        />
         <footer><button class="primary">"Log session"</button></footer>
       </form>
     }
@@ -130,7 +153,9 @@ fn agrees_to_close(refusal: CallError, accept: Str) -> Bool {
   )
 }
 
-view SessionFields(edit details: Draft<SessionDetails>, all_spots: [ListedSpot]) {
+// `on.move` says that the member has changed the date or the time. `on.choose` says that they've
+// entered one of the conditions, even as it already was.
+view SessionFields(edit details: Draft<SessionDetails>, all_spots: [ListedSpot], hint: Str = "", on.move, on.choose: Part) {
   // A break stays on offer if it's retired once it has been chosen, so the server can say why not.
   live choices = all_spots.filter(it => not it.is_retired or it.id == @details.spot_id.text())
 
@@ -144,9 +169,10 @@ view SessionFields(edit details: Draft<SessionDetails>, all_spots: [ListedSpot])
     </label>
   </div>
   <div class="pair">
-    <Field label="Date" type="date" value={edit @details.date} required/>
-    <Field label="Paddled out at" type="time" value={edit @details.time} required/>
+    <Field label="Date" type="date" value={edit @details.date} on.input={on.move()} required/>
+    <Field label="Paddled out at" type="time" value={edit @details.time} on.input={on.move()} required/>
   </div>
+  <p class="muted from-sheet" role="status">{hint}</p>
   <div class="pair wraps">
     <div class="stack">
       <Field
@@ -154,17 +180,18 @@ view SessionFields(edit details: Draft<SessionDetails>, all_spots: [ListedSpot])
         inputmode="decimal"
         placeholder="As forecast, such as 1.5"
         value={edit @details.conditions.swell}
+        on.input={on.choose(:swell)}
         required
       />
       <Tides>
         for tide in Tide.all {
-          <TideChoice tide={tide} checked={edit @details.conditions.tide}/>
+          <TideChoice tide={tide} checked={edit @details.conditions.tide} on.click={on.choose(:tide)} on.change={on.choose(:tide)}/>
         }
       </Tides>
     </div>
     <Compass>
       for wind in Wind.all {
-        <WindChoice wind={wind} checked={edit @details.conditions.wind}/>
+        <WindChoice wind={wind} checked={edit @details.conditions.wind} on.click={on.choose(:wind)} on.change={on.choose(:wind)}/>
       }
     </Compass>
   </div>

@@ -1,0 +1,220 @@
+// A new session's form fills in its conditions from the day sheet.
+import random
+import test_tabs { BrowserTab, css }
+import server/scenarios { wait }
+import ../share/conditions { Conditions, Tide, Wind }
+import ../share/day_sheets { Entries }
+import ./logbook
+import ./main { play }
+import ./plans { club_with_sheet }
+import ./reports
+import ./sessions { surf }
+import ./sheets { remove_sheet, save_sheet }
+import ./windows { line, plain_windows, usual_sheet }
+
+with scenarios, test_tabs
+
+// Returns the form's swell, wind and tide, with "-" for one that's empty.
+fn conditions_in(tab: BrowserTab) -> Text {
+  swell = tab.value("Swell in metres")
+  wind = Wind.all.first_where(it => tab.is_checked(it.label))?.name else "-"
+  tide = Tide.all.first_where(it => tab.is_checked("{it.label} tide"))?.name else "-"
+  "{if swell.is_empty() { "-" } else { swell }} {wind} {tide}"
+}
+
+fn at_time(tab: BrowserTab, at: Str) -> Text {
+  tab.type("Paddled out at", at)
+  conditions_in(tab)
+}
+
+fn hint(tab: BrowserTab) -> Text { tab.texts(css(".from-sheet")).join("") }
+
+test "the conditions follow the date and time, apart from what the member has typed" {
+  play(() => {
+    bo = club_with_sheet().bo
+    wait(36h)
+    tab = bo.open_tab("/log")
+    expect tab.value("Date") == "2027-03-03" and conditions_in(tab) == "- - -" and hint(tab) == ""
+    tab.type("Date", "2027-03-02")
+    expect at_time(tab, "08:45") == "1.5 west low"
+    expect hint(tab) == "Filled in from the day sheet for 5 to 9 am: swell, wind and tide."
+    expect at_time(tab, "11:30") == "1.8 north_east high"
+    tab.type("Swell in metres", "2.0")
+    expect at_time(tab, "09:15") == "2.0 west mid"
+    expect hint(tab) == "Filled in from the day sheet for 9 to 11 am: wind and tide."
+    expect at_time(tab, "04:30") == "2.0 - -" and hint(tab) == ""
+    expect at_time(tab, "18:59") == "2.0 north_east low"
+    expect at_time(tab, "19:00") == "2.0 - -"
+    expect at_time(tab, "05:00") == "2.0 west low"
+    tab.type("Date", "2027-03-01")
+    expect conditions_in(tab) == "2.0 - -"
+  })
+}
+
+test "a form that's opened from a forecast keeps its conditions at any time" {
+  play(() => {
+    bo = club_with_sheet().bo
+    wait(16h)
+    tab = bo.open_tab("/?swell=1.4&wind=west&tide=mid")
+    tab.click("Log a session at Reef")
+    expect conditions_in(tab) == "1.4 west mid" and hint(tab) == ""
+    for at in ["08:45", "11:30", "04:30"] { expect at_time(tab, at) == "1.4 west mid" }
+  })
+}
+
+test "a session keeps what was filled in, whatever becomes of the sheet" {
+  play(() => {
+    club = club_with_sheet()
+    wait(16h)
+    tab = club.bo.open_tab("/log?spot={club.reef}")
+    expect conditions_in(tab) == "1.8 north_east high"
+    tab.type("Paddled out at", "09:15")
+    tab.click("4 stars")
+    tab.click("Log session")
+    id = club.bo.send(Server.logbook.latest())[0].id
+    logged = surf(club.reef, date: "2027-03-02", at: "09:15")
+    expect club.bo.send(Server.sessions.own(id)).details == logged
+
+    save_sheet(club.ann, Entries { ..usual_sheet(), lines: [line(5, 1.5, :south)] })
+    expect club.bo.send(Server.sessions.own(id)).details == logged
+    remove_sheet(club.ann)
+    expect club.bo.send(Server.sessions.own(id)).details == logged
+
+    save_sheet(club.ann, usual_sheet())
+    tab.visit("/logbook/{id}")
+    expect at_time(tab, "11:30") == "1.5 west mid" and hint(tab) == ""
+    tab.click("Save")
+    expect club.bo.send(Server.sessions.own(id)).details
+      == surf(club.reef, date: "2027-03-02", at: "11:30")
+  })
+}
+
+test "a choice is kept even if it's what was filled in, and a cleared swell waits for a new time" {
+  play(() => {
+    bo = club_with_sheet().bo
+    wait(16h)
+    tab = bo.open_tab("/log")
+    tab.type("Swell in metres", "")
+    wait(5s)
+    tab.click("North-easterly")
+    expect conditions_in(tab) == "- north_east high"
+    expect at_time(tab, "09:15") == "1.5 north_east mid"
+  })
+}
+
+test "a form that nobody has touched follows the clock and the sheet, and leaves nothing unsaved" {
+  play(() => {
+    club = club_with_sheet()
+    wait(12h + 59m)
+    tab = club.bo.open_tab("/log")
+    expect conditions_in(tab) == "1.5 west low"
+    wait(65s)
+    expect conditions_in(tab) == "1.5 west mid"
+    save_sheet(club.ann, Entries { ..usual_sheet(), lines: [line(5, 2, :south)] })
+    wait(5s)
+    expect conditions_in(tab) == "2.0 south mid"
+    tab.reload()
+    expect not tab.is_visible("Discard") and at_time(tab, "06:00") == "2.0 south low"
+  })
+}
+
+type WayBack = reload | back | later | later_over_new_entries
+
+test "what an unsaved form supplies is never replaced, until it's discarded" {
+  play(() => {
+    (club, way) = (club_with_sheet(), each(WayBack.all))
+    wait(16h)
+    var tab = club.bo.open_tab("/log")
+    tab.click("North-easterly")
+    expect at_time(tab, "09:15") == "1.5 north_east mid"
+    match way {
+      :reload => tab.reload()
+      :back => {
+        tab.click("Breaks")
+        tab.back()
+      }
+      :later | :later_over_new_entries => {
+        tab.close()
+        save_sheet(club.ann, Entries { ..usual_sheet(), lines: [line(5, 2, :south)] })
+        wait(20m)
+        tab = club.bo.open_tab("/log")
+        if way is :later_over_new_entries { expect at_time(tab, "06:00") == "2.0 south low" }
+        tab.click("Continue here")
+      }
+    }
+
+    wait(5s)
+    expect conditions_in(tab) == "1.5 north_east mid" and hint(tab) == ""
+    for at in ["06:00", "04:00"] { expect at_time(tab, at) == "1.5 north_east mid" }
+    if way is not :reload { return }
+
+    tab.click("Discard")
+    tab.click("Discard them all")
+    expect conditions_in(tab) == "1.8 north_east high" and at_time(tab, "06:00") == "1.5 west low"
+  })
+}
+
+test "another day's conditions are never left in the form while the new day's are on their way" {
+  play(() => {
+    club = club_with_sheet()
+    save_sheet(
+      club.ann,
+      Entries { ..usual_sheet(), lines: [line(5, 2, :south)] },
+      date: "2027-03-01",
+    )
+    wait(16h)
+    tab = club.bo.open_tab("/log")
+    tab.set_network(:offline)
+    tab.type("Date", "2027-03-01")
+    expect conditions_in(tab) == "- - -"
+    tab.set_network(:ok)
+    wait(10s)
+    expect conditions_in(tab) == "2.0 south high"
+  })
+}
+
+test "the form agrees with a plain version, whatever is entered and in any order" (seed: u32) {
+  set_time_limit(2m)
+  play(() => {
+    club = club_with_sheet()
+    wait(16h)
+    tab = club.bo.open_tab("/log")
+    var rng = random.new(seed), has_sheet = true, hour = 12
+    var chosen: List<Text?> = [none, none, none]
+    for _ in 0..10 {
+      match rng.below(8) {
+        0 => {
+          chosen[0] = ["1.5", "1.8", "3"][rng.below(3)]
+          tab.type("Swell in metres", chosen[0] else never)
+        }
+        1 => {
+          wind = [Wind.west, Wind.north_east, Wind.calm][rng.below(3)]
+          chosen[1] = wind.name
+          tab.click(wind.label)
+        }
+        2 => {
+          tide = Tide.all[rng.below(3)]
+          chosen[2] = tide.name
+          tab.click("{tide.label} tide")
+        }
+        3 | 4 => {
+          has_sheet = not has_sheet
+          tab.type("Date", if has_sheet { "2027-03-02" } else { "2027-03-01" })
+        }
+        else => {
+          hour = rng.below(24)
+          tab.type("Paddled out at", "{hour.zero_pad(2)}:00")
+        }
+      }
+
+      window =
+        plain_windows(usual_sheet()).first_where(it => has_sheet and it.from <= hour < it.until)
+      filled: List<Text> = match window?.conditions {
+        some(Conditions { swell, wind, tide }) => ["{swell}", wind.name, tide.name]
+        none => ["-", "-", "-"]
+      }
+
+      expect conditions_in(tab) == List.filled_by(3, i => chosen[i] else filled[i]).join(" ")
+    }
+  })
+}
