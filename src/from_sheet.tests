@@ -10,7 +10,7 @@ import ./plans { club_with_sheet }
 import ./reports
 import ./sessions { surf }
 import ./sheets { remove_sheet, save_sheet }
-import ./windows { line, plain_windows, usual_sheet }
+import ./windows { line, plain_windows, turn, usual_sheet }
 
 with scenarios, test_tabs
 
@@ -115,6 +115,21 @@ test "a form that nobody has touched follows the clock and the sheet, and leaves
     expect conditions_in(tab) == "2.0 south mid"
     tab.reload()
     expect not tab.is_visible("Discard") and at_time(tab, "06:00") == "2.0 south low"
+  })
+}
+
+test "a choice that leaves the form as it began isn't replaced by the clock or a new sheet" {
+  play(() => {
+    club = club_with_sheet()
+    wait(12h + 59m)
+    tab = club.bo.open_tab("/log")
+    if each(false, true) { tab.click("High tide") }
+    tab.click("Low tide")
+    wait(65s)
+    expect conditions_in(tab) == "1.5 west low"
+    save_sheet(club.ann, Entries { turns: [turn(:high, "09:00")], lines: [line(5, 2, :south)] })
+    wait(5s)
+    expect conditions_in(tab) == "2.0 south low"
   })
 }
 

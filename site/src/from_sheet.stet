@@ -24,7 +24,7 @@ pub fn window_at(day: DayWindows, date: Date, at: TimeOfDay) -> Window? {
 pub helper filling(
   draft: Draft<SessionDetails>,
   today: DayWindows,
-  is_begun: Bool,
+  is_dirty: Bool,
   linked: List<Part>,
   on.fill: Fill,
 ) {
@@ -41,7 +41,7 @@ pub helper filling(
   }
 
   live following = Part.all.filter(part => not @kept.has(part) and not linked.has(part))
-  live shown_id = if is_begun { drafts.all.first_where(is_back_in_form)?.id } else { none }
+  live shown_id = if is_dirty { drafts.all.first_where(is_back_in_form)?.id } else { none }
   live is_discarded = @restored_id is some(id) and not drafts.all.any(it => it.id == id)
 
   pub live hint: Text = match @window {
@@ -75,7 +75,7 @@ pub helper filling(
   // A form that's put back has its old date and time a moment before anything says so. That's why
   // this doesn't restart on those.
   task follow_sheet {
-    restart on is_begun, today, @asked, @shown_id, @is_discarded
+    restart on is_dirty, today, @asked, @shown_id, @is_discarded
 
     if @shown_id is not none and @shown_id != @restored_id {
       (@restored_id, @kept) = (@shown_id, entered(draft.conditions))
@@ -83,7 +83,9 @@ pub helper filling(
       (@restored_id, @kept) = (none, [])
     }
 
-    if is_begun and @asked is not none { fill() }
+    // Choosing what's already there begins the form without changing it.
+    has_begun = is_dirty or not @kept.is_empty()
+    if has_begun and @asked is not none { fill() }
   }
 }
 

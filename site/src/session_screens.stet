@@ -43,7 +43,7 @@ view LogScreen(
   live filling = from_sheet.filling(
     @draft,
     @today,
-    is_begun: form_state.is_dirty("new-session"),
+    is_dirty: form_state.is_dirty("new-session"),
     linked: from_sheet.given(swell, wind, tide),
     on.fill: from_sheet.enter(edit @draft.conditions, value),
   )
