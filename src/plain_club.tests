@@ -6,16 +6,20 @@ import time { Date }
 import extra/data_table { Query }
 import server/scenarios { TestClient, kill, start, wait }
 import ../share/conditions { Conditions, Metres, Rating, Swell, Tide, Wind }
+import ../share/day_sheets { Entries }
 import ../share/scores { Score }
 import ./account { joined }
 import ./forecasts { Outlook, Place, RankedSpot }
 import ./logbook { ShownSession }
 import ./main { play }
+import ./plans { Plan, PlannedDay, Slot }
 import ./reports { TakenBack }
 import ./sessions { OwnSession, surf }
 import ./sharing { Standing }
+import ./sheets { remove_sheet, save_sheet }
 import ./spots { add_spot, captain }
 import ./state { SessionDetails }
+import ./windows { any_sheet, plain_windows }
 
 with scenarios
 
@@ -27,9 +31,11 @@ data PlainTakeBack { name: Text, spot_id: Text, date: Date }
 // The breaks are in the order of their names, and the sessions in the order that they were logged.
 data PlainClub {
   today: Date,
+  hour: Int = 20,
   spots: List<PlainSpot>,
   sessions: List<PlainSession> = [],
   take_backs: List<PlainTakeBack> = [],
+  sheets: Map<Date, Entries> = Map(),
 }
 
 // ## The plain version
@@ -101,6 +107,52 @@ fn PlainClub.outlook(self, name: Str, today: Conditions) -> Outlook {
   outlook
 }
 
+fn PlainClub.plan(self, name: Str, date: Date) -> Plan? {
+  windows = plain_windows(try @sheets.get(date))
+    .filter(it => (date.day_number(), Int(it.until)) > (@today.day_number(), @hour))
+  var slots = List<Slot>()
+  for window in windows {
+    for spot in @outlook(name, window.conditions).ranked { slots.push(Slot { window, spot }) }
+  }
+
+  slots.sort_by(it => {
+    total_gap = it.spot.sessions.sum(session => gap(session, it.window.conditions))
+    (
+      -thousandths(it),
+      -it.spot.sessions.size,
+      total_gap,
+      it.window.from,
+      it.spot.place.name.lower_ascii(),
+    )
+  })
+
+  var places = List<Place>(), locked = List<Place>()
+  for slot in slots {
+    if not places.has(slot.spot.place) { places.push(slot.spot.place) }
+  }
+
+  for spot in @spots.filter(it => not it.is_retired) {
+    standing = @standing(name, spot.id)
+    place = Place { id: spot.id, name: spot.name, is_lapsed: standing is :lapsed(_) }
+    if standing is :locked {
+      locked.push(place)
+    } else if not places.has(place) {
+      places.push(place)
+    }
+  }
+
+  (sound, unsound) = (slots.filter(it => is_sound(it)), slots.filter(it => not is_sound(it)))
+  to_beat = sound.map(it => thousandths(it)).max() else 0
+  long_shots = unsound.filter(it => thousandths(it) > to_beat)
+  Plan { windows, slots, places, locked, best_bet: sound.first(), long_shot: long_shots.first() }
+}
+
+fn thousandths(slot: Slot) -> Int { 1000 * slot.spot.score.stars / slot.spot.score.count }
+
+fn is_sound(slot: Slot) -> Bool {
+  slot.spot.sessions.count(it => gap(it, slot.window.conditions) < 10) == 3
+}
+
 fn gap(session: ShownSession, today: Conditions) -> Int {
   (session.conditions.swell.units - today.swell.units).abs()
 }
@@ -124,7 +176,7 @@ fn PlainClub.accepts(self, name: Str, details: SessionDetails, saved: PlainSessi
 
   (saved is none or saved?.author == name)
     and (stays_and_is_no_later or not @spot(details.spot_id).is_retired)
-    and details.date <= @today
+    and (details.date < @today or (details.date == @today and details.time.hour <= @hour))
     and not is_repeat
 }
 
@@ -187,11 +239,20 @@ fn any_details(edit rng: Rng, club: PlainClub, step: Int) -> SessionDetails {
   SessionDetails { ..details, conditions: any_conditions(edit rng) }
 }
 
-type Action = log | change | delete | retire_or_restore | next_day | crash
+type Action =
+  | log
+  | change
+  | delete
+  | retire_or_restore
+  | save_sheet
+  | remove_sheet
+  | hours_pass
+  | next_day
+  | crash
 
 const actions: List<Action> = [
   :log, :log, :log, :log, :log, :log, :change, :change, :change, :delete, :retire_or_restore,
-  :next_day, :crash,
+  :save_sheet, :save_sheet, :remove_sheet, :hours_pass, :next_day, :crash,
 ]
 
 // The first member is a captain.
@@ -245,6 +306,31 @@ fn take_step(edit rng: Rng, edit club: PlainClub, members: [Member], step: Int) 
       club.spots[which].is_retired = not club.spots[which].is_retired
       members[0].client.send(Server.spots.set_retired(seen, club.spots[which].is_retired))
     }
+    :save_sheet => {
+      (days, entries) = (pick(edit rng, [-1, 0, 0, 1, 1, 1, 6, 7]), any_sheet(edit rng))
+      date = club.today.plus_days(days) else never
+      if 0 <= days <= 6 {
+        save_sheet(member.client, entries, date: "{date}")
+        club.sheets[date] = entries
+      } else {
+        expect save_sheet(member.client, entries, date: "{date}") fails e and e.kind is :invalid
+      }
+    }
+    :remove_sheet => {
+      date = club.today.plus_days(rng.below(3) - 1) else never
+      if date >= club.today {
+        remove_sheet(member.client, date: "{date}")
+        _ = club.sheets.swap_remove(date)
+      } else {
+        expect remove_sheet(member.client, date: "{date}") fails e and e.kind is :invalid
+      }
+    }
+    :hours_pass => {
+      hours = 1 + rng.below(9)
+      wait(1h * hours)
+      club.today = club.today.plus_days((club.hour + hours) / 24) else never
+      club.hour = (club.hour + hours) % 24
+    }
     :next_day => {
       wait(24h)
       club.today = club.today.plus_days(1) else never
@@ -256,9 +342,18 @@ fn take_step(edit rng: Rng, edit club: PlainClub, members: [Member], step: Int) 
   }
 }
 
+fn PlainClub.days_to_plan(self) -> List<Date> {
+  List.filled_by(3, i => @today.plus_days(i - 1) else never)
+}
+
 fn compare(club: PlainClub, member: Member, today: Conditions) {
   (client, seen) = (member.client, club.seen_by(member.name))
   expect client.send(Server.forecasts.outlook(today)) == club.outlook(member.name, today)
+
+  for date in club.days_to_plan() {
+    expect client.send(Server.plans.on_day(date))
+      == PlannedDay { date, plan: club.plan(member.name, date) }
+  }
 
   var latest = seen.filter(it => not club.spot(it.spot_id).is_retired)
   latest.truncate(6)
@@ -280,9 +375,10 @@ fn compare(club: PlainClub, member: Member, today: Conditions) {
   }
 }
 
-// Returns the outlooks and the lines of take-backs that were compared.
-fn play_history(seed: u32, step_count: Int) -> (List<Outlook>, List<TakenBack>) {
+// Returns the outlooks, the plans and the lines of take-backs that were compared.
+fn play_history(seed: u32, step_count: Int) -> (List<Outlook>, List<Plan>, List<TakenBack>) {
   var rng = random.new(seed), outlooks = List<Outlook>(), lines = List<TakenBack>()
+  var plans = List<Plan>()
   members = [
     Member { name: "cap", client: captain() },
     Member { name: "ann", client: joined("ann") },
@@ -301,22 +397,23 @@ fn play_history(seed: u32, step_count: Int) -> (List<Outlook>, List<TakenBack>) 
       today = any_conditions(edit rng)
       compare(club, member, today)
       outlooks.push(club.outlook(member.name, today))
+      plans += club.days_to_plan().filter_map(date => club.plan(member.name, date))
       lines += club.spots.flat_map(spot => club.taken_back(member.name, spot.id))
     }
   }
 
-  (outlooks, lines)
+  (outlooks, plans, lines)
 }
 
 test "the server agrees with a plain list, whatever the members do" (seed: u32) {
   set_time_limit(2m)
-  play(() => { _ = play_history(seed, 40) })
+  play(() => { _ = play_history(seed, 52) })
 }
 
 test "a long history agrees too, and meets each kind of forecast" {
   set_time_limit(2m)
   play(() => {
-    (outlooks, lines) = play_history(1, 150)
+    (outlooks, plans, lines) = play_history(1, 200)
     expect not lines.is_empty()
     ranked = outlooks.flat_map(it => it.ranked)
     for count in 1..=3 {
@@ -326,5 +423,12 @@ test "a long history agrees too, and meets each kind of forecast" {
 
     expect outlooks.any(it => it.locked.size > 0 and it.unmatched.size > 0 and it.ranked.size > 0)
     expect outlooks.any(it => it.locked.size + it.unmatched.size + it.ranked.size < 4)
+    for (has_bet, has_shot) in [(true, true), (true, false), (false, true), (false, false)] {
+      expect plans.any(
+        it => (it.best_bet is not none, it.long_shot is not none) == (has_bet, has_shot)
+      )
+    }
+
+    expect plans.any(it => it.windows.first() is some(first) and first.from > 5)
   })
 }

@@ -1,6 +1,6 @@
 #!/usr/bin/env node
-// Gives the built server a busy club's decade of sessions, and compares its forecasts with those of
-// a plain version that shares none of its code, for members who stand differently at each break.
+// Gives the built server a busy club's decade of sessions, and compares its forecasts and plans with
+// those of a plain version that shares none of its code, for members who stand differently at each break.
 import assert from "node:assert/strict";
 import { spawn } from "node:child_process";
 import { mkdtempSync, rmSync } from "node:fs";
@@ -101,6 +101,43 @@ function plainOutlook(member, today) {
   return { conditions: today, ranked: ranked.map(shown), unmatched, locked };
 }
 
+// A sheet with every turn and line that's allowed, and its windows as worked out by hand. A row has
+// a first hour, a swell, a wind and a tide.
+const busiestSheet = {
+  turns: ["03:30", "08:30", "13:30", "18:30"].map((time, i) => ({ time, tide: i % 2 ? "high" : "low" })),
+  lines: [[5, 0.4, "west"], [8, 1.5, "west"], [9, 3, "calm"], [13, 5.9, "north"], [14, 6.8, "north"], [18, 2, "south_east"]]
+    .map(([from, swell, wind]) => ({ from, swell, wind })),
+};
+const windows = [
+  [5, 0.4, "west", "low"], [6, 0.4, "west", "mid"], [7, 0.4, "west", "high"], [8, 1.5, "west", "high"],
+  [9, 3, "calm", "high"], [11, 3, "calm", "mid"], [12, 3, "calm", "low"], [13, 5.9, "north", "low"],
+  [14, 6.8, "north", "low"], [16, 6.8, "north", "mid"], [17, 6.8, "north", "high"], [18, 2, "south_east", "high"],
+].map(([from, swell, wind, tide], i, rows) => ({ from, until: rows[i + 1]?.[0] ?? 19, conditions: { swell, wind, tide } }));
+
+// No window of this day ends while the script runs.
+const plannedDay = daysAgo(-3);
+
+function plainPlan(member) {
+  const outlooks = windows.map(window => plainOutlook(member, window.conditions));
+  const slots = windows.flatMap((window, i) => outlooks[i].ranked.map(spot => ({ window, spot })));
+  const gaps = ({ window, spot }) => spot.sessions.map(it => Math.round(Math.abs(it.conditions.swell - window.conditions.swell) * 10));
+  const average = ({ spot }) => spot.score.stars / spot.score.count;
+  const byName = (one, other) => one.name.localeCompare(other.name);
+  slots.sort((a, b) =>
+    average(b) - average(a) || b.spot.score.count - a.spot.score.count || sum(gaps(a)) - sum(gaps(b))
+    || a.window.from - b.window.from || byName(a.spot.place, b.spot.place));
+
+  const isSound = slot => gaps(slot).filter(gap => gap < 10).length === 3;
+  const best_bet = slots.find(isSound);
+  const long_shot = slots.find(it => !isSound(it) && (!best_bet || average(it) > average(best_bet)));
+  const inOrder = [...slots.map(it => it.spot.place), ...outlooks[0].unmatched];
+  const places = inOrder.filter((place, i) => inOrder.findIndex(it => it.id === place.id) === i);
+
+  // A reply leaves out a pick that's missing.
+  const picks = { ...(best_bet && { best_bet }), ...(long_shot && { long_shot }) };
+  return { windows, slots, places, locked: outlooks[0].locked, ...picks };
+}
+
 // ## Changes, which are made to both
 
 let seed = 1;
@@ -171,6 +208,12 @@ async function compare(members) {
       }
     }
   }
+  for (const member of members) {
+    const { plan } = await call(member, "plans/on_day", { picked: plannedDay });
+    assert.deepEqual(plan, plainPlan(member));
+    if (plan.best_bet) kindsMet.add("best bet");
+    if (plan.long_shot) kindsMet.add("long shot");
+  }
   return [...usedIds];
 }
 
@@ -190,6 +233,9 @@ try {
     spots.push({ id: await call(admin, "spots/add", { details }), details, is_retired: false });
   }
   const [busy, quiet] = [spots.slice(0, 12), spots[12]];
+
+  const blank = await call(newcomer, "sheets/on_day", { date: plannedDay });
+  await call(newcomer, "sheets/save", { seen: blank.version, change: { was: blank.entries, now: busiestSheet } });
 
   // All of these are years old, so at first everyone has only their own to go by.
   await logMany(admin, sessionCount, busy);
@@ -230,9 +276,12 @@ try {
   await compare(members);
 
   const forecastKinds = ["lapsed", "open"].flatMap(standing => [1, 2, 3].map(count => `${standing} with ${count}`));
-  assert.deepEqual(kindsMet, new Set(["locked", "unmatched", ...forecastKinds]));
+  assert.deepEqual(kindsMet, new Set(["locked", "unmatched", "best bet", "long shot", ...forecastKinds]));
 
   await printTime(admin, "forecasts/outlook", { given: { swell: 1.5, wind: "west", tide: "mid" } });
+  await printTime(admin, "plans/on_day", { picked: plannedDay });
+  await printTime(admin, "plans/next_day", {});
+  await printTime(admin, "sheets/windows_on", { day: plannedDay });
   await printTime(admin, "reports/summaries", {});
   await printTime(admin, "logbook/latest", {});
   await printTime(admin, "logbook/at_spot", { spot_id: spots[0].id, query: { search: "123" } });
