@@ -12,6 +12,8 @@ pub const days_ahead = 6
 
 // Whether the sheet for `date` may be entered, corrected or removed.
 pub fn is_in_coming_week(date: Date, today: Date) -> Bool {
+  claim result == (today.day_number() <= date.day_number() < today.day_number() + 7)
+
   0 <= time.days_between(today, date) <= days_ahead
 }
 

@@ -304,6 +304,63 @@ test "two members who both begin a day's sheet don't overwrite each other"
   })
 }
 
+test "a form that nobody has touched shows a sheet as it's entered and removed"
+    with scenarios, test_tabs {
+  play(() => {
+    (tab, bo) = (joined("ann").open_tab("/sheets/2027-03-02"), joined("bo"))
+    save_sheet(bo, usual_sheet())
+    wait(3s)
+    expect tab.count(css(".turn")) == 3 and tab.count(css(".line")) == 2
+    expect tab.value("Line 1 swell (m)") == "1.5"
+    remove_sheet(bo)
+    wait(3s)
+    expect tab.count(css(".entry")) == 2 and tab.value("Line 1 swell (m)") == ""
+  })
+}
+
+test "two members' corrections to the tide and the swell are both kept" with scenarios, test_tabs {
+  play(() => {
+    (ann, bo) = (joined("ann"), joined("bo"))
+    save_sheet(ann, usual_sheet())
+    tab = ann.open_tab("/sheets/2027-03-02")
+    tab.type("Line 1 swell (m)", "1.2")
+    turns: List<Turn> = [turn(:high, "09:00")]
+    save_sheet(bo, Entries { ..usual_sheet(), turns })
+    wait(3s)
+    tab.click("Save sheet")
+    expect sheet_on(bo).saved_by == "bo"
+    wait(1s)
+    tab.click("Save sheet")
+    expect sheet_on(bo).entries == Entries { ..with_first_swell(1.2), turns }
+  })
+}
+
+test "typing from before a reload doesn't undo a save that came meanwhile"
+    with scenarios, test_tabs {
+  play(() => {
+    (ann, bo) = (joined("ann"), joined("bo"))
+    save_sheet(ann, usual_sheet())
+    tab = ann.open_tab("/sheets/2027-03-02")
+    tab.type("Line 1 swell (m)", "1.2")
+    (has_seen_it, goes_back) = (each(true, false), each(true, false))
+    if not has_seen_it { tab.hide() }
+    save_sheet(bo, with_first_swell(2))
+    wait(3s)
+    if goes_back {
+      tab.show()
+      tab.click("Breaks")
+      tab.back()
+    } else {
+      tab.reload()
+      tab.show()
+    }
+
+    wait(3s)
+    tab.click("Save sheet")
+    expect sheet_on(bo).entries == with_first_swell(2)
+  })
+}
+
 test "a sheet that's removed as a member corrects it isn't put back unasked"
     with scenarios, test_tabs {
   play(() => {
