@@ -1,7 +1,11 @@
 # Notes
 
 ## Open questions
-There are none.
+Each says what the app does today.
+
+- **Should conditions that the sheet filled in go on following the time once an unsaved form is put
+  back,** as after a reload? They don't. All that the unsaved form had counts as supplied by it, so
+  it stays until the member changes it or discards the form.
 
 ## Rules that must always hold
 Who sees what:
@@ -106,7 +110,11 @@ Logging from a sheet:
 - A new session's form fills in swell, wind and tide from the window that holds its date and time,
   even an ended one, and says so. They follow the date and time, and are emptied when no window
   holds it. Correcting a session fills in nothing.
-- What I chose, or a link or my unsaved form supplied, is never replaced.
+- What I chose, or a link or my unsaved form supplied, is never replaced. A swell that I've cleared
+  is filled in again when I next change the date or time.
+- If the sheet is corrected while my form is open, what it filled in follows.
+- "Went out? Log it" in a plan supplies that window's conditions. The form still starts at the
+  present date and time.
 - The form says that the year for which a session opens its break runs from the day surfed.
 
 The owner has settled these:

@@ -2,6 +2,10 @@
 
 A web app for an Australian surf club. Members rate their sessions at the club's breaks. Before heading out, they enter today's swell, wind and tide, and get their breaks ranked by how the three most similar sessions went. A break's ratings are open only to members who have logged a session of their own there in the past year. NOTES.md has the rules, and the questions that are still open.
 
+Any member can also enter a *day sheet*, with the turns of the tide and the swell and wind through the day. Everyone then gets their own plan from it, with a best bet, and a new session's form fills in its conditions.
+
+**The plan's tide is a rule of thumb.** An hour counts as high or low if it starts within two hours of that turn, and as mid otherwise. That suits a coast whose tide turns about every six hours. It knows nothing of heights, so a neap high and a king tide are the same to it. Where the tide turns only twice a day, as it often does near Perth, it says mid while the water is still near its high or low. It also goes by the sheet alone, so the hours round a turn that was left out are taken for mid. If it's wrong for a day, type in the conditions, and choose the tide yourself when you log.
+
 The app takes a member's word for a session, and can't tell a made-up one from a real one. A member who closes a break by deleting or changing a session is shown to its contributors for 30 days. One who leaves a made-up session in place, or lets its year run out, isn't.
 
 ## Starting it
@@ -30,6 +34,13 @@ The forecasts that a member is sent:
 - A forecast shows three such sessions from its own break, or all of them if there are fewer, and none twice. None that's left out is closer in swell, or as close and newer. Its stars and its widest gap in swell come from just those sessions. Their order under the forecast, and rounding the average, are only tested.
 - No break is above one with a higher average. In a tie, the one with more sessions comes first, and then the one with closer swells. That the rest go by name is only tested.
 
+The plan that a member is sent:
+- It has just the forecasts that they'd get at that moment by typing in each window's conditions, with the same sessions.
+- Each hour from 5 am to 7 pm that's under way or still to come is in exactly one window, and no window has ended. Each hour of a window has that window's conditions, by the sheet's lines and the rule of thumb.
+- A sheet's windows end only where its conditions change. That the plan and the session's form are sent those same windows is only tested.
+- There's a best bet just if a forecast is sound, and no sound one beats it. The long shot is the best that isn't sound, and is left out just if there's none, or a best bet has as high an average.
+- Each break that's in use is listed once, and rightly marked as locked or lapsed. No retired one is listed. None is above a break with a better best forecast, and those with no forecast come last. That ties, and those last ones, go by name is only tested.
+
 Who changes what:
 - No mutation lets anyone but its author log, change or delete a session, adds one to a retired or missing break, or dates one later than the club's clock. A new time zone can still put the clock behind a session.
 - No mutation gives a session at a retired break a later date. From that session's day on, a correction leaves a retired break open only when it would have been anyway.
@@ -37,10 +48,12 @@ Who changes what:
 - No mutation closes a break by deleting or changing a session without recording that member's take-back, and none erases or backdates a take-back, or records someone else's. A correction or a deletion records one just if it closes the break. Its date is the club's, unless the member already has a later one there.
 - A correction or a deletion that asks to keep the member's breaks open closes none, and the server has a warning for a deletion just if it would close one. That the page asks for that until it has warned them, and what the warning says, are only tested.
 - No mutation deletes a break, or lets anyone but a captain or an admin change the breaks or the time zone.
+- No mutation changes a sheet outside today and the next six days, or saves one in someone else's name. None changes a sheet along with a session or the time zone.
+- Saving or removing a sheet touches no other sheet and no session, and opens or closes no break. It only succeeds if the sheet is still the version that the page sent. That each save makes a new version, that the page sends the one that the member knows of, and that what they entered is what's saved, are only tested.
 
 Where the proofs stop:
 - They trust Stet's store, and that its server passes on the real caller and time and sends the reply as it was made. They're about calls that don't panic.
-- The code and the claims both get the club's date and time from `club_time.at`, which is only tested.
+- The code and the claims both get the club's date and time from `club_time.at`, and an hour's distance from a turn from `ms_away`, which are only tested.
 - A mutation that refused everything would meet its claims, so accepting valid changes is only tested.
 - The compiler checks that only the functions listed in src/main.stet can look inside a session, or list who has taken one back. But any query could count sessions, or find one's author, break or start by an index. Only the tests would notice a new one that did.
 - Nothing about the page is proved.
@@ -51,27 +64,30 @@ Where the proofs stop:
 - No break is given another's name. This is checked at each change too.
 - No member is given "You", a blank name or another account's, unless it's a respelling of their own or they're an admin whom the server's settings add. This is also checked at each change.
 - The store refuses a second session with the same author and start.
+- A sheet's turns and lines are checked as it's saved. That a refusal names the right field is only tested.
 - The limits on swell, ratings, dates, names and notes are checked as each request is read.
 
 ## What's only tested
 
 `stet test --scripts` covers the rest.
 
-- That no reply gives away a hidden session, not even by a count. Tests play the same scene with and without one being logged, changed, moved or deleted, or moved between a locked break and an open one, or taken back, and compare the replies. They ask for forecasts with every wind and tide. Another compares a member's forecasts for all 5,427 conditions, before and after someone logs hidden sessions. Another checks that an open screen is sent nothing as hidden sessions change. None compares how long a reply takes, and a member who timed replies might tell that someone had just saved something.
-- Three members' forecasts, logbooks, standings, warnings and lists of sessions taken back, against a plain list, after each step of random histories. Those have changes, refusals, lapses, retired breaks and crashes.
-- The built server's forecasts for four members, against a plain version, over 20,000 sessions. That meets open, lapsed, locked and retired breaks, changed and deleted sessions, and forecasts from one, two and three.
+- That no reply gives away a hidden session, not even by a count. Tests play the same scene with and without one being logged, changed, moved or deleted, or moved between a locked break and an open one, or taken back, and compare the replies. They ask for a plan, and for forecasts with every wind and tide. Another compares a member's forecasts for all 5,427 conditions, before and after someone logs hidden sessions. Another checks that an open screen is sent nothing as hidden sessions change. None compares how long a reply takes, and a member who timed replies might tell that someone had just saved something.
+- Three members' forecasts, plans, logbooks, standings, warnings and lists of sessions taken back, against a plain list, after each step of random histories. Those have changes, refusals, lapses, retired breaks, day sheets, passing hours and crashes.
+- The built server's forecasts and plans for four members, against a plain version, over 20,000 sessions. That meets open, lapsed, locked and retired breaks, changed and deleted sessions, and forecasts from one, two and three.
 - The figures, tables, bars and dates on each screen, against answers that were worked out by hand.
 - That a session's form lasts through a reload, Back or a closed tab, that its choices work from the keyboard, and that each of a member's screens fits a phone.
+- Which day the first screen leads to, and that a member on an older screen is told of someone else's sheet.
+- What a session's form fills in from the sheet and what it leaves alone, against a plain version, and after a reload, Back or a closed tab.
 - Which names are accepted, against a plain list, over random renames and invitations in any spelling. That a refused invitation sends no mail, and that the server starts on names that already clash.
 - Searches, signing in, roles, duplicate names, old screens, lost replies, races and crashes.
 
 ## Where things are
 
-- src/ is the server. Start with state.stet (the data and its rules), sharing.stet and access.stet (who sees what), and matching.stet and forecasts.stet (forecasts). forecast_rules.stet and secrecy.stet are only for proofs. The code calls a break a *spot*, since `break` is a keyword.
+- src/ is the server. Start with state.stet (the data and its rules), sharing.stet and access.stet (who sees what), matching.stet and forecasts.stet (forecasts), and sheets.stet, windows.stet and plans.stet (plans). forecast_rules.stet, plan_rules.stet and secrecy.stet are only for proofs. The code calls a break a *spot*, since `break` is a keyword.
 - site/ is the page, which starts in site/src/app.stet. share/ has what both sides use.
 - After changing a saved type, run `stet accept` and commit saved/.
 
-The page uses Stet's look, data table, dialogs, menus, toasts, avatars and icons. It leaves out the combobox, since a club has few enough breaks for a plain select, which is quicker on a phone. The sessions taken back are a plain list, since they've one fixed order and nothing to search. Stet has no part for charts, so the swell bars are plain CSS.
+The page uses Stet's look, data table, dialogs, menus, tabs, toasts, avatars and icons. It leaves out the combobox, since a club has few enough breaks for a plain select, which is quicker on a phone. The sessions taken back are a plain list, since they've one fixed order and nothing to search. The plan isn't a data table either. It has one fixed order and up to a dozen windows, which on a phone would scroll sideways or take a line each, so its cells wrap. Stet has no part for charts, so the swell bars are plain CSS.
 
 ## Putting it online
 Stet's pages are experimental, and `stet doc KNOWN.pages` lists their known bugs.
