@@ -35,6 +35,7 @@ pub helper filling(
 
   live asked = Server.sheets.windows_on(draft.date.value())
   live day = if draft.date.value() == today.date { some(today) } else { @asked }
+
   live window = match (@day, draft.date.value(), draft.time.value()) {
     (some(known), some(date), some(at)) => window_at(known, date, at)
     else => none
@@ -44,11 +45,7 @@ pub helper filling(
   live shown_id = if is_dirty { drafts.all.first_where(is_back_in_form)?.id } else { none }
   live is_discarded = @restored_id is some(id) and not drafts.all.any(it => it.id == id)
 
-  pub live hint: Text = match @window {
-    some(held) if not @following.is_empty() =>
-      "Filled in from the day sheet for {wording.window(held)}: {locale.list(@following.map(it => Text(it.name)))}."
-    else => ""
-  }
+  pub live hint: Text = hint_for(@window, @following)
 
   pub fn keep(part: Part) {
     if not @kept.has(part) { @kept.push(part) }
@@ -87,6 +84,13 @@ pub helper filling(
     has_begun = is_dirty or not @kept.is_empty()
     if has_begun and @asked is not none { fill() }
   }
+}
+
+fn hint_for(window: Window?, filled: [Part]) -> Text {
+  held = window else return ""
+  if filled.is_empty() { return "" }
+  names = locale.list(filled.map(part => Text(part.name)))
+  "Filled in from the day sheet for {wording.window(held)}: {names}."
 }
 
 fn is_back_in_form(unsaved: drafts.Summary) -> Bool {

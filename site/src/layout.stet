@@ -40,7 +40,9 @@ pub view Shell(children: view()) in Layout {
     <header>
       <a class="brand" href="/"><Icon name={icons.waves}/>"Days Like Today"</a>
       <nav>
-        <NavLink href={@today_address} sections={["", "plan", "sheets"]}><Icon name={icons.sunrise}/>"Today"</NavLink>
+        <NavLink href={@today_address} sections={["", "plan", "sheets"]}>
+          <Icon name={icons.sunrise}/>"Today"
+        </NavLink>
         <NavLink href="/breaks" sections={["breaks"]}><Icon name={icons.map_pin}/>"Breaks"</NavLink>
         <NavLink href="/log" sections={["log"]}>
           <Icon name={icons.circle_plus}/>"Log a surf"

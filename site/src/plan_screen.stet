@@ -30,7 +30,9 @@ view PlanScreen(edit day: Date? = none) at "/plan" in Shell {
     on.select={@day = value}
   >
     view label(one) {
-      <small>if one == @now.date { "Today" } else { {locale.date(one, :short_weekday)} }</small>
+      <small>
+        if one == @now.date { "Today" } else { {locale.date(one, :short_weekday)} }
+      </small>
       " {one.day}"
     }
   </tabs.Tabs>
@@ -45,7 +47,9 @@ view PlanScreen(edit day: Date? = none) at "/plan" in Shell {
     } else {
       <div class="empty">
         <p>"There's no sheet for this day."</p>
-        if @is_open { <a class="button primary" href="/sheets/{@date}">"Enter the day sheet"</a> }
+        if @is_open {
+          <a class="button primary" href="/sheets/{@date}">"Enter the day sheet"</a>
+        }
       </div>
     }
   </tabs.Panel>
@@ -82,7 +86,9 @@ view PlanView(plan: Plan) {
         for window in plan.windows { <WindowCell window={window}/> }
       </ol>
     </div>
-    for place in plan.places { <PlaceRow place={place} plan={plan} on.choose={choose(value)}/> }
+    for place in plan.places {
+      <PlaceRow place={place} plan={plan} on.choose={choose(value)}/>
+    }
   </div>
   <OtherPlaces title="Locked until you log a session there" places={plan.locked} class="locked"/>
   if @chosen is some((id, from)) and slot_at(plan, id, from) is some(slot) {
@@ -106,13 +112,16 @@ view Pick(title: Str, slot: Slot, ...button) {
     <strong class="name">{slot.spot.place.name}</strong>
     <span class="when">{wording.window(slot.window)}</span>
     <span class="stars">
-      <strong>{wording.average(slot.spot.score)}</strong><Icon name={icons.star} aria-label="stars"/>
+      <strong>{wording.average(slot.spot.score)}</strong>
+      <Icon name={icons.star} aria-label="stars"/>
     </span>
     if slot.spot.place.is_lapsed { <LapsedBadge/> }
   </button>
 }
 
-view LapsedBadge() {<span class="badge warning">"Lapsed: your sessions only"</span>}
+view LapsedBadge() {
+  <span class="badge warning">"Lapsed: your sessions only"</span>
+}
 
 view WindowCell(window: Window) {
   live sea = window.conditions

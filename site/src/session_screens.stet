@@ -155,7 +155,13 @@ fn agrees_to_close(refusal: CallError, accept: Str) -> Bool {
 
 // `on.move` says that the member has changed the date or the time. `on.choose` says that they've
 // entered one of the conditions, even as it already was.
-view SessionFields(edit details: Draft<SessionDetails>, all_spots: [ListedSpot], hint: Str = "", on.move, on.choose: Part) {
+view SessionFields(
+  edit details: Draft<SessionDetails>,
+  all_spots: [ListedSpot],
+  hint: Str = "",
+  on.move,
+  on.choose: Part,
+) {
   // A break stays on offer if it's retired once it has been chosen, so the server can say why not.
   live choices = all_spots.filter(it => not it.is_retired or it.id == @details.spot_id.text())
 
@@ -170,7 +176,13 @@ view SessionFields(edit details: Draft<SessionDetails>, all_spots: [ListedSpot],
   </div>
   <div class="pair">
     <Field label="Date" type="date" value={edit @details.date} on.input={on.move()} required/>
-    <Field label="Paddled out at" type="time" value={edit @details.time} on.input={on.move()} required/>
+    <Field
+      label="Paddled out at"
+      type="time"
+      value={edit @details.time}
+      on.input={on.move()}
+      required
+    />
   </div>
   <p class="muted from-sheet" role="status">{hint}</p>
   <div class="pair wraps">
@@ -185,13 +197,23 @@ view SessionFields(edit details: Draft<SessionDetails>, all_spots: [ListedSpot],
       />
       <Tides>
         for tide in Tide.all {
-          <TideChoice tide={tide} checked={edit @details.conditions.tide} on.click={on.choose(:tide)} on.change={on.choose(:tide)}/>
+          <TideChoice
+            tide={tide}
+            checked={edit @details.conditions.tide}
+            on.click={on.choose(:tide)}
+            on.change={on.choose(:tide)}
+          />
         }
       </Tides>
     </div>
     <Compass>
       for wind in Wind.all {
-        <WindChoice wind={wind} checked={edit @details.conditions.wind} on.click={on.choose(:wind)} on.change={on.choose(:wind)}/>
+        <WindChoice
+          wind={wind}
+          checked={edit @details.conditions.wind}
+          on.click={on.choose(:wind)}
+          on.change={on.choose(:wind)}
+        />
       }
     </Compass>
   </div>

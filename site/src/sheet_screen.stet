@@ -24,7 +24,11 @@ view SheetScreen(date: Date) at "/sheets/{date}" in Shell {
     <hgroup>
       <h1>"Day sheet for {wording.day(date)}"</h1>
       <p class="saved-by">
-        if @sheet.saved_by is some(name) { "Last saved by {name}." } else { "There's no sheet for this day." }
+        if @sheet.saved_by is some(name) {
+          "Last saved by {name}."
+        } else {
+          "There's no sheet for this day."
+        }
       </p>
     </hgroup>
     if day_sheets.is_in_coming_week(date, @now.date) {
@@ -68,13 +72,24 @@ view SheetForm(sheet: ShownSheet) {
 
   fn remove() {
     detail = "Nobody will have a plan for that day. Sessions that are already logged won't change."
-    if await dialog.confirm("Remove this sheet?", detail: detail, accept: "Remove it", is_destructive: true) {
+    if await dialog.confirm(
+      "Remove this sheet?",
+      detail: detail,
+      accept: "Remove it",
+      is_destructive: true,
+    ) {
       await Server.sheets.remove(@decision.seen)
       router.replace("/plan?day={@version.date}")
     }
   }
 
-  <form id="sheet" class="card" edits={edit @draft} key={@version.date} on.submit={await save(form)}>
+  <form
+    id="sheet"
+    class="card"
+    edits={edit @draft}
+    key={@version.date}
+    on.submit={await save(form)}
+  >
     <TurnFields turns={edit @draft.turns}/>
     <LineFields lines={edit @draft.lines}/>
     <footer>
@@ -90,7 +105,9 @@ view TurnFields(edit turns: Draft<List<Turn>>) {
   fn add() {
     previous = @turns.last()?.tide.value()
     edit added = @turns.add()
-    if previous is some(tide) { added.tide.set(if tide is :high { :low } else { :high }) }
+    if previous is some(tide) {
+      added.tide.set(if tide is :high { :low } else { :high })
+    }
   }
 
   <fieldset name="turns">
@@ -108,7 +125,13 @@ view TurnFields(edit turns: Draft<List<Turn>>) {
             </select>
           </label>
         </div>
-        <Field label="Time" aria-label="Turn {i + 1} time" type="time" value={edit @turns[i].time} required/>
+        <Field
+          label="Time"
+          aria-label="Turn {i + 1} time"
+          type="time"
+          value={edit @turns[i].time}
+          required
+        />
         <RemoveButton label="Remove turn {i + 1}" on.remove={_ = @turns.remove(i)}/>
       </div>
     }
@@ -129,7 +152,9 @@ view LineFields(edit lines: Draft<List<Line>>) {
             "From"
             <select aria-label="Line {i + 1} from" value={edit @lines[i].from} required>
               <option value="">"Choose"</option>
-              for hour in first_hour..end_hour { <option value="{hour}">{wording.hour(hour)}</option> }
+              for hour in first_hour..end_hour {
+                <option value="{hour}">{wording.hour(hour)}</option>
+              }
             </select>
           </label>
         </div>
@@ -153,7 +178,12 @@ view LineFields(edit lines: Draft<List<Line>>) {
         <RemoveButton label="Remove line {i + 1}" on.remove={_ = @lines.remove(i)}/>
       </div>
     }
-    <button type="button" class="small" disabled={@lines.size >= max_lines} on.click={_ = @lines.add()}>
+    <button
+      type="button"
+      class="small"
+      disabled={@lines.size >= max_lines}
+      on.click={_ = @lines.add()}
+    >
       <Icon name={icons.plus}/>"Add a line"
     </button>
   </fieldset>
@@ -161,7 +191,12 @@ view LineFields(edit lines: Draft<List<Line>>) {
 
 // The next row moves up under the pointer, so a double click would otherwise remove that too.
 view RemoveButton(label: Str, on.remove) {
-  <button type="button" class="ghost icon" aria-label={label} on.click={if event.click_count <= 1 { on.remove() }}>
+  <button
+    type="button"
+    class="ghost icon"
+    aria-label={label}
+    on.click={if event.click_count <= 1 { on.remove() }}
+  >
     <Icon name={icons.x}/>
   </button>
 }
@@ -172,7 +207,9 @@ view AsSaved(entries: Entries) {
     <h2>"As it's saved"</h2>
     <ul class="list as-saved">
       for i, turn in entries.turns key i {
-        <li>"{if turn.tide is :high { "High" } else { "Low" }} tide at {locale.time(turn.time)}"</li>
+        <li>
+          "{if turn.tide is :high { "High" } else { "Low" }} tide at {locale.time(turn.time)}"
+        </li>
       }
       for i, line in entries.lines key i {
         <li>"From {wording.hour(line.from)}: {line.swell} m, {line.wind.label.lower_ascii()}"</li>

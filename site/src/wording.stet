@@ -25,7 +25,10 @@ pub fn window(span: Window) -> Text {
 pub fn short_window(span: Window) -> Text { window(span).replace(" to ", "–").replace(" ", "") }
 
 fn on_clock_face(at: Hour) -> Int { (at + 11) % 12 + 1 }
-fn half_of_day(at: Hour) -> Str { if at < 12 { "am" } else { "pm" } }
+
+fn half_of_day(at: Hour) -> Str {
+  if at < 12 { "am" } else { "pm" }
+}
 
 pub fn swell_difference(swell: Swell, today: Swell) -> Text {
   if swell > today { return "{swell - today} m bigger" }
