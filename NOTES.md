@@ -3,9 +3,9 @@
 ## Open questions
 Each says what the app does today.
 
-- **Should conditions that the sheet filled in go on following the time once an unsaved form is put
-  back,** as after a reload? They don't. All that the unsaved form had counts as supplied by it, so
-  it stays until the member changes it or discards the form.
+- **Should the line about today's sessions include those that are hidden from me?** It doesn't. The
+  ticket says "the sessions surfed today", but even a count would break the first rule below. So two
+  members can get different lines, and a session at a break that isn't open to me never warns me.
 
 ## Rules that must always hold
 Who sees what:
@@ -41,6 +41,10 @@ Day sheets and plans:
 - Only the sheets for today and the next six days can be entered, corrected or removed. Earlier ones
   are kept as they are.
 - An out-of-date screen never silently undoes someone's save of a sheet.
+- The warning that the sheet may be out shows just when the session in my plan's line disagrees with
+  the sheet for its own time.
+- Logging a session never changes a sheet, and the warning changes no forecast, best bet or long
+  shot.
 
 ## Other rules
 - The past year goes by the day that I surfed, and not the day that I logged it. A session on
@@ -104,7 +108,21 @@ The plan:
 - A forecast is sound if it has three sessions, each less than a metre from the window's swell. The
   "Best bet" is the best sound forecast. The "Long shot" is the best that isn't sound, if its
   average is higher or there's no best bet. They come above the plan, and with neither it says so.
+- Each forecast that isn't sound has a question mark, the long shot too, and the plan then says what
+  that means.
 - The first screen leads to today's plan, or from 7 pm to tomorrow's. With no sheet, it invites one.
+
+Today's sessions in the plan:
+- Just below the picks, today's plan says how many of the sessions that I may see were surfed today,
+  and the newest one's time, swell and wind. It gives no name, break or stars. Retired breaks count.
+- The line stays until midnight. There's none with no such session, on another day's plan, or with
+  no sheet.
+- That session is compared with the window that holds its start, even an ended one. If their winds
+  differ, or their swells are half a metre or more apart, the plan says "The sheet may be out", with
+  the window's swell and wind and a link to correct the sheet. The tide isn't compared.
+- No window holds a start before 5 am or from 7 pm, so that session gives no warning, even if an
+  earlier one did.
+- An open plan keeps up as sessions and the sheet change.
 
 Logging from a sheet:
 - A new session's form fills in swell, wind and tide from the window that holds its date and time,
@@ -135,3 +153,5 @@ The owner has settled these:
   typed backwards behind U+202E.
 - An old "You", or one of two old "Ann"s, may change its capitals or spacing, even though it would
   be refused as a new name.
+- What an unsaved form has when it's put back, as after a reload, stays until the member changes it.
+  That includes conditions that the sheet had filled in.
