@@ -1,5 +1,7 @@
 // Several ratings taken together.
-import ./conditions { Rating }
+import ./conditions { Metres, Rating, wide_gap }
+
+pub const sessions_per_forecast = 3
 
 pub type Average = Decimal(1)
 
@@ -17,6 +19,11 @@ pub fn Score.average(self) -> Average? {
 }
 
 pub fn Score.nearest_rating(self) -> Rating? { Rating.of(((try @average()).units + 5) / 10) }
+
+// Whether a forecast is sound, if its sessions are up to `widest_gap` from the swell that it's for.
+pub fn Score.is_sound(self, widest_gap: Metres) -> Bool {
+  @count == sessions_per_forecast and widest_gap < wide_gap
+}
 
 expect Score.of([]).average() is none
 expect Score.of([4, 4, 5]).average() == 4.3

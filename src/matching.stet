@@ -1,9 +1,7 @@
 // Finding the days that were most like today, and ranking breaks by how those went.
 import ../share/conditions { Conditions, Metres }
-import ../share/scores { Score }
+import ../share/scores { Score, sessions_per_forecast }
 import ./sharing { Session }
-
-pub const sessions_per_forecast = 3
 
 pub fn swell_gap(session: Session, today: Conditions) -> Metres {
   claim result >= 0

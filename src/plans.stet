@@ -3,11 +3,10 @@ part plan_rules
 
 import time { Date, Hour }
 import server/backend { Now, User }
-import ../share/conditions { wide_gap }
 import ../share/day_sheets { DaySheet, Window, end_hour }
 import ./club_time { ClubTime }
 import ./forecasts { Place, RankedSpot, Survey }
-import ./matching { sessions_per_forecast }
+import ./matching
 import ./state { State }
 import ./windows
 
@@ -168,7 +167,7 @@ fn long_shot_of(slots: [Slot], best_bet: Slot?) -> Slot? {
 fn Slot.is_sound(self) -> Bool {
   claim if @is_scored() { result == @has_three_close_sessions() }
 
-  @spot.score.count == sessions_per_forecast and @spot.widest_gap < wide_gap
+  @spot.score.is_sound(@spot.widest_gap)
 }
 
 fn surfed_and_locked(surveys: [Survey]) -> (List<Place>, List<Place>) {

@@ -9,6 +9,7 @@ import ./sessions { change_session, delete_session, log_session, surf }
 import ./sharing { day }
 import ./sheets { enter_usual_sheet, save_sheet }
 import ./spots { add_spot, captain, retire }
+import ./state { SessionDetails }
 import ./windows { in_words, line, turn, usual_sheet }
 import ./logbook
 
@@ -217,7 +218,7 @@ test "the page shows the picks, the windows and each break's forecasts" with tes
     tab = club.ann.open_tab("/plan")
     expect tab.is_visible("Plan for Tuesday, 2 March 2027")
     expect pick_shown(tab, "best-bet") == ["Best bet", "The Point", "5 to 9 am", "4.7"]
-    expect pick_shown(tab, "long-shot") == ["Long shot", "Cove", "11 am to 3 pm", "5.0"]
+    expect pick_shown(tab, "long-shot") == ["Long shot", "Cove", "11 am to 3 pm", "5.0?"]
     expect tab.texts(css(".windows .cell > *")).chunks(4).map(cell => cell.join(" ")) == [
       "5–9am 1.5 m W Low tide",
       "9–11am 1.5 m W Mid tide",
@@ -226,7 +227,7 @@ test "the page shows the picks, the windows and each break's forecasts" with tes
       "5–7pm 1.8 m NE Low tide",
     ]
     expect tab.texts(css(".place h2, .place strong")).chunks(6).map(row => row.join(" "))
-      == ["Cove – – 5.0 – –", "The Point 4.7 – – – –", "Reef – 3.7 – – –"]
+      == ["Cove – – 5.0? – –", "The Point 4.7 – – – –", "Reef – 3.7 – – –"]
     expect tab.texts(css(".locked a")) == ["Bombie"] and tab.count(css(".badge")) == 0
 
     bos = club.bo.open_tab("/plan")
@@ -241,7 +242,7 @@ test "choosing a forecast shows its sessions and warnings" with test_tabs {
     club = club_with_sheet()
     club.correct_point(2.5)
     tab = club.ann.open_tab("/plan")
-    tab.click("The Point, 5 to 9 am, 4.7 stars")
+    tab.click("The Point, 5 to 9 am, 4.7 stars, a rough guide")
     expect tab.texts(css("dialog hgroup > *")) == ["5 to 9 am", "1.5 m, westerly, low tide"]
     expect tab.texts(css("dialog .swell strong")) == ["1.5 m", "1.4 m", "2.5 m"]
     expect tab.texts(css("dialog .badge")) == ["Swell differs by up to 1.0 m"]
@@ -250,6 +251,40 @@ test "choosing a forecast shows its sessions and warnings" with test_tabs {
     expect tab.texts(css("dialog .byline")) == ["You, 7 Feb 2027"]
     expect tab.texts(css("dialog .badge")) == ["Only 1 match"]
   })
+}
+
+test "a forecast that isn't sound is marked, and the plan then says what that means"
+    with test_tabs {
+  play(() => {
+    (ann, cap) = (joined("ann"), captain())
+    (point, reef) = (add_spot(cap, "The Point"), add_spot(cap, "Reef"))
+    save_sheet(ann, usual_sheet())
+    wait(16h)
+    _ = log_session(ann, at_high_tide(point, "2027-02-01", 1.7))
+    _ = log_session(ann, at_high_tide(point, "2027-02-02", 1.8))
+    biggest = log_session(ann, at_high_tide(point, "2027-02-03", 2.7))
+    tab = ann.open_tab("/plan")
+    expect forecasts_shown(tab) == ["The Point", "4.0"] and tab.count(css(".legend")) == 0
+
+    _ = log_session(ann, at_high_tide(reef, "2027-02-04", 1.8))
+    wait(3s)
+    expect forecasts_shown(tab) == ["The Point", "4.0", "Reef", "4.0?"]
+    expect tab.is_visible("The Point, 11 am to 3 pm, 4.0 stars")
+    expect tab.is_visible("Reef, 11 am to 3 pm, 4.0 stars, a rough guide")
+    expect tab.has_text(css(".legend"), "? means a rough guide: fewer than three sessions, or one")
+
+    change_session(ann, biggest, at_high_tide(point, "2027-02-03", 2.8))
+    wait(3s)
+    expect forecasts_shown(tab) == ["The Point", "4.0?", "Reef", "4.0?"]
+  })
+}
+
+fn at_high_tide(spot: Str, date: Str, swell: Swell) -> SessionDetails {
+  surf(spot, date: date, swell: swell, wind: :north_east, tide: :high)
+}
+
+fn forecasts_shown(tab: BrowserTab) -> List<Text> {
+  tab.texts(css(".place :is(h2, button strong)"))
 }
 
 test "an open plan follows the clock, and says when there's nothing left to pick" with test_tabs {
@@ -263,7 +298,7 @@ test "an open plan follows the clock, and says when there's nothing left to pick
     wait(12h + 59m)
     tab = club.ann.open_tab("/plan?day=2027-03-02")
     expect tab.texts(css(".place:has(.badge) :is(h2, .badge, button strong)"))
-      == ["Reef", "Lapsed: your sessions only", "3.0"]
+      == ["Reef", "Lapsed: your sessions only", "3.0?"]
     tab.click(css(".best-bet"))
     wait(65s)
     expect tab.count(css(".best-bet, dialog[open]")) == 0

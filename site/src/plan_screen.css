@@ -40,6 +40,12 @@ span.cell, .windows .cell { box-shadow: inset 0 0 0 1px var(--border) }
 .windows .cell { background: var(--card); font-size: .8rem }
 .windows strong { font-size: .95rem }
 
+/* A forecast that isn't sound has a broken edge, as well as its question mark. */
+.rough { position: relative }
+.rough::after { content: ""; position: absolute; inset: 1px; border: 1.5px dashed; border-radius: .3rem }
+.legend { margin: 0; color: var(--muted-foreground); font-size: .8rem; line-height: 1.25 }
+.legend b { color: var(--foreground) }
+
 .chosen { width: 36rem }
 
 @media (max-width: 44rem) {

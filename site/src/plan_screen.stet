@@ -80,6 +80,12 @@ view PlanView(plan: Plan) {
   </div>
   if plan.windows.is_empty() { return }
   <div class="plan">
+    if plan.slots.any(slot => is_rough(slot)) {
+      <p class="legend">
+        <b>"?"</b>
+        " means a rough guide: fewer than three sessions, or one whose swell is a metre or more out."
+      </p>
+    }
     <div class="line">
       <h2>"Conditions"</h2>
       <ol class="cells windows">
@@ -106,13 +112,23 @@ fn slot_at(plan: Plan, spot_id: Str, from: Int) -> Slot? {
   plan.slots.first_where(it => it.spot.place.id == spot_id and it.window.from == from)
 }
 
+fn is_rough(slot: Slot) -> Bool { not slot.spot.score.is_sound(slot.spot.widest_gap) }
+
+// A forecast's stars, with a question mark if it isn't sound.
+view Figure(slot: Slot) {
+  <strong>
+    {wording.average(slot.spot.score)}
+    if is_rough(slot) { <span role="img" aria-label="a rough guide">"?"</span> }
+  </strong>
+}
+
 view Pick(title: Str, slot: Slot, ...button) {
   <button class="plain pick" aria-haspopup="dialog" ...>
     <span class="title">{title}</span>
     <strong class="name">{slot.spot.place.name}</strong>
     <span class="when">{wording.window(slot.window)}</span>
     <span class="stars">
-      <strong>{wording.average(slot.spot.score)}</strong>
+      <Figure slot={slot}/>
       <Icon name={icons.star} aria-label="stars"/>
     </span>
     if slot.spot.place.is_lapsed { <LapsedBadge/> }
@@ -145,13 +161,15 @@ view PlaceRow(place: Place, plan: Plan, on.choose: Slot) {
         <li>
           if slot_at(plan, place.id, window.from) is some(slot) {
             stars = wording.average(slot.spot.score)
+            caveat = if is_rough(slot) { ", a rough guide" } else { "" }
             <button
               class="plain cell heat-{slot.spot.score.nearest_rating() else 0}"
+              class.rough={is_rough(slot)}
               aria-haspopup="dialog"
-              aria-label="{place.name}, {wording.window(window)}, {stars} stars"
+              aria-label="{place.name}, {wording.window(window)}, {stars} stars{caveat}"
               on.click={on.choose(slot)}
             >
-              <small>{wording.short_window(window)}</small><strong>{stars}</strong>
+              <small>{wording.short_window(window)}</small><Figure slot={slot}/>
             </button>
           } else {
             <span class="cell heat-0">
