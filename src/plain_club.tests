@@ -17,6 +17,7 @@ import ./reports { TakenBack }
 import ./sessions { OwnSession, surf }
 import ./sharing { Standing }
 import ./sheets { remove_sheet, save_sheet }
+import ./so_far { SoFar }
 import ./spots { add_spot, captain }
 import ./state { SessionDetails }
 import ./windows { any_sheet, plain_windows }
@@ -144,7 +145,16 @@ fn PlainClub.plan(self, name: Str, date: Date) -> Plan? {
   (sound, unsound) = (slots.filter(it => is_sound(it)), slots.filter(it => not is_sound(it)))
   to_beat = sound.map(it => thousandths(it)).max() else 0
   long_shots = unsound.filter(it => thousandths(it) > to_beat)
-  Plan { windows, slots, places, locked, best_bet: sound.first(), long_shot: long_shots.first() }
+  (best_bet, long_shot) = (sound.first(), long_shots.first())
+  Plan { windows, slots, places, locked, best_bet, long_shot, so_far: @so_far(name, date) }
+}
+
+fn PlainClub.so_far(self, name: Str, date: Date) -> SoFar? {
+  if date != @today { return none }
+  sessions = @seen_by(name).filter(it => it.date == date)
+  latest = try sessions.first()
+  Conditions { swell, wind, .. } = latest.conditions
+  SoFar { count: sessions.size, time: latest.time, swell, wind }
 }
 
 fn thousandths(slot: Slot) -> Int { 1000 * slot.spot.score.stars / slot.spot.score.count }

@@ -7,6 +7,7 @@ import ../share/day_sheets { DaySheet, Window, end_hour }
 import ./club_time { ClubTime }
 import ./forecasts { Place, RankedSpot, Survey }
 import ./matching
+import ./so_far { SoFar }
 import ./state { State }
 import ./windows
 
@@ -14,6 +15,7 @@ import ./windows
 pub data Slot { window: Window, spot: RankedSpot }
 
 // `slots` and `places` have the best first. Each break that's in use is in `places` or `locked`.
+// Only today's plan can have `so_far`.
 pub data Plan {
   windows: List<Window>,
   slots: List<Slot>,
@@ -21,6 +23,7 @@ pub data Plan {
   locked: List<Place>,
   best_bet: Slot?,
   long_shot: Slot?,
+  so_far: SoFar? = none,
 }
 
 // `plan` is none if the day has no sheet.
@@ -68,7 +71,9 @@ export query on_day(user: User, db: State, now: Now, picked: Date?) -> PlannedDa
     places.count(it => it.id == id) == surfed.count(it => it.id == id)
   }
 
-  PlannedDay { date, plan: Plan { windows: to_come, slots, places, locked, best_bet, long_shot } }
+  line = if date == at_club.date { so_far.today(db, user, now, surveys) } else { none }
+  plan = Plan { windows: to_come, slots, places, locked, best_bet, long_shot, so_far: line }
+  PlannedDay { date, plan }
 }
 
 pub data NextDay { date: Date, is_today: Bool, has_sheet: Bool }

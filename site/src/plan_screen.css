@@ -24,6 +24,9 @@ li { margin: 0 }
 .pick .stars { display: flex; grid-area: 1 / 2 / 4; align-items: center; align-self: center; gap: .3rem; font-size: 1.6rem }
 .stars :global(svg) { width: 1.25rem; height: 1.25rem; color: var(--star); fill: currentColor }
 
+.so-far { display: grid; gap: .5rem }
+.so-far p { margin: 0 }
+
 .plan { display: grid; gap: .75rem }
 .line { display: grid; grid-template-columns: 12rem minmax(0, 1fr); gap: .25rem 1rem; align-items: center }
 .line h2 { margin: 0; font-size: 1rem; overflow-wrap: anywhere }

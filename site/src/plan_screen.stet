@@ -8,6 +8,7 @@ import ../../share/day_sheets { Window, days_ahead }
 import ../../src/club
 import ../../src/forecasts { Place }
 import ../../src/plans { Plan, Slot }
+import ../../src/so_far { SoFar }
 import ./layout { Shell }
 import ./marks { WindArrow }
 import ./outlook { OneForecast, OtherPlaces }
@@ -78,6 +79,7 @@ view PlanView(plan: Plan) {
       <p class="empty">"There's no best bet or long shot. {why_no_pick(plan)}"</p>
     }
   </div>
+  if plan.so_far is some(so_far) { <SoFarToday so_far={so_far}/> }
   if plan.windows.is_empty() { return }
   <div class="plan">
     if plan.slots.any(slot => is_rough(slot)) {
@@ -133,6 +135,16 @@ view Pick(title: Str, slot: Slot, ...button) {
     </span>
     if slot.spot.place.is_lapsed { <LapsedBadge/> }
   </button>
+}
+
+view SoFarToday(so_far: SoFar) {
+  <div class="so-far">
+    <p>
+      <strong>"{so_far.count.with_noun("session", "sessions")} so far today."</strong>
+      " The latest, at {locale.time(so_far.time)}, had "
+      "{wording.swell_and_wind(so_far.swell, so_far.wind)}."
+    </p>
+  </div>
 }
 
 view LapsedBadge() {

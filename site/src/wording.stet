@@ -1,7 +1,7 @@
 // How the screens put conditions and ratings into words.
 import locale
 import time { Date, Hour }
-import ../../share/conditions as sea { Conditions, Swell }
+import ../../share/conditions as sea { Conditions, Swell, Wind }
 import ../../share/day_sheets { Window }
 import ../../share/scores { Score }
 import ../../src/logbook { ShownSession }
@@ -9,6 +9,17 @@ import ../../src/reports { Summary }
 
 pub fn conditions(given: Conditions) -> Text {
   "{given.swell} m, {given.wind.label.lower_ascii()}, {given.tide.name} tide"
+}
+
+// Such as "1.0 m and a southerly".
+pub fn swell_and_wind(swell: Swell, wind: Wind) -> Text {
+  article = match wind {
+    :calm => ""
+    :east => "an "
+    else => "a "
+  }
+
+  "{swell} m and {article}{wind.label.lower_ascii()}"
 }
 
 pub fn day(date: Date) -> Text { locale.date(date, :full) }
