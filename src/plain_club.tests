@@ -154,7 +154,12 @@ fn PlainClub.so_far(self, name: Str, date: Date) -> SoFar? {
   sessions = @seen_by(name).filter(it => it.date == date)
   latest = try sessions.first()
   Conditions { swell, wind, .. } = latest.conditions
-  SoFar { count: sessions.size, time: latest.time, swell, wind }
+  disputed = plain_windows(try @sheets.get(date)).first_where(window => {
+    window.from <= latest.time.hour < window.until
+      and (window.conditions.wind != wind or gap(latest, window.conditions) >= 5)
+  })
+
+  SoFar { count: sessions.size, time: latest.time, swell, wind, disputed }
 }
 
 fn thousandths(slot: Slot) -> Int { 1000 * slot.spot.score.stars / slot.spot.score.count }

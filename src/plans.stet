@@ -71,7 +71,7 @@ export query on_day(user: User, db: State, now: Now, picked: Date?) -> PlannedDa
     places.count(it => it.id == id) == surfed.count(it => it.id == id)
   }
 
-  line = if date == at_club.date { so_far.today(db, user, now, surveys) } else { none }
+  line = if date == at_club.date { so_far.today(db, user, now, surveys, sheet.entries) } else { none }
   plan = Plan { windows: to_come, slots, places, locked, best_bet, long_shot, so_far: line }
   PlannedDay { date, plan }
 }

@@ -1,11 +1,14 @@
 import test_tabs { BrowserTab, css }
-import server/scenarios { TestClient, wait }
+import server/scenarios { TestClient, kill, start, wait }
+import ../share/conditions { Tide }
+import ../share/day_sheets { Entries }
 import ./account { joined }
 import ./main { play }
+import ./plans { Plan, plan_of }
 import ./sessions { change_session, delete_session, log_session, surf }
-import ./sheets { remove_sheet, save_sheet }
+import ./sheets { remove_sheet, save_sheet, sheet_on }
 import ./spots { add_spot, captain, retire }
-import ./windows { usual_sheet }
+import ./windows { line, usual_sheet }
 
 with scenarios, test_tabs
 
@@ -39,6 +42,9 @@ fn lines_in(tab: BrowserTab) -> List<Text> {
 const one_at_six = "1 session so far today. The latest, at 6:00 am, had 1.5 m and a westerly."
 const two_by_seven = "2 sessions so far today. The latest, at 7:15 am, had 1.0 m and a southerly."
 
+const not_westerly =
+  "The sheet may be out. It has 1.5 m and a westerly for that time. Correct the sheet"
+
 test "only today's plan has the line, once it has a sheet and a session" {
   play(() => {
     Club { ann, bo, point, .. } = club_at_noon()
@@ -57,26 +63,30 @@ test "only today's plan has the line, once it has a sheet and a session" {
   })
 }
 
-test "the line counts a retired break's sessions, and lasts until midnight" {
+test "a corrected sheet ends the warning, and the line counts retired breaks until midnight" {
   play(() => {
     Club { ann, bo, cap, point, reef } = club_at_noon()
     _ = log_today(bo, point, "07:15", 1.0, :south)
     _ = log_today(ann, reef, "06:00", 1.5, :west)
     tab = ann.open_tab("/plan?day=2027-03-02")
+    expect lines_in(tab) == [two_by_seven, not_westerly]
+    lines = [line(5, 1.0, :south), line(11, 1.8, :north_east)]
+    save_sheet(ann, Entries { ..usual_sheet(), lines })
     expect lines_in(tab) == [two_by_seven]
     retire(cap, each(reef, point))
     expect lines_in(tab) == [two_by_seven]
+    tab.close()
 
-    tab.hide()
     wait(7h)
-    tab.show()
-    expect lines_in(tab) == [two_by_seven] and tab.has_text(css(".picks"), "ended at 7 pm")
-    tab.hide()
+    evening = ann.open_tab("/plan?day=2027-03-02")
+    expect lines_in(evening) == [two_by_seven] and evening.has_text(css(".picks"), "ended at 7 pm")
+    evening.close()
+
     wait(4h + 59m)
-    tab.show()
-    expect lines_in(tab) == [two_by_seven]
+    night = ann.open_tab("/plan?day=2027-03-02")
+    expect lines_in(night) == [two_by_seven]
     wait(1m)
-    expect lines_in(tab) == []
+    expect lines_in(night) == []
   })
 }
 
@@ -92,7 +102,7 @@ test "the line leaves out the sessions at a break that isn't open to its member"
     _ = log_session(cap, surf(reef))
     expect lines_in(tab) == [one_at_six]
     opener = log_session(cap, surf(point, at: "09:00"))
-    expect lines_in(tab) == [two_by_seven]
+    expect lines_in(tab) == [two_by_seven, not_westerly]
     delete_session(cap, opener)
     retire(cap, point)
     expect lines_in(tab) == [one_at_six]
@@ -111,5 +121,102 @@ test "the line follows a correction, and puts each kind of wind into words" {
       == ["1 session so far today. The latest, at 4:05 am, had 20.0 m and an easterly."]
     change_session(bo, id, surf(point, date: "2027-03-01"))
     expect lines_in(tab) == []
+  })
+}
+
+test "the warning goes by the session surfed last, leads to the sheet, and changes nothing else" {
+  play(() => {
+    Club { ann, bo, point, reef, .. } = club_at_noon()
+    high = surf(point, date: "2027-02-01", swell: 1.8, wind: :north_east, tide: :high)
+    _ = log_session(ann, high)
+    (sheet, plan) = (sheet_on(ann), plan_of(ann))
+    _ = log_today(bo, point, "07:15", 1.0, :south)
+    _ = log_today(ann, reef, "06:00", 1.5, :west)
+    for _ in 0..2 {
+      tab = ann.open_tab("/plan")
+      expect lines_in(tab) == [two_by_seven, not_westerly]
+      expect plan.long_shot is not none and Plan { ..plan_of(ann), so_far: none } == plan
+      tab.click("Correct the sheet")
+      expect tab.address() == "/sheets/2027-03-02" and sheet_on(ann) == sheet
+      tab.close()
+      kill()
+      start([])
+    }
+  })
+}
+
+test "it warns of another wind or half a metre of swell, and not of the tide" {
+  play(() => {
+    Club { ann, bo, point, .. } = club_at_noon()
+    id = log_today(bo, point, "07:15", 1.5, :west)
+    tab = ann.open_tab("/plan")
+    cases: List<(Swell, Wind, Tide, Bool)> = [
+      (1.1, :west, :low, false),
+      (1.9, :west, :low, false),
+      (1.0, :west, :low, true),
+      (2.0, :west, :low, true),
+      (1.5, :south_west, :low, true),
+      (1.5, :calm, :low, true),
+      (1.5, :west, :high, false),
+    ]
+
+    for (swell, wind, tide, warns) in cases {
+      details = surf(point, date: "2027-03-02", at: "07:15", swell: swell, wind: wind, tide: tide)
+      change_session(bo, id, details)
+      expect lines_in(tab)[1..] == if warns { [not_westerly] } else { [] }
+    }
+  })
+}
+
+test "a session is compared with the window that holds its start, if any does" {
+  play(() => {
+    Club { ann, bo, point, .. } = club_at_noon()
+    id = log_today(bo, point, "10:59", 1.5, :west)
+    tab = ann.open_tab("/plan")
+    expect lines_in(tab)
+      == ["1 session so far today. The latest, at 10:59 am, had 1.5 m and a westerly."]
+    change_session(bo, id, surf(point, date: "2027-03-02", at: "11:00"))
+    expect lines_in(tab) == [
+      "1 session so far today. The latest, at 11:00 am, had 1.5 m and a westerly.",
+      "The sheet may be out. It has 1.8 m and a north-easterly for that time. Correct the sheet",
+    ]
+
+    change_session(bo, id, surf(point, date: "2027-03-02", at: "04:30", swell: 3, wind: :south))
+    expect lines_in(tab)
+      == ["1 session so far today. The latest, at 4:30 am, had 3.0 m and a southerly."]
+    tab.close()
+
+    wait(8h)
+    for (at, from) in [("04:59", none), ("05:00", some(5)), ("18:59", some(17)), ("19:00", none)] {
+      _ = log_today(bo, point, at, 3, :south)
+      expect plan_of(ann).so_far is some(shown) and shown.disputed.map(it => Int(it.from)) == from
+    }
+  })
+}
+
+test "of two sessions that start together, the one logged later counts until it's deleted" {
+  play(() => {
+    Club { ann, bo, point, reef, .. } = club_at_noon()
+    (first, second) = each((reef, point), (point, reef))
+    _ = log_today(ann, first, "07:15", 1.5, :west)
+    id = log_today(bo, second, "07:15", 1.0, :south)
+    tab = ann.open_tab("/plan")
+    expect lines_in(tab) == [two_by_seven, not_westerly]
+    delete_session(bo, id)
+    expect lines_in(tab)
+      == ["1 session so far today. The latest, at 7:15 am, had 1.5 m and a westerly."]
+  })
+}
+
+test "on a phone the line and its warning are in view, between the picks and the plan" {
+  play(() => {
+    Club { ann, bo, point, .. } = club_at_noon()
+    _ = log_session(bo, surf(point, swell: 1.8, wind: :north_east, tide: :high))
+    _ = log_today(bo, point, "11:00", 19.9, :south_west)
+    tab = ann.open_tab("/plan")
+    tab.resize(390, 700)
+    boxes = [".picks", ".so-far", ".plan"].map(it => tab.bounding_box(css(it)))
+    expect boxes[0].y < boxes[1].y < boxes[2].y < 600.0
+    expect lines_in(tab).size == 2 and not tab.overflows_horizontally(css("html"))
   })
 }

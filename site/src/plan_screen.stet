@@ -39,7 +39,7 @@ view PlanScreen(edit day: Date? = none) at "/plan" in Shell {
   </tabs.Tabs>
   <tabs.Panel id="days" class="stack">
     if @planned.plan is some(plan) {
-      <PlanView plan={plan} key={@date}/>
+      <PlanView plan={plan} date={@date} key={@date}/>
       <p>
         <a class="button" href="/sheets/{@date}">
           if @is_open { "Correct the day sheet" } else { "See the day sheet" }
@@ -62,7 +62,7 @@ fn days_to_pick(today: Date, shown: Date) -> List<Date> {
   if week.has(shown) { week } else { (week + [shown]).sorted_by(date => date.day_number()) }
 }
 
-view PlanView(plan: Plan) {
+view PlanView(plan: Plan, date: Date) {
   // This has a break's id and a window's first hour, so that the forecast follows any change.
   var chosen: (Text, Int)? = none
 
@@ -79,7 +79,7 @@ view PlanView(plan: Plan) {
       <p class="empty">"There's no best bet or long shot. {why_no_pick(plan)}"</p>
     }
   </div>
-  if plan.so_far is some(so_far) { <SoFarToday so_far={so_far}/> }
+  if plan.so_far is some(so_far) { <SoFarToday so_far={so_far} date={date}/> }
   if plan.windows.is_empty() { return }
   <div class="plan">
     if plan.slots.any(slot => is_rough(slot)) {
@@ -137,13 +137,22 @@ view Pick(title: Str, slot: Slot, ...button) {
   </button>
 }
 
-view SoFarToday(so_far: SoFar) {
+view SoFarToday(so_far: SoFar, date: Date) {
   <div class="so-far">
     <p>
       <strong>"{so_far.count.with_noun("session", "sessions")} so far today."</strong>
       " The latest, at {locale.time(so_far.time)}, had "
       "{wording.swell_and_wind(so_far.swell, so_far.wind)}."
     </p>
+    if so_far.disputed?.conditions is some(sea) {
+      <p class="alert warning" role="status">
+        <span>
+          <strong>"The sheet may be out."</strong>
+          " It has {wording.swell_and_wind(sea.swell, sea.wind)} for that time. "
+          <a href="/sheets/{date}">"Correct the sheet"</a>
+        </span>
+      </p>
+    }
   </div>
 }
 
