@@ -8,7 +8,7 @@ import ./account { joined, signed_in }
 import ./main { play }
 import ./people { invited }
 import ./sessions { change_session, delete_session, log_session, surf }
-import ./spots { add_spot, captain }
+import ./spots { add_spot, captain, retire }
 import ./plans { plan_of }
 import ./sheets { remove_sheet, save_sheet }
 import ./windows { usual_sheet }
@@ -68,6 +68,8 @@ data Club {
   reef: Text,
 }
 
+const first_day = "2027-03-01"
+
 fn new_club() -> Club {
   (ann, bo, cap) = (joined("ann"), joined("bo"), captain())
   (point, bombie, reef) =
@@ -77,7 +79,8 @@ fn new_club() -> Club {
     _ = log_session(member, surf(reef, date: "2027-02-01"))
   }
 
-  // One of its windows has the conditions of the hidden sessions.
+  // The hidden sessions are today's, and one of tomorrow's windows has their conditions.
+  save_sheet(ann, usual_sheet(), date: first_day)
   save_sheet(ann, usual_sheet())
   Club { ann, bo, cap, point, bombie, reef }
 }
@@ -87,7 +90,7 @@ fn Club.outsiders(self) -> List<TestClient> { [copy @bo, copy @cap, anonymous()]
 fn Club.pry(self) {
   for outsider in [copy @bo, copy @cap] {
     _ = forecasts_for(outsider, [0, 1.5, 20])
-    _ = plan_of(outsider)
+    _ = (plan_of(outsider), plan_of(outsider, date: first_day))
     surf_elsewhere(outsider, @reef)
   }
 }
@@ -176,6 +179,30 @@ test "nobody can tell that a session was taken back at a break that isn't open t
   })
 }
 
+test "a hidden session isn't counted in today's plan, and doesn't start or end its warning"
+    with scenarios {
+  set_time_limit(5m)
+  is_retired = each(false, true)
+  two_worlds.run(play, worlds => {
+    club = new_club()
+    _ = log_session(club.ann, surf(club.reef, at: "05:00", wind: :south))
+
+    // two_worlds has each outsider send this call too, which would rightly open the Point to them.
+    // So it has the start of their session in `pry`, and theirs is refused.
+    _ = worlds.secretly(
+      owner: club.ann,
+      outsiders: club.outsiders(),
+      () => club.ann.post_call(Server.sessions.log(surf(club.point))),
+    )
+
+    if is_retired { retire(club.cap, club.point) }
+    expect plan_of(club.bo, date: first_day).so_far is some(line)
+      and line.count == 1
+      and line.disputed is not none
+    club.pry()
+  })
+}
+
 test "hidden sessions make no difference to the forecast for any conditions at all" with scenarios {
   set_time_limit(5m)
   every_swell = List.filled_by(201, tenths => Swell.of(Metres.units(tenths)) else never)
@@ -213,6 +240,7 @@ test "no open screen is sent anything as hidden sessions are logged, changed and
         "/logbook/{own.id}",
         "/account",
         "/plan",
+        "/plan?day={first_day}",
         "/sheets/2027-03-02",
       )
     )
