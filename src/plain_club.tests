@@ -254,8 +254,22 @@ fn any_details(edit rng: Rng, club: PlainClub, step: Int) -> SessionDetails {
   SessionDetails { ..details, conditions: any_conditions(edit rng) }
 }
 
+// It's from today, and close to what the sheet has for that time, if there's a sheet.
+fn details_near_sheet(edit rng: Rng, club: PlainClub, step: Int) -> SessionDetails {
+  (spot, hour) = (pick(edit rng, club.spots), rng.below(club.hour + 1))
+  var details =
+    surf(spot.id, date: "{club.today}", at: "{hour.zero_pad(2)}:00", note: "step {step}")
+  sheet = club.sheets.get(club.today) else return details
+  window = plain_windows(sheet).first_where(it => it.from <= hour < it.until) else return details
+  tenths = window.conditions.swell.units + pick(edit rng, [-5, -4, 0, 4, 5])
+  details.conditions.swell = Swell.of(Metres.units(tenths)) else never
+  details.conditions.wind = window.conditions.wind
+  details
+}
+
 type Action =
   | log
+  | log_near_sheet
   | change
   | delete
   | retire_or_restore
@@ -265,17 +279,25 @@ type Action =
   | next_day
   | crash
 
-const actions: List<Action> = [
+const usual_actions: List<Action> = [
   :log, :log, :log, :log, :log, :log, :change, :change, :change, :delete, :retire_or_restore,
   :save_sheet, :save_sheet, :remove_sheet, :hours_pass, :next_day, :crash,
 ]
 
+// So many of today's sessions keep most breaks open, so these have histories of their own.
+const todays_actions: List<Action> = [
+  :log_near_sheet, :log_near_sheet, :log_near_sheet, :log_near_sheet, :log, :change, :delete,
+  :retire_or_restore, :save_sheet, :save_sheet, :save_sheet, :hours_pass,
+]
+
 // The first member is a captain.
-fn take_step(edit rng: Rng, edit club: PlainClub, members: [Member], step: Int) {
-  (member, details) = (pick(edit rng, members), any_details(edit rng, club, step))
+fn take_step(edit rng: Rng, edit club: PlainClub, members: [Member], actions: [Action], step: Int) {
+  (member, drawn) = (pick(edit rng, members), any_details(edit rng, club, step))
   (at, before) = (rng.below(max(1, club.sessions.size)), copy club)
-  match pick(edit rng, actions) {
-    :log => {
+  action = pick(edit rng, actions)
+  details = if action is :log_near_sheet { details_near_sheet(edit rng, club, step) } else { drawn }
+  match action {
+    :log | :log_near_sheet => {
       id = member.client.send(Server.sessions.log(details)) catch e {
         expect e.kind is :invalid and not club.accepts(member.name, details, none)
         return
@@ -391,7 +413,11 @@ fn compare(club: PlainClub, member: Member, today: Conditions) {
 }
 
 // Returns the outlooks, the plans and the lines of take-backs that were compared.
-fn play_history(seed: u32, step_count: Int) -> (List<Outlook>, List<Plan>, List<TakenBack>) {
+fn play_history(
+  seed: u32,
+  step_count: Int,
+  actions: [Action],
+) -> (List<Outlook>, List<Plan>, List<TakenBack>) {
   var rng = random.new(seed), outlooks = List<Outlook>(), lines = List<TakenBack>()
   var plans = List<Plan>()
   members = [
@@ -407,7 +433,7 @@ fn play_history(seed: u32, step_count: Int) -> (List<Outlook>, List<Plan>, List<
   var club = PlainClub { today: surf("").date, spots }
   for step in 0..step_count {
     wait(1s)  // so that no two sessions are logged at the same moment
-    take_step(edit rng, edit club, members, step)
+    take_step(edit rng, edit club, members, actions, step)
     for member in members {
       today = any_conditions(edit rng)
       compare(club, member, today)
@@ -422,13 +448,13 @@ fn play_history(seed: u32, step_count: Int) -> (List<Outlook>, List<Plan>, List<
 
 test "the server agrees with a plain list, whatever the members do" (seed: u32) {
   set_time_limit(2m)
-  play(() => { _ = play_history(seed, 52) })
+  play(() => { _ = play_history(seed, 52, usual_actions) })
 }
 
 test "a long history agrees too, and meets each kind of forecast" {
   set_time_limit(2m)
   play(() => {
-    (outlooks, plans, lines) = play_history(1, 200)
+    (outlooks, plans, lines) = play_history(1, 200, usual_actions)
     expect not lines.is_empty()
     ranked = outlooks.flat_map(it => it.ranked)
     for count in 1..=3 {
@@ -445,5 +471,15 @@ test "a long history agrees too, and meets each kind of forecast" {
     }
 
     expect plans.any(it => it.windows.first() is some(first) and first.from > 5)
+  })
+}
+
+test "histories with many of today's sessions agree too, and meet each kind of line" {
+  set_time_limit(2m)
+  seed: u32 = each(1, 2, 3)
+  play(() => {
+    lines = play_history(seed, 80, todays_actions).1.filter_map(plan => plan.so_far)
+    expect lines.any(it => it.count > 2) and lines.any(it => it.disputed is not none)
+    expect lines.any(it => it.disputed is none and 5 <= it.time.hour < 19)
   })
 }

@@ -138,6 +138,19 @@ function plainPlan(member) {
   return { windows, slots, places, locked: outlooks[0].locked, ...picks };
 }
 
+// No two sessions start together, and today's sheet is the busiest too.
+function plainSoFar(member, today) {
+  const all = [...sessions.values()];
+  const openIds = new Set(all.filter(it => it.author === member && isRecent(it)).map(it => it.details.spot_id));
+  const seen = all.map(it => it.details).filter(it => it.date === today && openIds.has(it.spot_id));
+  if (seen.length === 0) return undefined;
+  const { time, conditions: { swell, wind } } = seen.sort((a, b) => a.time.localeCompare(b.time)).at(-1);
+  const hour = Number(time.slice(0, 2));
+  const window = windows.find(it => it.from <= hour && hour < it.until);
+  const differs = window && (window.conditions.wind !== wind || Math.round(Math.abs(window.conditions.swell - swell) * 10) >= 5);
+  return { count: seen.length, time, swell, wind, ...(differs && { disputed: window }) };
+}
+
 // ## Changes, which are made to both
 
 let seed = 1;
@@ -184,6 +197,18 @@ async function remove({ id, author, details }) {
 async function setRetired(captain, spot, is_retired) {
   await call(captain, "spots/set_retired", { seen: spot, is_retired });
   spot.is_retired = is_retired;
+}
+
+async function saveSheet(member, date) {
+  const blank = await call(member, "sheets/on_day", { date });
+  await call(member, "sheets/save", { seen: blank.version, change: { was: blank.entries, now: busiestSheet } });
+}
+
+// Near Sydney's midnight the club moves to Perth, so that its day has an hour gone and an hour left.
+async function clockAwayFromMidnight(captain) {
+  const { time } = await call(captain, "club/clock", {});
+  if (time < "01" || time > "23") await call(captain, "club/set_region", { change: { was: "sydney", now: "perth" } });
+  return call(captain, "club/clock", {});
 }
 
 // ## Comparing them
@@ -234,8 +259,7 @@ try {
   }
   const [busy, quiet] = [spots.slice(0, 12), spots[12]];
 
-  const blank = await call(newcomer, "sheets/on_day", { date: plannedDay });
-  await call(newcomer, "sheets/save", { seen: blank.version, change: { was: blank.entries, now: busiestSheet } });
+  await saveSheet(newcomer, plannedDay);
 
   // All of these are years old, so at first everyone has only their own to go by.
   await logMany(admin, sessionCount, busy);
@@ -278,8 +302,25 @@ try {
   const forecastKinds = ["lapsed", "open"].flatMap(standing => [1, 2, 3].map(count => `${standing} with ${count}`));
   assert.deepEqual(kindsMet, new Set(["locked", "unmatched", "best bet", "long shot", ...forecastKinds]));
 
+  // The admin has surfed at each minute of today so far, and only some of that is open to the others.
+  const clock = await clockAwayFromMidnight(admin);
+  await saveSheet(newcomer, clock.date);
+  for (let minute = 0; ; minute++) {
+    const time = new Date(minute * 60_000).toISOString().slice(11, 19);
+    if (time > clock.time) break;
+    await log(admin, { ...makeDetails(busy[minute % busy.length]), date: clock.date, time });
+  }
+  for (const isRetired of [true, false]) {
+    await setRetired(admin, spots[3], isRetired);
+    for (const member of members) {
+      const { plan } = await call(member, "plans/on_day", { picked: clock.date });
+      assert.deepEqual(plan.so_far, plainSoFar(member, clock.date));
+    }
+  }
+
   await printTime(admin, "forecasts/outlook", { given: { swell: 1.5, wind: "west", tide: "mid" } });
   await printTime(admin, "plans/on_day", { picked: plannedDay });
+  await printTime(admin, "plans/on_day", { picked: clock.date });
   await printTime(admin, "plans/next_day", {});
   await printTime(admin, "sheets/windows_on", { day: plannedDay });
   await printTime(admin, "reports/summaries", {});
