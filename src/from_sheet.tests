@@ -7,7 +7,6 @@ import ../share/day_sheets { Entries }
 import ./logbook
 import ./main { play }
 import ./plans { club_with_sheet }
-import ./reports
 import ./sessions { surf }
 import ./sheets { remove_sheet, save_sheet }
 import ./windows { line, plain_windows, turn, usual_sheet }

@@ -21,7 +21,7 @@ pub spec fn is_better_match(one: Session, other: Session, today: Conditions) -> 
     or (swell_gap(one, today) == swell_gap(other, today) and is_newer(one, other))
 }
 
-spec fn is_newer(one: Session, other: Session) -> Bool {
+pub spec fn is_newer(one: Session, other: Session) -> Bool {
   one.details.start() > other.details.start()
     or (one.details.start() == other.details.start() and one.logged_at.ms() > other.logged_at.ms())
 }

@@ -57,6 +57,19 @@ export query on_day(user: User, db: State, now: Now, picked: Date?) -> PlannedDa
   // No break is listed above one that has a better forecast than all of its own.
   claim if succeeds and result.plan is some(plan) { are_by_best_slot(plan.places, plan.slots) }
 
+  // Only today's plan tells of today's sessions, and it goes by just those that the member may see.
+  claim if succeeds and result.plan is some(plan) {
+    if result.date == club_time.at(db.region, now).date {
+      so_far.is_true(plan.so_far, db, user.id, now)
+    } else {
+      plan.so_far is none
+    }
+  }
+
+  claim if succeeds and result.plan?.so_far is some(line) {
+    db.sheets.row(result.date) is some(sheet) and line.warns_rightly(sheet.entries)
+  }
+
   at_club = club_time.at(db.region, now)
   date = picked else next_date(at_club)
   sheet = db.sheets.get(date) else return PlannedDay { date, plan: none }
@@ -71,7 +84,12 @@ export query on_day(user: User, db: State, now: Now, picked: Date?) -> PlannedDa
     places.count(it => it.id == id) == surfed.count(it => it.id == id)
   }
 
-  line = if date == at_club.date { so_far.today(db, user, now, surveys, sheet.entries) } else { none }
+  line = if date == at_club.date {
+    so_far.today(db, user, now, surveys, sheet.entries)
+  } else {
+    none
+  }
+
   plan = Plan { windows: to_come, slots, places, locked, best_bet, long_shot, so_far: line }
   PlannedDay { date, plan }
 }
