@@ -2,7 +2,7 @@
 
 A web app for an Australian surf club. Members rate their sessions at the club's breaks. Before heading out, they enter today's swell, wind and tide, and get their breaks ranked by how the three most similar sessions went. A break's ratings are open only to members who have logged a session of their own there in the past year. NOTES.md has the rules, and the questions that are still open.
 
-Any member can also enter a *day sheet*, with the turns of the tide and the swell and wind through the day. Everyone then gets their own plan from it, with a best bet, and a new session's form fills in its conditions.
+Any member can also enter a *day sheet*, with the turns of the tide and the swell and wind through the day. Everyone then gets their own plan from it, with a best bet, and a new session's form fills in its conditions. Today's plan also says what the latest session had, among those that its member may see, and warns if that disagrees with the sheet.
 
 **The plan's tide is a rule of thumb.** An hour counts as high or low if it starts within two hours of that turn, and as mid otherwise. That suits a coast whose tide turns about every six hours. It knows nothing of heights, so a neap high and a king tide are the same to it. Where the tide turns only twice a day, as it often does near Perth, it says mid while the water is still near its high or low. It also goes by the sheet alone, so the hours round a turn that was left out are taken for mid. If it's wrong for a day, type in the conditions, and choose the tide yourself when you log.
 
@@ -40,6 +40,8 @@ The plan that a member is sent:
 - A sheet's windows end only where its conditions change. That the plan and the session's form are sent those same windows is only tested.
 - There's a best bet just if a forecast is sound, and no sound one beats it. The long shot is the best that isn't sound, and is left out just if there's none, or a best bet has as high an average.
 - Each break that's in use is listed once, and rightly marked as locked or lapsed. No retired one is listed. None is above a break with a better best forecast, and those with no forecast come last. That ties, and those last ones, go by name is only tested.
+- Today's plan has a line about today's sessions just if the member may see one, and no other day's plan has it. It counts each of those once, at retired breaks too, and no hidden one. Its time, swell and wind are from one of them that none is newer than.
+- The line comes with a warning just if that session started from 5 am and before 7 pm, and the sheet for that hour has another wind, or a swell that's half a metre or more away. The warning has the sheet's swell and wind for that hour. All of the above holds with or without it.
 
 Who changes what:
 - No mutation lets anyone but its author log, change or delete a session, adds one to a retired or missing break, or dates one later than the club's clock. A new time zone can still put the clock behind a session.
@@ -71,11 +73,12 @@ Where the proofs stop:
 
 `stet test --scripts` covers the rest.
 
-- That no reply gives away a hidden session, not even by a count. Tests play the same scene with and without one being logged, changed, moved or deleted, or moved between a locked break and an open one, or taken back, and compare the replies. They ask for a plan, and for forecasts with every wind and tide. Another compares a member's forecasts for all 5,427 conditions, before and after someone logs hidden sessions. Another checks that an open screen is sent nothing as hidden sessions change. None compares how long a reply takes, and a member who timed replies might tell that someone had just saved something.
+- That no reply gives away a hidden session, not even by a count. Tests play the same scene with and without one being logged, changed, moved or deleted, or moved between a locked break and an open one, or taken back, and compare the replies. They ask for today's plan and tomorrow's, and for forecasts with every wind and tide. Another compares a member's forecasts for all 5,427 conditions, before and after someone logs hidden sessions. Another checks that an open screen is sent nothing as hidden sessions change. None compares how long a reply takes, and a member who timed replies might tell that someone had just saved something.
 - Three members' forecasts, plans, logbooks, standings, warnings and lists of sessions taken back, against a plain list, after each step of random histories. Those have changes, refusals, lapses, retired breaks, day sheets, passing hours and crashes.
-- The built server's forecasts and plans for four members, against a plain version, over 20,000 sessions. That meets open, lapsed, locked and retired breaks, changed and deleted sessions, and forecasts from one, two and three.
+- The built server's forecasts and plans for four members, against a plain version, over 20,000 sessions. That meets open, lapsed, locked and retired breaks, changed and deleted sessions, forecasts from one, two and three, and the line about today's sessions.
 - The figures, tables, bars and dates on each screen, against answers that were worked out by hand.
 - That a session's form lasts through a reload, Back or a closed tab, that its choices work from the keyboard, and that each of a member's screens fits a phone.
+- Which forecasts the plan marks as a rough guide, how it words today's line and its warning, and that an open plan keeps up with sessions, the sheet and midnight.
 - Which day the first screen leads to, and that a member on an older screen is told of someone else's sheet.
 - What a session's form fills in from the sheet and what it leaves alone, against a plain version, and after a reload, Back or a closed tab.
 - Which names are accepted, against a plain list, over random renames and invitations in any spelling. That a refused invitation sends no mail, and that the server starts on names that already clash.
@@ -83,7 +86,7 @@ Where the proofs stop:
 
 ## Where things are
 
-- src/ is the server. Start with state.stet (the data and its rules), sharing.stet and access.stet (who sees what), matching.stet and forecasts.stet (forecasts), and sheets.stet, windows.stet and plans.stet (plans). forecast_rules.stet, plan_rules.stet and secrecy.stet are only for proofs. The code calls a break a *spot*, since `break` is a keyword.
+- src/ is the server. Start with state.stet (the data and its rules), sharing.stet and access.stet (who sees what), matching.stet and forecasts.stet (forecasts), and sheets.stet, windows.stet, plans.stet and so_far.stet (plans). The three files that end in _rules.stet, and secrecy.stet, are only for proofs. The code calls a break a *spot*, since `break` is a keyword.
 - site/ is the page, which starts in site/src/app.stet. share/ has what both sides use.
 - After changing a saved type, run `stet accept` and commit saved/.
 
