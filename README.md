@@ -1,6 +1,6 @@
 # Days Like Today
 
-A web app for an Australian surf club. Members rate their sessions at the club's breaks. Before heading out, they enter today's swell, wind and tide, and get their breaks ranked by how the three most similar sessions went. A break's ratings are open only to members who have logged a session of their own there in the past year. NOTES.md has the rules, and the questions that are still open.
+A web app for an Australian surf club. Members rate their sessions at the club's breaks. Before heading out, they enter today's swell, wind and tide, and get their breaks ranked by how the three most similar sessions went. A break's ratings are open only to members who have logged a session of their own there in the past year. NOTES.md has the rules, and the questions that are still open. REVIEWS.md has the bugs that reviews have found.
 
 Any member can also enter a *day sheet*, with the turns of the tide and the swell and wind through the day. Everyone then gets their own plan from it, with a best bet, and a new session's form fills in its conditions. Today's plan also says what the latest session had, among those that its member may see, and warns if that disagrees with the sheet.
 
@@ -18,47 +18,52 @@ Captains keep the list of breaks, and invite and disable members. Admins can als
 
 ## What's proved
 
-`stet prove` shows these for every input, and whatever rows are saved.
+`stet prove` shows these for every input, and whatever rows are saved. They're all about the server. **Nothing about the page is proved,** so what a form sends and what a screen shows are only tested.
+
+A break is *open* to a member who has a session there from the past year, *lapsed* if they've only older ones, and *locked* if they've none. A member *takes a session back* if they delete or change it, and so close a break that was open to them.
 
 Who sees what:
-- At a break, a member's queries are given all of their own sessions, and the others' just if one of their own there is from the past year. Each comes once and as it was saved, and none is from another break. The list that their logbook starts from has all of their own sessions, and nobody else's.
+- A member may see all of their own sessions, and other members' just at the breaks that are open to them. The server looks up exactly those at a break, each once and as it was saved. For a logbook, it looks up all of the member's own, and nobody else's.
 - Every session in a forecast, a table or the latest sessions is one that the member may see, with its own details and author. Which of those a table or the latest sessions show, and in what order, is only tested.
-- Logging, changing, moving or deleting sessions that are hidden from a member makes no difference to what they're given at any break, or to the ratings, table, sessions taken back and refusals on a break's page. Nor does a take-back at a break that isn't open to that member. For the other screens' replies, that's only tested.
-- A member is told that a break is locked just if they've no session there, and that it's open just if they've one from the past year. The "open through" date is the last day that their sessions so far keep it open, and "last surfed" is their latest. That those two dates reach the reply, and that the list of breaks leaves none out, are only tested.
-- A member is sent a break's sessions taken back only while it's open to them. There's then a line, with the present name and the recorded date, for just those members who took one back less than 30 days ago and to whom it isn't open again. That each comes only once in the reply, and their order, are only tested.
-- A session is from the past year until the day before its anniversary, which is 365 or 366 days.
+- What's sent for a break's page is the same however many sessions are logged, changed, moved, deleted or taken back, so long as they're hidden from the member. That goes for its ratings, table, sessions taken back and refusals. For the other screens, it's only tested.
+- A member is rightly told whether a break is open, lapsed or locked. The server works out "open through" as the last day that their sessions keep it open, and "last surfed" as the day of their latest. That it sends those dates, and lists every break, is only tested.
+- A break's sessions taken back are only sent to a member to whom it's open. The list has the present name and the date for just those who took one back less than 30 days ago, and haven't opened it again. That each comes once, and their order, are only tested.
+- A session is from the past year through the day before its anniversary, which makes 365 or 366 days.
 
 The forecasts that a member is sent:
-- Each break that's in use is listed once, under its own name, as ranked, unmatched or locked. No retired one is listed.
-- A break is ranked just if the member has logged a session there and may see one with today's wind and tide. It's marked as lapsed just if their year there has run out.
+- Each break that's in use is listed once, under its own name, and rightly marked if it's locked or lapsed. No retired one is listed.
+- A break is ranked just if the member has logged a session there and may see one with today's wind and tide.
 - A forecast shows three such sessions from its own break, or all of them if there are fewer, and none twice. None that's left out is closer in swell, or as close and newer. Its stars and its widest gap in swell come from just those sessions. Their order under the forecast, and rounding the average, are only tested.
-- No break is above one with a higher average. In a tie, the one with more sessions comes first, and then the one with closer swells. That the rest go by name is only tested.
+- No break is above one with a higher average. In a tie, the one with more sessions comes first, and then the one with closer swells.
 
-The plan that a member is sent:
+The plan that a member is sent, which cuts the day into *windows* of hours with the same conditions:
 - It has just the forecasts that they'd get at that moment by typing in each window's conditions, with the same sessions.
-- Each hour from 5 am to 7 pm that's under way or still to come is in exactly one window, and no window has ended. Each hour of a window has that window's conditions, by the sheet's lines and the rule of thumb.
-- A sheet's windows end only where its conditions change. That the plan and the session's form are sent those same windows is only tested.
-- There's a best bet just if a forecast is sound, and no sound one beats it. The long shot is the best that isn't sound, and is left out just if there's none, or a best bet has as high an average.
-- Each break that's in use is listed once, and rightly marked as locked or lapsed. No retired one is listed. None is above a break with a better best forecast, and those with no forecast come last. That ties, and those last ones, go by name is only tested.
-- Today's plan has a line about today's sessions just if the member may see one, and no other day's plan has it. It counts each of those once, at retired breaks too, and no hidden one. Its time, swell and wind are from one of them that none is newer than.
-- The line comes with a warning just if that session started from 5 am and before 7 pm, and the sheet for that hour has another wind, or a swell that's half a metre or more away. The warning has the sheet's swell and wind for that hour. All of the above holds with or without it.
+- Each hour from 5 am to 7 pm that's under way or still to come is in exactly one window, and no window has ended. Each hour of a window has that window's conditions, by the sheet's lines and the tide's rule of thumb.
+- The server cuts a day only where its conditions change. That the plan and the session's form are sent those same windows is only tested.
+- A forecast is *sound* if it has three sessions, each less than a metre from the window's swell. The best bet is the best sound forecast, if there is one. The long shot is the best of the others, and is left out just if there's none, or the best bet's average is at least as high. Forecasts compare as in the ranking, and then the earlier window wins.
+- Breaks are listed and marked as they are for forecasts. They go in the order of their best forecasts, and those with none come last.
+- Today's plan has a line about today's sessions just if the member may see one, and no other day's plan has it. It counts just those that they may see, at retired breaks too, and gives the newest one's time, swell and wind.
+- That line has a warning just if the session started from 5 am and before 7 pm, and the sheet for that hour has another wind, or a swell that's half a metre or more away. The warning gives the sheet's swell and wind for that hour. It changes no forecast, best bet or long shot.
 
 Who changes what:
-- No mutation lets anyone but its author log, change or delete a session, adds one to a retired or missing break, or dates one later than the club's clock. A new time zone can still put the clock behind a session.
-- No mutation gives a session at a retired break a later date. From that session's day on, a correction leaves a retired break open only when it would have been anyway.
-- Logging, correcting or deleting a session touches no other. Logging saves just what was sent, and a correction keeps the time that it was logged. That a correction saves what was sent is only tested. Neither gives a session the start of another of its author's.
-- No mutation closes a break by deleting or changing a session without recording that member's take-back, and none erases or backdates a take-back, or records someone else's. A correction or a deletion records one just if it closes the break. Its date is the club's, unless the member already has a later one there.
-- A correction or a deletion that asks to keep the member's breaks open closes none, and the server has a warning for a deletion just if it would close one. That the page asks for that until it has warned them, and what the warning says, are only tested.
-- No mutation deletes a break, or lets anyone but a captain or an admin change the breaks or the time zone.
-- No mutation changes a sheet outside today and the next six days, or saves one in someone else's name. None changes a sheet along with a session or the time zone.
-- Saving or removing a sheet touches no other sheet and no session, and opens or closes no break. It only succeeds if the sheet is still the version that the page sent. That each save makes a new version, that the page sends the one that the member knows of, and that what they entered is what's saved, are only tested.
+- Only its author can log, change or delete a session. Nobody can add one to a retired or missing break, or date one later than the club's clock. A new time zone can still put the clock behind a session.
+- A session at a retired break can't be given a later date, and no correction keeps that break open for longer.
+- Logging, correcting or deleting a session touches no other, and never gives a member two that start together. Logging saves just what was sent, and a correction keeps the time that it was logged. That a correction saves what was sent is only tested.
+- A correction or a deletion is recorded as taking a session back just if it closes the break. The record has the club's date, unless they already have a later one there. Nobody can erase or backdate a record, or make one for someone else.
+- If the page asks the server to keep the member's breaks open, a correction or a deletion closes none. The server has a warning for a deletion just if it would close one. That the page asks for this until it has warned the member, and the warning's words, are only tested.
+- No break can be deleted. Only a captain or an admin can change the breaks or the time zone.
+- Only the sheets for today and the next six days can change, and nobody can save one in someone else's name.
+- Saving or removing a sheet touches no other sheet and no session, and opens or closes no break. Logging a session, or changing the time zone, changes no sheet.
+- A sheet is only saved or removed if it's still the version that the page names. That's just the server's part in keeping one member from undoing another's save. That each save makes a new version, that the page names the one that the member knows of, and that what they entered is what's saved, are only tested.
 
 Where the proofs stop:
 - They trust Stet's store, and that its server passes on the real caller and time and sends the reply as it was made. They're about calls that don't panic.
-- The code and the claims both get the club's date and time from `club_time.at`, and an hour's distance from a turn from `ms_away`, which are only tested.
-- A mutation that refused everything would meet its claims, so accepting valid changes is only tested.
-- The compiler checks that only the functions listed in src/main.stet can look inside a session, or list who has taken one back. But any query could count sessions, or find one's author, break or start by an index. Only the tests would notice a new one that did.
-- Nothing about the page is proved.
+- Signing in, and who is given which role, are only tested.
+- The claims rely on the same code as the server for the club's date and time (`club_time.at`), and for an hour's distance from a turn of the tide (`ms_away`). Both are only tested.
+- A server that refused every change would meet the claims, so accepting valid ones is only tested.
+- Where nothing else separates two breaks, they go by name. That's only tested.
+- They cover what a reply says, and not how long it takes. A member who timed many replies could tell roughly how many sessions a locked break has, and perhaps that someone had just saved something.
+- The compiler checks that only the functions listed in src/main.stet can look inside a session, or list who has taken one back. But a new query could still count sessions, or find one's author, break or start by an index, and only the tests would notice.
 
 ## What's checked at run time
 
@@ -73,7 +78,7 @@ Where the proofs stop:
 
 `stet test --scripts` covers the rest.
 
-- That no reply gives away a hidden session, not even by a count. Tests play the same scene with and without one being logged, changed, moved or deleted, or moved between a locked break and an open one, or taken back, and compare the replies. They ask for today's plan and tomorrow's, and for forecasts with every wind and tide. Another compares a member's forecasts for all 5,427 conditions, before and after someone logs hidden sessions. Another checks that an open screen is sent nothing as hidden sessions change. None compares how long a reply takes, and a member who timed replies might tell that someone had just saved something.
+- That no reply gives away a hidden session, not even by a count. Tests play the same scene with and without one being logged, changed, moved or deleted, or moved between a locked break and an open one, or taken back, and compare the replies. They ask for today's plan and tomorrow's, and for forecasts with every wind and tide. Another compares a member's forecasts for all 5,427 conditions, before and after someone logs hidden sessions. Another checks that an open screen is sent nothing as hidden sessions change. None compares how long a reply takes.
 - Three members' forecasts, plans, logbooks, standings, warnings and lists of sessions taken back, against a plain list, after each step of random histories. Those have changes, refusals, lapses, retired breaks, day sheets, passing hours and crashes.
 - The built server's forecasts and plans for four members, against a plain version, over 20,000 sessions. That meets open, lapsed, locked and retired breaks, changed and deleted sessions, forecasts from one, two and three, and the line about today's sessions.
 - The figures, tables, bars and dates on each screen, against answers that were worked out by hand.
