@@ -45,3 +45,32 @@ The program does each of these today. None is counted as a bug, since README.md 
 - **A half-entered sheet doesn't last through a reload or Back,** once a row has been added or removed. The form starts over, and only quotes the typed times and swells. NOTES.md promises to keep only a session's form.
 - **Two members who correct different lines of a sheet can't both be kept.** The second is told, and has "Keep mine" or "Use theirs" for all the lines together. "Keep mine" for line 2 put back line 1's old swell and wind.
 - **Moving the club west can leave the latest session in the future.** After a move from Sydney to Perth at noon, it's 9 am, and today's line and its warning go by a session at 11:45 am.
+
+## 9 January 2027, a second review, of a2cae2c
+
+I looked where the first review didn't, and found two more bugs, both in the session's form. I found no wrong forecast, no lost saved session, and nothing hidden in a reply. The code hasn't changed since the first review, so its four bugs stand.
+
+What I tried:
+- **Scenes:** sign-ins that end, and two members on one browser. Invitations that are repeated or disabled, or whose reply is lost. Correcting and deleting a session offline, from two devices and at a retired break. The form after a refusal, an outage and a restart, and with two unsaved forms. Two captains on the Club screen, Adelaide's half hour, and the end of daylight saving.
+- **The built server:** an upgrade from 3605c0a with names that now clash, and going back to that release, which is refused once there's a sheet. A journal that's cut short or missing, two servers on one folder, a missing disk, two admins demoting each other at once, the mail settings, and 50 open screens over 36,000 sessions.
+- **Chromium:** the tables with odd addresses and a slow network, markup and emoji in notes, dark mode, the form at 320 pixels, and an open screen's traffic as hidden sessions are logged.
+- **Not tried:** `stet release`, the Dockerfile and out/backup.
+
+### Bugs, worst first
+
+**1. An unsaved session's form is erased when a sign-in runs out, though the member never signed out.**
+- Input: start from `club_with_sheet()` and `wait(719h)`, which is an hour before Bo's sign-in turns 30 days old. He opens /log, chooses Reef and 4 stars, types the note "Best in years", and closes the tab. Two hours later he opens /log in the same browser, and signs in again.
+- Right answer: he's offered what he entered, as he is if he comes back after half an hour. NOTES.md says "What I've entered in a session's form stays on my device until I save it, discard it or sign out", and he did none of those. Every sign-in ends after 30 days, however often it's used.
+- What it did: the form was blank, and the note was nowhere to be copied. The page only said "Your last change may not have been saved before you left. Please check." The same happens if he changes his password on another device, which I saw in Chromium too, and to an unsaved correction. The form does last if its tab stays open and he signs in there without a reload.
+
+**2. In a form that was opened from a forecast, a cleared swell isn't filled in again.**
+- Input: start from `club_with_sheet()` and `wait(16h)`. Bo opens /plan, chooses his best bet, and follows "Went out? Log it". He clears the swell, and sets the time to 06:00.
+- Right answer: the swell is the sheet's 1.5 m, as it is in a form that's opened by "Log a surf". NOTES.md says "A swell that I've cleared is filled in again when I next change the date or time." The link's swell has gone, so nothing would be replaced.
+- What it did: the swell stayed empty, and changing the date didn't fill it either. He has to type it, so nothing wrong is saved.
+
+### For the owner to decide
+
+- **A member can hide who took a session back by changing their name.** Bo logs a made-up session at The Point, reads the break, renames himself "A visitor" and deletes it. Its contributors see only "A visitor", and he can change back after 30 days. NOTES.md says "by my present name", so it's the rule. Only captains and admins can see whose address goes with that name.
+- **Inviting someone again can lower their role without a word.** An admin invites Dee as a captain, and later enters her name and address again to send a new link. The form starts at "member", so she's now a member, and the message only says that the invitation is on its way.
+- **A mistyped year at a retired break can't be put right.** Ann corrects her only session at Reef to 2026 in place of 2027, and agrees that the break will close. She's then refused the true date, since it's later. Only a captain can help, by bringing the break back. The warning doesn't say that it can't be undone.
+- **Open screens keep a small server busy, even when nothing changes.** With 36,000 sessions, one first screen that showed a forecast took 5% of a core, and 50 took 1.8 cores. Held to one core, with those 50 open, a forecast took up to 3.5 s, against 0.05 s on the idle server with all its cores. The 50 were a script that sent the page's requests. README.md doesn't say how big a server to get.
