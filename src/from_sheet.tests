@@ -1,14 +1,17 @@
 // A new session's form fills in its conditions from the day sheet.
 import random
 import test_tabs { BrowserTab, css }
-import server/scenarios { wait }
+import server/scenarios { TestClient, wait }
 import ../share/conditions { Conditions, Tide, Wind }
 import ../share/day_sheets { Entries }
+import ./account { joined }
 import ./logbook
 import ./main { play }
 import ./plans { club_with_sheet }
-import ./sessions { surf }
+import ./sessions { log_session, surf }
 import ./sheets { remove_sheet, save_sheet }
+import ./spots { add_spot, captain }
+import ./state { SessionDetails }
 import ./windows { line, plain_windows, turn, usual_sheet }
 
 with scenarios, test_tabs
@@ -27,6 +30,31 @@ fn at_time(tab: BrowserTab, at: Str) -> Text {
 }
 
 fn hint(tab: BrowserTab) -> Text { tab.texts(css(".from-sheet")).join("") }
+
+data Club { ann: TestClient, bo: TestClient, point: Text, reef: Text }
+
+// It's noon on 2 March, which has the usual sheet. The Point is open to Ann, and locked to Bo.
+fn club_at_noon() -> Club {
+  (ann, bo, cap) = (joined("ann"), joined("bo"), captain())
+  (point, reef) = (add_spot(cap, "The Point"), add_spot(cap, "Reef"))
+  _ = log_session(ann, surf(point, date: "2027-02-01"))
+  _ = log_session(ann, surf(reef, date: "2027-02-02"))
+  _ = log_session(bo, surf(reef, date: "2027-02-03", swell: 1.8, wind: :north_east, tide: :low))
+  save_sheet(ann, usual_sheet())
+  wait(16h)
+  Club { ann, bo, point, reef }
+}
+
+fn log_at(tab: BrowserTab, spot_id: Str, stars: Str) {
+  tab.type("Break", spot_id)
+  tab.click(stars)
+  tab.click("Log session")
+}
+
+fn saved_at(member: TestClient, at: Str) -> SessionDetails {
+  found = member.send(Server.logbook.latest()).first_where(it => "{it.time}" == "{at}:00")
+  member.send(Server.sessions.own(found?.id else panic("that wasn't saved"))).details
+}
 
 test "the conditions follow the date and time, apart from what the member has typed" {
   play(() => {
@@ -165,6 +193,25 @@ test "what an unsaved form supplies is never replaced, until it's discarded" {
     tab.click("Discard")
     tab.click("Discard them all")
     expect conditions_in(tab) == "1.8 north_east high" and at_time(tab, "06:00") == "1.5 west low"
+  })
+}
+
+test "a form that starts over, as another tab takes or discards it, follows the sheet again" {
+  play(() => {
+    Club { bo, reef, .. } = club_at_noon()
+    tab = bo.open_tab("/log")
+    tab.type("Swell in metres", "2.5")
+    for choice in ["Southerly", "Mid tide"] { tab.click(choice) }
+    second = bo.open_tab("/log")
+    button = each("Continue here", "Discard")
+    second.click(button)
+    if button == "Continue here" { log_at(second, reef, "4 stars") }
+
+    wait(3s)
+    expect at_time(tab, "06:00") == "1.5 west low"
+    expect hint(tab) == "Filled in from the day sheet for 5 to 9 am: swell, wind and tide."
+    log_at(tab, reef, "2 stars")
+    expect saved_at(bo, "06:00") == surf(reef, date: "2027-03-02", tide: :low, rating: 2)
   })
 }
 
