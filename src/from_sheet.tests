@@ -1,9 +1,9 @@
 // A new session's form fills in its conditions from the day sheet.
-import random
+import random { Rng }
 import test_tabs { BrowserTab, css }
 import server/scenarios { TestClient, wait }
 import ../share/conditions { Conditions, Tide, Wind }
-import ../share/day_sheets { Entries }
+import ../share/day_sheets { DaySheet, Entries, Window }
 import ./account { joined }
 import ./logbook
 import ./main { play }
@@ -234,48 +234,97 @@ test "another day's conditions are never left in the form while the new day's ar
   })
 }
 
-test "the form agrees with a plain version, whatever is entered and in any order" (seed: u32) {
+// ## A plain version
+
+// `chosen` has the swell, wind and tide that are the member's own, as `conditions_in` gives them.
+data PlainForm { is_today: Bool = true, hour: Int = 12, chosen: List<Text?> = [none, none, none] }
+
+fn PlainForm.window(self, sheet: DaySheet) -> Window? {
+  plain_windows(sheet).first_where(it => @is_today and it.from <= @hour < it.until)
+}
+
+fn PlainForm.shown(self, sheet: DaySheet) -> List<Text> {
+  filled: List<Text> = match @window(sheet)?.conditions {
+    some(Conditions { swell, wind, tide }) => ["{swell}", wind.name, tide.name]
+    none => ["-", "-", "-"]
+  }
+
+  List.filled_by(3, i => @chosen[i] else filled[i])
+}
+
+fn PlainForm.put_back(edit self, sheet: DaySheet) {
+  @chosen = @shown(sheet).map(text => if text == "-" { none } else { some(text) })
+}
+
+const part_names: List<Text> = ["swell", "wind", "tide"]
+
+fn expect_same(tab: BrowserTab, form: PlainForm, sheet: DaySheet) {
+  expect conditions_in(tab) == form.shown(sheet).join(" ")
+  for i, name in part_names {
+    expect hint(tab).contains(name) == (form.window(sheet) is not none and form.chosen[i] is none)
+  }
+}
+
+type Step = swell | wind | tide | date | time | reload | taken | taken_and_back | discarded
+
+fn take_step(step: Step, edit rng: Rng, club: Club, tab: BrowserTab, edit form: PlainForm) {
+  sheet = usual_sheet()
+  match step {
+    :swell => {
+      form.chosen[0] = ["1.5", "1.8", "3"][rng.below(3)]
+      tab.type("Swell in metres", form.chosen[0] else never)
+    }
+    :wind => {
+      wind = [Wind.west, Wind.north_east, Wind.calm][rng.below(3)]
+      form.chosen[1] = wind.name
+      tab.click(wind.label)
+    }
+    :tide => {
+      tide = Tide.all[rng.below(3)]
+      form.chosen[2] = tide.name
+      tab.click("{tide.label} tide")
+    }
+    :date => {
+      form.is_today = not form.is_today
+      tab.type("Date", if form.is_today { "2027-03-02" } else { "2027-03-01" })
+    }
+    :time => {
+      form.hour = rng.below(24)
+      tab.type("Paddled out at", "{form.hour.zero_pad(2)}:00")
+    }
+    :reload => {
+      tab.type("Note", "Pumping")  // so that there's something unsaved
+      tab.reload()
+      form.put_back(sheet)
+    }
+    :taken | :taken_and_back | :discarded => {
+      tab.type("Note", "Pumping")
+      second = club.bo.open_tab("/log")
+      if step is not :discarded { second.click("Continue here") }
+      if step is :taken_and_back {
+        tab.click("Continue here")
+        form.put_back(sheet)
+      } else {
+        second.click("Discard")
+        if second.is_visible("Discard them all") { second.click("Discard them all") }
+        form = PlainForm {}
+      }
+
+      second.close()
+    }
+  }
+}
+
+test "the form agrees with a plain version, whatever happens and in any order" (seed: u32) {
   set_time_limit(2m)
   play(() => {
-    club = club_with_sheet()
-    wait(16h)
+    club = club_at_noon()
     tab = club.bo.open_tab("/log")
-    var rng = random.new(seed), has_sheet = true, hour = 12
-    var chosen: List<Text?> = [none, none, none]
-    for _ in 0..10 {
-      match rng.below(8) {
-        0 => {
-          chosen[0] = ["1.5", "1.8", "3"][rng.below(3)]
-          tab.type("Swell in metres", chosen[0] else never)
-        }
-        1 => {
-          wind = [Wind.west, Wind.north_east, Wind.calm][rng.below(3)]
-          chosen[1] = wind.name
-          tab.click(wind.label)
-        }
-        2 => {
-          tide = Tide.all[rng.below(3)]
-          chosen[2] = tide.name
-          tab.click("{tide.label} tide")
-        }
-        3 | 4 => {
-          has_sheet = not has_sheet
-          tab.type("Date", if has_sheet { "2027-03-02" } else { "2027-03-01" })
-        }
-        else => {
-          hour = rng.below(24)
-          tab.type("Paddled out at", "{hour.zero_pad(2)}:00")
-        }
-      }
-
-      window =
-        plain_windows(usual_sheet()).first_where(it => has_sheet and it.from <= hour < it.until)
-      filled: List<Text> = match window?.conditions {
-        some(Conditions { swell, wind, tide }) => ["{swell}", wind.name, tide.name]
-        none => ["-", "-", "-"]
-      }
-
-      expect conditions_in(tab) == List.filled_by(3, i => chosen[i] else filled[i]).join(" ")
+    var rng = random.new(seed), form = PlainForm {}
+    steps = Step.all[..] + [Step.date, :time, :time, :time]
+    for _ in 0..14 {
+      take_step(steps[rng.below(steps.size)], edit rng, club, tab, edit form)
+      expect_same(tab, form, usual_sheet())
     }
   })
 }
