@@ -160,6 +160,45 @@ test "a choice that leaves the form as it began isn't replaced by the clock or a
   })
 }
 
+fn southerly_all_day() -> DaySheet { Entries { ..usual_sheet(), lines: [line(5, 2, :south)] } }
+
+// Gives a field another value, and then the one that it had.
+fn change_and_change_back(tab: BrowserTab, label: Str, other: Str) {
+  first = tab.value(label)
+  for text in [other, first] { tab.type(label, text) }
+}
+
+test "a form that was changed and changed back follows a corrected sheet at once" {
+  play(() => {
+    Club { ann, bo, reef, .. } = club_at_noon()
+    tab = bo.open_tab("/log")
+    (label, other) = each(
+      ("Paddled out at", "06:00"),
+      ("Date", "2027-03-01"),
+      ("Break", "{reef}"),
+      ("Note", "Fun"),
+    )
+    change_and_change_back(tab, label, other)
+    has_chosen = each(false, true)
+    if has_chosen { tab.click("North-easterly") }
+    save_sheet(ann, southerly_all_day())
+    wait(3s)
+    expect conditions_in(tab) == if has_chosen { "2.0 north_east high" } else { "2.0 south high" }
+  })
+}
+
+test "a form that's put back keeps its conditions, even once it's changed back to how it began" {
+  play(() => {
+    Club { bo, reef, .. } = club_at_noon()
+    tab = bo.open_tab("/log")
+    tab.click("North-easterly")
+    tab.type("Break", reef)
+    tab.reload()
+    tab.type("Break", "")
+    expect at_time(tab, "06:00") == "1.8 north_east high"
+  })
+}
+
 type WayBack = reload | back | later | later_over_new_entries
 
 test "what an unsaved form supplies is never replaced, until it's discarded" {
