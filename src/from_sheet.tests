@@ -12,7 +12,7 @@ import ./sessions { log_session, surf }
 import ./sheets { remove_sheet, save_sheet }
 import ./spots { add_spot, captain }
 import ./state { SessionDetails }
-import ./windows { line, plain_windows, turn, usual_sheet }
+import ./windows { any_sheet, line, plain_windows, turn, usual_sheet }
 
 with scenarios, test_tabs
 
@@ -276,14 +276,19 @@ test "another day's conditions are never left in the form while the new day's ar
 // ## A plain version
 
 // `chosen` has the swell, wind and tide that are the member's own, as `conditions_in` gives them.
-data PlainForm { is_today: Bool = true, hour: Int = 12, chosen: List<Text?> = [none, none, none] }
-
-fn PlainForm.window(self, sheet: DaySheet) -> Window? {
-  plain_windows(sheet).first_where(it => @is_today and it.from <= @hour < it.until)
+data PlainForm {
+  sheet: DaySheet?,
+  is_today: Bool = true,
+  hour: Int = 12,
+  chosen: List<Text?> = [none, none, none],
 }
 
-fn PlainForm.shown(self, sheet: DaySheet) -> List<Text> {
-  filled: List<Text> = match @window(sheet)?.conditions {
+fn PlainForm.window(self) -> Window? {
+  plain_windows(try @sheet).first_where(it => @is_today and it.from <= @hour < it.until)
+}
+
+fn PlainForm.shown(self) -> List<Text> {
+  filled: List<Text> = match @window()?.conditions {
     some(Conditions { swell, wind, tide }) => ["{swell}", wind.name, tide.name]
     none => ["-", "-", "-"]
   }
@@ -291,23 +296,33 @@ fn PlainForm.shown(self, sheet: DaySheet) -> List<Text> {
   List.filled_by(3, i => @chosen[i] else filled[i])
 }
 
-fn PlainForm.put_back(edit self, sheet: DaySheet) {
-  @chosen = @shown(sheet).map(text => if text == "-" { none } else { some(text) })
+fn PlainForm.put_back(edit self) {
+  @chosen = @shown().map(text => if text == "-" { none } else { some(text) })
 }
 
 const part_names: List<Text> = ["swell", "wind", "tide"]
 
-fn expect_same(tab: BrowserTab, form: PlainForm, sheet: DaySheet) {
-  expect conditions_in(tab) == form.shown(sheet).join(" ")
+fn expect_same(tab: BrowserTab, form: PlainForm) {
+  expect conditions_in(tab) == form.shown().join(" ")
   for i, name in part_names {
-    expect hint(tab).contains(name) == (form.window(sheet) is not none and form.chosen[i] is none)
+    expect hint(tab).contains(name) == (form.window() is not none and form.chosen[i] is none)
   }
 }
 
-type Step = swell | wind | tide | date | time | reload | taken | taken_and_back | discarded
+type Step =
+  | swell
+  | wind
+  | tide
+  | date
+  | time
+  | undone_entry
+  | new_sheet
+  | reload
+  | taken
+  | taken_and_back
+  | discarded
 
 fn take_step(step: Step, edit rng: Rng, club: Club, tab: BrowserTab, edit form: PlainForm) {
-  sheet = usual_sheet()
   match step {
     :swell => {
       form.chosen[0] = ["1.5", "1.8", "3"][rng.below(3)]
@@ -328,13 +343,26 @@ fn take_step(step: Step, edit rng: Rng, club: Club, tab: BrowserTab, edit form: 
       tab.type("Date", if form.is_today { "2027-03-02" } else { "2027-03-01" })
     }
     :time => {
-      form.hour = rng.below(24)
+      form.hour = if rng.below(3) == 0 { 12 } else { rng.below(24) }
       tab.type("Paddled out at", "{form.hour.zero_pad(2)}:00")
+    }
+    :undone_entry => match rng.below(4) {
+      0 => change_and_change_back(tab, "Paddled out at", "06:30")
+      1 => change_and_change_back(tab, "Date", "2027-02-27")
+      2 => change_and_change_back(tab, "Break", club.reef)
+      else => for note in ["Fun", ""] { tab.type("Note", note) }
+    }
+    :new_sheet => {
+      sheets: List<DaySheet?> = [none, usual_sheet(), southerly_all_day(), any_sheet(edit rng)]
+      form.sheet = sheets[rng.below(sheets.size)]
+      if form.sheet is some(sheet) { save_sheet(club.ann, sheet) } else { remove_sheet(club.ann) }
+      wait(3s)
     }
     :reload => {
       tab.type("Note", "Pumping")  // so that there's something unsaved
       tab.reload()
-      form.put_back(sheet)
+      if tab.is_visible("Continue here") { tab.click("Continue here") }
+      form.put_back()
     }
     :taken | :taken_and_back | :discarded => {
       tab.type("Note", "Pumping")
@@ -342,11 +370,11 @@ fn take_step(step: Step, edit rng: Rng, club: Club, tab: BrowserTab, edit form: 
       if step is not :discarded { second.click("Continue here") }
       if step is :taken_and_back {
         tab.click("Continue here")
-        form.put_back(sheet)
+        form.put_back()
       } else {
         second.click("Discard")
         if second.is_visible("Discard them all") { second.click("Discard them all") }
-        form = PlainForm {}
+        form = PlainForm { sheet: form.sheet }
       }
 
       second.close()
@@ -359,11 +387,11 @@ test "the form agrees with a plain version, whatever happens and in any order" (
   play(() => {
     club = club_at_noon()
     tab = club.bo.open_tab("/log")
-    var rng = random.new(seed), form = PlainForm {}
-    steps = Step.all[..] + [Step.date, :time, :time, :time]
-    for _ in 0..14 {
+    var rng = random.new(seed), form = PlainForm { sheet: usual_sheet() }
+    steps = Step.all[..] + [Step.time, :time, :undone_entry, :undone_entry, :new_sheet, :new_sheet]
+    for _ in 0..16 {
       take_step(steps[rng.below(steps.size)], edit rng, club, tab, edit form)
-      expect_same(tab, form, usual_sheet())
+      expect_same(tab, form)
     }
   })
 }
