@@ -41,6 +41,8 @@ Day sheets and plans:
 - Only the sheets for today and the next six days can be entered, corrected or removed. Earlier ones
   are kept as they are.
 - An out-of-date screen never silently undoes someone's save of a sheet.
+- Whatever my form says is filled in from the sheet is what the sheet now has for its date and time.
+  What I chose is never replaced.
 - The warning that the sheet may be out shows just when the session in my plan's line disagrees with
   the sheet for its own time.
 - Logging a session never changes a sheet, and the warning changes no forecast, best bet or long
@@ -130,7 +132,9 @@ Logging from a sheet:
   holds it. Correcting a session fills in nothing.
 - What I chose, or a link or my unsaved form supplied, is never replaced. A swell that I've cleared
   is filled in again when I next change the date or time.
-- If the sheet is corrected while my form is open, what it filled in follows.
+- If the sheet is corrected while my form is open, what it filled in follows at once.
+- A form starts over when I discard it, or another tab takes it or discards it. It's then just like
+  a newly opened one.
 - "Went out? Log it" in a plan supplies that window's conditions. The form still starts at the
   present date and time.
 - The form says that the year for which a session opens its break runs from the day surfed.

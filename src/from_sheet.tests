@@ -199,6 +199,23 @@ test "a form that's put back keeps its conditions, even once it's changed back t
   })
 }
 
+test "an entry that matches how the form began lasts through a new sheet, the clock and a reload" {
+  play(() => {
+    Club { ann, bo, .. } = club_at_noon()
+    tab = bo.open_tab("/log")
+    change_and_change_back(tab, "Paddled out at", "06:00")
+    tab.click("North-easterly")
+    if each(true, false) { wait(15m) }
+    save_sheet(ann, southerly_all_day())
+    wait(3s)
+    tab.type("Swell in metres", "1.8")
+    tab.click("4 stars")
+    tab.reload()
+    if tab.is_visible("Continue here") { tab.click("Continue here") }
+    expect tab.value("Paddled out at") == "12:00" and conditions_in(tab) == "1.8 north_east high"
+  })
+}
+
 type WayBack = reload | back | later | later_over_new_entries
 
 test "what an unsaved form supplies is never replaced, until it's discarded" {

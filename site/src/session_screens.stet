@@ -10,7 +10,7 @@ import ../../share/conditions { Swell, Tide, Wind }
 import ../../share/take_backs { would_close }
 import ../../src/club
 import ../../src/sessions { SessionDetails }
-import ../../src/sheets
+import ../../src/sheets { DayWindows }
 import ../../src/spots { ListedSpot }
 import ./from_sheet { Part }
 import ./layout { Field, Shell }
@@ -27,7 +27,7 @@ view LogScreen(
   live now = await Server.club.clock()
   live today = await Server.sheets.windows_on(none)
   live in_use = @all_spots.filter(it => not it.is_retired)
-  var draft = Draft<SessionDetails>.blank().preset((edit new) => {
+  live suggested = Draft<SessionDetails>.blank().preset((edit new) => {
     new.date.set(@now.date)
     new.time.set(@now.time)
     if @in_use.any(it => it.id == spot) { new.spot_id.set(spot) }
@@ -40,13 +40,8 @@ view LogScreen(
     if tide is some(given) { new.conditions.tide.set(given) }
   })
 
-  live filling = from_sheet.filling(
-    @draft,
-    @today,
-    is_dirty: form_state.is_dirty("new-session"),
-    linked: from_sheet.given(swell, wind, tide),
-    on.fill: from_sheet.enter(edit @draft.conditions, value),
-  )
+  // A form that starts over is replaced by a new one, so that nothing of the old is left.
+  var restarts = 0
 
   <title>"Log a session"</title>
   <div class="session-form flow">
@@ -59,30 +54,71 @@ view LogScreen(
     if @in_use.is_empty() {
       <p class="empty">"There's nowhere to log one until the captain adds a break."</p>
     } else {
-      <form
-        id="new-session"
-        class="card"
-        edits={edit @draft}
-        key={1}
-        on.submit={
-          spot_id = @draft.spot_id.text()
-          _ = await Server.sessions.log(form)
-          toasts.show("Session logged.", kind: :success)
-          router.replace("/breaks/{spot_id}")
-        }
-      >
-        <drafts.Autosave name="session"/>
-        <SessionFields
-          details={edit @draft}
-          all_spots={@all_spots}
-          hint={@filling.hint}
-          on.move={@filling.follow_start()}
-          on.choose={@filling.keep(value)}
-        />
-        <footer><button class="primary">"Log session"</button></footer>
-      </form>
+      <NewSessionForm
+        key={@restarts}
+        suggested={@suggested}
+        linked={from_sheet.given(swell, wind, tide)}
+        today={@today}
+        all_spots={@all_spots}
+        on.start_over={@restarts += 1}
+      />
     }
   </div>
+}
+
+view NewSessionForm(
+  suggested: Draft<SessionDetails>,
+  linked: List<Part>,
+  today: DayWindows,
+  all_spots: [ListedSpot],
+  on.start_over,
+) {
+  var start = suggested
+  var draft = Draft<SessionDetails>.blank().preset((edit new) => { new = copy @start })
+
+  live filling = from_sheet.filling(
+    @draft,
+    @start,
+    today,
+    is_dirty: form_state.is_dirty("new-session"),
+    linked: linked,
+    on.fill: @draft.conditions = value,
+    on.start_over: on.start_over(),
+  )
+
+  // The preset has to stay as the form began. Otherwise Stet may put an unsaved form back over a
+  // newer one, and replace an entry that matched the old.
+  task follow_until_begun {
+    run while not @filling.has_begun
+    restart on suggested
+
+    @start = suggested
+  }
+
+  <form
+    id="new-session"
+    class="card"
+    edits={edit @draft}
+    key={1}
+    on.input={@filling.note_entry(@draft)}
+    on.change={@filling.note_entry(@draft)}
+    on.submit={
+      spot_id = @draft.spot_id.text()
+      _ = await Server.sessions.log(form)
+      toasts.show("Session logged.", kind: :success)
+      router.replace("/breaks/{spot_id}")
+    }
+  >
+    <drafts.Autosave name="session"/>
+    <SessionFields
+      details={edit @draft}
+      all_spots={all_spots}
+      hint={@filling.hint}
+      on.move={@filling.follow_start()}
+      on.choose={@filling.keep(value)}
+    />
+    <footer><button class="primary">"Log session"</button></footer>
+  </form>
 }
 
 view EditScreen(id: Text) at "/logbook/{id}" in Shell {
