@@ -6,6 +6,7 @@ import ../share/conditions { Swell }
 import ./account { joined }
 import ./main { play }
 import ./sharing { day }
+import ./spots { captain }
 import ./windows { any_sheet, line, turn, usual_sheet }
 
 pub fn sheet_on(member: TestClient, date: Str = "2027-03-02") -> ShownSheet {
@@ -251,6 +252,8 @@ test "each mistake in a sheet is explained beside it" with scenarios, test_tabs 
   })
 }
 
+fn is_told(tab: BrowserTab) -> Bool { tab.has_text(css("body"), "has changed since you opened it") }
+
 type OlderScreen = typed_before | typed_after | offline | removing
 
 test "a member on an older screen is told of a save, and doesn't undo it"
@@ -274,7 +277,7 @@ test "a member on an older screen is told of a save, and doesn't undo it"
     for button in presses { anns.click(button) }
     anns.set_network(:ok)
     wait(20s)
-    expect anns.has_text(css("body"), "has changed since you opened it")
+    expect is_told(anns)
     expect anns.is_visible("Last saved by bo.") and anns.is_visible("From 5 am: 2.0 m, westerly")
     expect sheet_on(ann).entries == with_first_swell(2) and sheet_on(ann).saved_by == "bo"
 
@@ -286,6 +289,47 @@ test "a member on an older screen is told of a save, and doesn't undo it"
     } else {
       expect sheet_on(bo).entries == with_first_swell(1.2) and sheet_on(bo).saved_by == "ann"
     }
+  })
+}
+
+test "a Save is stopped once, even if the sheet is back as it was" with scenarios, test_tabs {
+  play(() => {
+    (ann, bo, cap) = (joined("ann"), joined("bo"), captain())
+    save_sheet(ann, usual_sheet())
+    tab = bo.open_tab("/sheets/2027-03-02")
+    tab.type("Line 1 swell (m)", "1.2")
+    match each("changes", "removes", "nothing") {
+      "changes" => save_sheet(ann, Entries { ..usual_sheet(), lines: [line(5, 2, :south)] })
+      "removes" => remove_sheet(ann)
+      else => {}
+    }
+
+    wait(10s)
+    save_sheet(cap, usual_sheet())
+    wait(10s)
+    tab.click("Save sheet")
+    expect is_told(tab) and tab.value("Line 1 swell (m)") == "1.2"
+    expect sheet_on(ann).entries == usual_sheet() and sheet_on(ann).saved_by == "cap"
+    tab.click("Save sheet")
+    expect sheet_on(ann).entries == with_first_swell(1.2) and sheet_on(ann).saved_by == "bo"
+  })
+}
+
+test "a day's first Save is stopped once if a sheet has come and gone" with scenarios, test_tabs {
+  play(() => {
+    (ann, bo) = (joined("ann"), joined("bo"))
+    tab = bo.open_tab("/sheets/2027-03-02")
+    enter_usual_sheet(tab)
+    if each(true, false) { tab.hide() }
+    save_sheet(ann, with_first_swell(2))
+    wait(10s)
+    remove_sheet(ann)
+    tab.show()
+    wait(10s)
+    tab.click("Save sheet")
+    expect is_told(tab) and sheet_on(ann).saved_by is none
+    tab.click("Save sheet")
+    expect sheet_on(ann).entries == usual_sheet()
   })
 }
 
