@@ -1,4 +1,4 @@
-import random
+import random { Rng }
 import tasks
 import test_tabs { BrowserTab, css }
 import server/scenarios { TestClient, anonymous, kill, start, wait }
@@ -153,6 +153,38 @@ test "a screen that's out of date doesn't undo someone's save" with scenarios {
   })
 }
 
+// Returns false if it was to remove the sheet, and there's none.
+fn change_sheet(member: TestClient, edit rng: Rng) -> Bool {
+  turns: List<Turn> = [turn(:low, "07:00")]
+  match rng.below(6) {
+    0 | 1 => {
+      if sheet_on(member).saved_by is none { return false }
+      remove_sheet(member)
+    }
+    2 => save_sheet(member, with_first_swell(2))
+    3 => save_sheet(member, Entries { ..usual_sheet(), turns })
+    else => save_sheet(member, usual_sheet())
+  }
+
+  true
+}
+
+test "no screen from before a save or a removal is ever up to date again" (seed: u32)
+    with scenarios {
+  play(() => {
+    (ann, bo) = (joined("ann"), joined("bo"))
+    var rng = random.new(seed), screens = List<ShownSheet>()
+    for _ in 0..8 {
+      seen = sheet_on(bo)
+      if change_sheet(ann, edit rng) { screens.push(seen) }
+      for screen in screens {
+        expect save_over(bo, screen, with_first_swell(1.2)) fails e
+          and e.code == "changed_elsewhere"
+      }
+    }
+  })
+}
+
 test "of three members who save a sheet at once, one is saved and two are told" with scenarios {
   play(() => {
     simulate(only: [], () => {
@@ -254,6 +286,13 @@ test "each mistake in a sheet is explained beside it" with scenarios, test_tabs 
 
 fn is_told(tab: BrowserTab) -> Bool { tab.has_text(css("body"), "has changed since you opened it") }
 
+fn keep_mine(tab: BrowserTab) {
+  for list in ["turns", "lines"] {
+    button = css("[name={list}] button", text: "Keep mine")
+    if tab.is_visible(button) { tab.click(button) }
+  }
+}
+
 type OlderScreen = typed_before | typed_after | offline | removing
 
 test "a member on an older screen is told of a save, and doesn't undo it"
@@ -330,6 +369,66 @@ test "a day's first Save is stopped once if a sheet has come and gone" with scen
     expect is_told(tab) and sheet_on(ann).saved_by is none
     tab.click("Save sheet")
     expect sheet_on(ann).entries == usual_sheet()
+  })
+}
+
+// This makes a whole sheet, even of a blank one.
+fn type_first_rows(tab: BrowserTab, swell: Str) {
+  tab.type("Turn 1 tide", "low")
+  tab.type("Turn 1 time", "06:10")
+  tab.type("Line 1 wind", "west")
+  tab.type("Line 1 swell (m)", swell)
+}
+
+// Has some things happen before a member's press. Returns whether anyone saved or removed the
+// sheet.
+fn play_meanwhile(tab: BrowserTab, other: TestClient, edit rng: Rng) -> Bool {
+  var has_changed = false
+  for _ in 0..rng.below(6) {
+    match rng.below(8) {
+      0 => type_first_rows(tab, ["1.3", "2.0"][rng.below(2)])
+      1 => tab.type("Line 1 swell (m)", tab.value("Line 1 swell (m)"))
+      2 => {
+        type_first_rows(tab, "25")
+        tab.click("Save sheet")
+      }
+      else => {
+        if rng.below(4) == 0 { tab.hide() }
+        for _ in 0..=rng.below(2) {
+          if change_sheet(other, edit rng) { has_changed = true }
+        }
+
+        tab.show()
+      }
+    }
+
+    wait(3s)
+  }
+
+  has_changed
+}
+
+test "a press is stopped just if someone has saved or removed the sheet, and only once" (seed: u32)
+    with scenarios, test_tabs {
+  set_time_limit(2m)
+  play(() => {
+    (ann, bo) = (joined("ann"), joined("bo"))
+    var rng = random.new(seed)
+    _ = change_sheet(ann, edit rng)
+    tab = bo.open_tab("/sheets/2027-03-02")
+
+    // There may be more news each time that he's been told.
+    for round in 0..3 {
+      has_news = round < 2 and play_meanwhile(tab, ann, edit rng)
+      before = sheet_on(ann)
+      type_first_rows(tab, "1.2")
+      tab.click("Save sheet")
+      if not has_news { break }
+      expect sheet_on(ann) == before and is_told(tab) and tab.value("Line 1 swell (m)") == "1.2"
+      keep_mine(tab)
+    }
+
+    expect sheet_on(ann).saved_by == "bo" and sheet_on(ann).entries.lines[0].swell == 1.2
   })
 }
 
@@ -416,7 +515,20 @@ test "a sheet that's removed as a member corrects it isn't put back unasked"
     wait(3s)
     tab.click("Save sheet")
     expect sheet_on(ann).saved_by is none and tab.is_visible("There's no sheet for this day.")
-    expect tab.value("Line 1 swell (m)") == "1.2"
+    expect tab.value("Line 1 swell (m)") == "1.2" and is_told(tab)
+  })
+}
+
+test "a Remove is stopped once by a sheet that's been entered since" with scenarios, test_tabs {
+  play(() => {
+    (ann, bo) = (joined("ann"), joined("bo"))
+    tab = ann.open_tab("/sheets/2027-03-02")
+    save_sheet(bo, usual_sheet())
+    wait(3s)
+    for button in ["Remove sheet", "Remove it"] { tab.click(button) }
+    expect is_told(tab) and sheet_on(ann).saved_by == "bo"
+    for button in ["Remove sheet", "Remove it"] { tab.click(button) }
+    expect sheet_on(ann).saved_by is none
   })
 }
 
