@@ -93,8 +93,10 @@ Day sheets:
 - It has one to four turns of the tide, at rising club times, alternating high and low. It has one
   to six lines of swell and wind, each from a later whole hour and lasting until the next. The first
   is from 5 am, and none is after 6 pm. Anything else is refused, with the reason beside it.
-- If someone has saved or removed a sheet since I opened it, my next Save or Remove is stopped, and
-  I'm told.
+- If anyone has saved or removed a sheet since I opened it, whatever it now says, my next Save or
+  Remove is stopped once, and I'm told. My typing is kept.
+- Once I've begun to type, my form only takes in their change as I'm told of it. The tides, or the
+  lines, become theirs if I haven't changed any, so a removal empties those.
 
 The plan:
 - It covers 5 am to 7 pm. Each hour takes the conditions at its start. Its tide is the nearest

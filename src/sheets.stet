@@ -12,8 +12,9 @@ import ./ids
 import ./state { SavedSheet, State }
 import ./windows
 
-// Says which save of a day's sheet is on a member's screen. With no sheet, `revision` is none.
-pub data Version { date: Date, revision: Text? }
+// Says which save of a day's sheet is on a member's screen. With no sheet, `revision` is none, and
+// `removals` tells one such time from another.
+pub data Version { date: Date, revision: Text?, removals: Int }
 
 // With no sheet, `entries` has no turns or lines.
 pub data ShownSheet { version: Version, entries: Entries, saved_by: Text? }
@@ -30,14 +31,15 @@ export query windows_on(_: User, db: State, now: Now, day: Date?) -> DayWindows 
 }
 
 fn shown(db: State, date: Date) -> ShownSheet {
+  removals = db.sheet_removals.get(date) else 0
   saved = db.sheets.get(date) else return ShownSheet {
-    version: Version { date, revision: none },
+    version: Version { date, revision: none, removals },
     entries: Entries { turns: [], lines: [] },
     saved_by: none,
   }
 
   ShownSheet {
-    version: Version { date, revision: saved.revision },
+    version: Version { date, revision: saved.revision, removals },
     entries: saved.entries,
     saved_by: account.name_of(db, saved.saved_by),
   }
@@ -66,14 +68,16 @@ export mutation remove(edit db: State, edit tx: Tx, seen: Seen<Version>) {
   claim if succeeds { db.sheets.row(seen.value.date) is none }
   claim if succeeds { changes_just_what_was_seen(old db, db, seen.value) }
 
-  _ = to_change(db, tx, seen)
-  db.sheets.remove(seen.value.date)
+  Version { date, revision, removals } = to_change(db, tx, seen).version
+  db.sheets.remove(date)
+  if revision is not none { db.sheet_removals.put(date, removals + 1) }
 }
 
 // The sheet was still the one on the member's screen. No other sheet or session is touched, and
 // each break is open to just those that it was.
 spec fn changes_just_what_was_seen(before: State, after: State, seen: Version) -> Bool {
   before.sheets.row(seen.date)?.revision == seen.revision
+    and (before.sheet_removals.row(seen.date) else 0) == seen.removals
     and after.sheets.differs_only_at(before.sheets, seen.date)
     and identical(after.sessions, before.sessions)
     and every member_id: Text, spot_id: Text, now: Moment {

@@ -114,6 +114,10 @@ pub type State {
     store.Table(),
   pub sheets: store.Table<time.Date, SavedSheet> = store.Table(),
 
+  // How often each day's sheet has been removed, so that one is noticed even if it has come and
+  // gone.
+  pub sheet_removals: store.Table<time.Date, Int> = store.Table(),
+
   // The club's date when a member last closed a break by taking a session back, by the break's id
   // and theirs. A row stays if they reopen the break, since it may close again within the 30 days.
   // Even a key is a secret, so the table is private to this file.
@@ -170,7 +174,7 @@ pub State is saved_state.Stored {
   // This runs after every change. If a rule is broken, nothing is saved. Each `proved require` has
   // `stet prove` show that no mutation can break its rule.
   fn rules(before: State, after: State, edit tx: saved_state.Tx) {
-    State { region, names, spots, sessions, sheets, take_backs } = after
+    State { region, names, spots, sessions, sheets, sheet_removals, take_backs } = after
     is_captain = tx.role >= Role.captain.rank()
 
     only_own_name = names.all_changes(before.names, (member_id, _, _) => member_id == tx.user_id)
@@ -282,6 +286,19 @@ pub State is saved_state.Stored {
 
     kept_signed = tx.keeps_rule("a sheet names whoever last saved it", are_signed)
     proved require kept_signed
+
+    are_counted = sheets.all_changes(before.sheets, (date, _, sheet) => {
+      sheet is not none
+        or (sheet_removals.get(date) else 0) > (before.sheet_removals.get(date) else 0)
+    })
+
+    counts_rise = sheet_removals.all_changes(before.sheet_removals, (_, old_count, new_count) => {
+      (new_count else 0) >= (old_count else 0)
+    })
+
+    kept_counted =
+      tx.keeps_rule("each removal of a sheet is counted for good", are_counted and counts_rise)
+    proved require kept_counted
 
     sheets_stand_alone = sheets.all_changes(before.sheets, (_, _, _) => false)
       or (sessions.all_changes(before.sessions, (_, _, _) => false) and region == before.region)

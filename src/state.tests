@@ -29,6 +29,7 @@ fn sample_state() -> State {
   sample.take_backs.insert(("point", "cy"), day("2027-02-20"))
   sample.sheets.insert(day("2027-02-28"), sheet_by("cy"))
   sample.sheets.insert(day("2027-03-01"), sheet_by("cy"))
+  sample.sheet_removals.insert(day("2027-03-01"), 2)
   sample
 }
 
@@ -130,18 +131,29 @@ test "a take-back is its member's own, and is never erased or backdated" {
   expect not is_allowed("cap", :admin, db => db.take_backs.put(("point", "ann"), day("2027-03-01")))
 }
 
+fn remove_and_count(edit db: State, date: Str, count: Int = 3) {
+  db.sheets.remove(day(date))
+  db.sheet_removals.put(day(date), count)
+}
+
 test "only the sheets for today and the next six days change" {
   inside = day(each("2027-03-01", "2027-03-07"))
   expect is_allowed("ann", db => db.sheets.put(inside, sheet_by("ann")))
-  expect is_allowed("ann", db => db.sheets.remove(day("2027-03-01")))
+  expect is_allowed("ann", db => remove_and_count(edit db, "2027-03-01"))
   outside = day(each("2027-02-28", "2027-03-08"))
   expect not is_allowed("ann", :admin, db => db.sheets.put(outside, sheet_by("ann")))
-  expect not is_allowed("ann", :admin, db => db.sheets.remove(day("2027-02-28")))
+  expect not is_allowed("ann", :admin, db => remove_and_count(edit db, "2027-02-28"))
 }
 
 test "a sheet names whoever last saved it" {
   changed = SavedSheet { ..sheet_by("cy"), revision: "2" }
   expect not is_allowed("ann", :admin, db => db.sheets.put(day("2027-03-01"), changed))
+}
+
+test "each removal of a sheet is counted for good" {
+  expect not is_allowed("ann", :admin, db => remove_and_count(edit db, "2027-03-01", count: 2))
+  expect not is_allowed("ann", :admin, db => db.sheet_removals.put(day("2027-03-01"), 1))
+  expect not is_allowed("ann", :admin, db => db.sheet_removals.remove(day("2027-03-01")))
 }
 
 test "a sheet never changes a session or opens a break" {

@@ -1,5 +1,5 @@
 // The screen where a member enters a day's tide, swell and wind for the whole club.
-import calls { Edit, Seen }
+import calls { CallError, Edit, Seen }
 import editing { Draft }
 import form_state
 import icons { Icon }
@@ -41,33 +41,45 @@ view SheetScreen(date: Date) at "/sheets/{date}" in Shell {
 }
 
 view SheetForm(sheet: ShownSheet) {
-  live version = sheet.version
-  live decision = calls.deciding_on(@version)
+  live date = sheet.version.date
+
+  // The version that the member opened, or was last told of. The server refuses it once it's old.
   var known = sheet.version
-  var draft = Draft.of(sheet.entries).preset((edit new) => {
-    if sheet.saved_by is none {
+
+  // What the form edits. Once the member has begun, it takes in someone else's save only as they're
+  // told of it. Otherwise the form might stop them a second time, or merge their typing away.
+  var base = sheet
+  var has_begun = false
+  var draft = Draft.of(@base.entries).preset((edit new) => {
+    if @base.saved_by is none {
       _ = new.turns.add()
       new.lines.add().from.set(first_hour)
     }
   })
 
-  // A member is stopped once by someone else's save. The form does that if they had begun to type.
-  // If they hadn't, the server does, since it's still sent the version that they opened.
-  task leave_to_form {
-    restart on sheet.entries
+  task follow_until_begun {
+    run while not @has_begun
+    restart on sheet, form_state.is_dirty("sheet")
 
-    if form_state.is_dirty("sheet") { @known = @version }
+    if form_state.is_dirty("sheet") { @has_begun = true } else { @base = sheet }
+  }
+
+  // If the refusal tells the member of someone else's save, their next press can go ahead.
+  fn catch_up(refusal: CallError) {
+    if refusal.code != "changed_elsewhere" { return }
+    @base = await Server.sheets.on_day(@date)  // `sheet` may lag after an outage.
+    @known = @base.version
   }
 
   fn save(change: Edit<Entries>) {
     // allow(unchecked-edit): `known` doesn't follow a refresh that the member won't be told of.
     await Server.sheets.save(Seen.of(@known), change) catch e {
-      if e.code == "changed_elsewhere" { @known = @version }
+      await catch_up(e)
       fail e
     }
 
     toasts.show("The sheet is saved.", kind: :success)
-    router.replace("/plan?day={@version.date}")
+    router.replace("/plan?day={@date}")
   }
 
   fn remove() {
@@ -78,8 +90,13 @@ view SheetForm(sheet: ShownSheet) {
       accept: "Remove it",
       is_destructive: true,
     ) {
-      await Server.sheets.remove(@decision.seen)
-      router.replace("/plan?day={@version.date}")
+      // allow(unchecked-edit): this is the same `known` as in `save`.
+      await Server.sheets.remove(Seen.of(@known)) catch e {
+        await catch_up(e)
+        fail e
+      }
+
+      router.replace("/plan?day={@date}")
     }
   }
 
@@ -87,7 +104,8 @@ view SheetForm(sheet: ShownSheet) {
     id="sheet"
     class="card"
     edits={edit @draft}
-    key={@version.date}
+    key={@date}
+    on.input={@has_begun = true}
     on.submit={await save(form)}
   >
     <TurnFields turns={edit @draft.turns}/>
