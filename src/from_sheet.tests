@@ -30,6 +30,9 @@ fn at_time(tab: BrowserTab, at: Str) -> Text {
 }
 
 fn hint(tab: BrowserTab) -> Text { tab.texts(css(".from-sheet")).join("") }
+fn difference(tab: BrowserTab) -> Text { tab.texts(css(".difference")).join("") }
+
+fn sheet_has(words: Str) -> Text { "The sheet has {words}, which differs from what's above." }
 
 data Club { ann: TestClient, bo: TestClient, point: Text, reef: Text }
 
@@ -184,6 +187,8 @@ test "a form that was changed and changed back follows a corrected sheet at once
     save_sheet(ann, southerly_all_day())
     wait(3s)
     expect conditions_in(tab) == if has_chosen { "2.0 north_east high" } else { "2.0 south high" }
+    said = sheet_has("2.0 m, a southerly and high tide for 11 am to 3 pm")
+    expect difference(tab) == if has_chosen { said } else { "" }
   })
 }
 
@@ -287,6 +292,48 @@ test "another day's conditions are never left in the form while the new day's ar
     tab.set_network(:ok)
     wait(10s)
     expect conditions_in(tab) == "2.0 south high"
+  })
+}
+
+test "a form that has kept another hour's conditions says so, and is saved as it stands" {
+  play(() => {
+    Club { bo, reef, .. } = club_at_noon()
+    tab = bo.open_tab("/log")
+    tab.type("Break", reef)
+    for link in ["Breaks", "Log a surf"] { tab.click(link) }
+    expect conditions_in(tab) == "1.8 north_east high" and difference(tab) == ""
+    expect at_time(tab, "06:00") == "1.8 north_east high"
+    expect difference(tab) == sheet_has("1.5 m, a westerly and low tide for 5 to 9 am")
+    expect at_time(tab, "04:30") == "1.8 north_east high" and difference(tab) == ""
+    tab.type("Paddled out at", "06:00")
+    log_at(tab, reef, "3 stars")
+    expect saved_at(bo, "06:00")
+      == surf(reef, date: "2027-03-02", swell: 1.8, wind: :north_east, tide: :high, rating: 3)
+
+    tab.visit("/logbook/{bo.send(Server.logbook.latest())[0].id}")
+    expect tab.value("Paddled out at") == "06:00" and not tab.screen().contains("sheet")
+  })
+}
+
+test "a link's conditions and the member's own are compared too, but not a swell that can't be read" {
+  play(() => {
+    tab = club_at_noon().bo.open_tab("/plan")
+    tab.click("Reef, 5 to 7 pm, 4.0 stars, a rough guide")
+    tab.click(css("dialog a", showing: "Went out? Log it"))
+    said = sheet_has("1.8 m, a north-easterly and high tide for 11 am to 3 pm")
+    expect tab.value("Paddled out at") == "12:00" and conditions_in(tab) == "1.8 north_east low"
+    expect difference(tab) == said
+    tab.click("High tide")
+    expect difference(tab) == ""
+    for same in ["1.80", "", " 1.8 ", "big", "1.85", "25"] {
+      tab.type("Swell in metres", "1.9")
+      expect difference(tab) == said
+      tab.type("Swell in metres", same)
+      expect difference(tab) == ""
+    }
+
+    tab.click("No wind")
+    expect difference(tab) == said
   })
 }
 
