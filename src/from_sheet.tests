@@ -351,13 +351,34 @@ fn PlainForm.window(self) -> Window? {
   plain_windows(try @sheet).first_where(it => @is_today and it.from <= @hour < it.until)
 }
 
-fn PlainForm.shown(self) -> List<Text> {
-  filled: List<Text> = match @window()?.conditions {
+fn PlainForm.on_sheet(self) -> List<Text> {
+  match @window()?.conditions {
     some(Conditions { swell, wind, tide }) => ["{swell}", wind.name, tide.name]
     none => ["-", "-", "-"]
   }
+}
 
-  List.filled_by(3, i => @chosen[i] else filled[i])
+fn PlainForm.shown(self) -> List<Text> { List.filled_by(3, i => @chosen[i] else @on_sheet()[i]) }
+
+fn PlainForm.difference(self) -> Text {
+  window = @window() else return ""
+  if every i, text in @shown() { ["-", "big", @on_sheet()[i][..]].has(text) } { return "" }
+  Conditions { swell, wind, tide } = window.conditions
+  weather = if wind is :calm { "no wind" } else { "a {wind.label.lower_ascii()}" }
+  (from, until) = ((window.from - 1) % 12 + 1, (window.until - 1) % 12 + 1)
+  hours = if window.until < 12 {
+    "{from} to {until} am"
+  } else if window.from < 12 {
+    "{from} am to {until} pm"
+  } else {
+    "{from} to {until} pm"
+  }
+
+  sheet_has("{swell} m, {weather} and {tide.name} tide for {hours}")
+}
+
+fn PlainForm.forget_cleared_swell(edit self) {
+  if @chosen[0] == "-" { @chosen[0] = none }
 }
 
 fn PlainForm.put_back(edit self) {
@@ -367,7 +388,7 @@ fn PlainForm.put_back(edit self) {
 const part_names: List<Text> = ["swell", "wind", "tide"]
 
 fn expect_same(tab: BrowserTab, form: PlainForm) {
-  expect conditions_in(tab) == form.shown().join(" ")
+  expect conditions_in(tab) == form.shown().join(" ") and difference(tab) == form.difference()
   for i, name in part_names {
     expect hint(tab).contains(name) == (form.window() is not none and form.chosen[i] is none)
   }
@@ -389,8 +410,9 @@ type Step =
 fn take_step(step: Step, edit rng: Rng, club: Club, tab: BrowserTab, edit form: PlainForm) {
   match step {
     :swell => {
-      form.chosen[0] = ["1.5", "1.8", "3"][rng.below(3)]
+      form.chosen[0] = ["1.5", "1.8", "3", "big", "-"][rng.below(5)]
       tab.type("Swell in metres", form.chosen[0] else never)
+      if form.chosen[0] == "-" { tab.type("Swell in metres", "") }
     }
     :wind => {
       wind = [Wind.west, Wind.north_east, Wind.calm][rng.below(3)]
@@ -405,16 +427,23 @@ fn take_step(step: Step, edit rng: Rng, club: Club, tab: BrowserTab, edit form: 
     :date => {
       form.is_today = not form.is_today
       tab.type("Date", if form.is_today { "2027-03-02" } else { "2027-03-01" })
+      form.forget_cleared_swell()
     }
     :time => {
       form.hour = if rng.below(3) == 0 { 12 } else { rng.below(24) }
       tab.type("Paddled out at", "{form.hour.zero_pad(2)}:00")
+      form.forget_cleared_swell()
     }
-    :undone_entry => match rng.below(4) {
-      0 => change_and_change_back(tab, "Paddled out at", "06:30")
-      1 => change_and_change_back(tab, "Date", "2027-02-27")
-      2 => change_and_change_back(tab, "Break", club.reef)
-      else => for note in ["Fun", ""] { tab.type("Note", note) }
+    :undone_entry => {
+      field = rng.below(4)
+      match field {
+        0 => change_and_change_back(tab, "Paddled out at", "06:30")
+        1 => change_and_change_back(tab, "Date", "2027-02-27")
+        2 => change_and_change_back(tab, "Break", club.reef)
+        else => for note in ["Fun", ""] { tab.type("Note", note) }
+      }
+
+      if field < 2 { form.forget_cleared_swell() }
     }
     :new_sheet => {
       sheets: List<DaySheet?> = [none, usual_sheet(), southerly_all_day(), any_sheet(edit rng)]
