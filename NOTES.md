@@ -137,6 +137,11 @@ Logging from a sheet:
 - If the sheet is corrected while my form is open, what it filled in follows at once.
 - A form starts over when I discard it, or another tab takes it or discards it. It's then just like
   a newly opened one.
+- Whenever a window holds a new session's date and time, and the form's swell, wind or tide differs
+  from that window's, the form says so below them, with the window's hours and conditions. It
+  doesn't matter who supplied them. That replaces nothing and never stops a save, and correcting a
+  session says nothing of it.
+- An empty field isn't a difference. Nor is a swell that the form would refuse, such as 25 or 1.85.
 - "Went out? Log it" in a plan supplies that window's conditions. The form still starts at the
   present date and time.
 - The form says that the year for which a session opens its break runs from the day surfed.

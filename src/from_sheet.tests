@@ -460,7 +460,11 @@ fn take_step(step: Step, edit rng: Rng, club: Club, tab: BrowserTab, edit form: 
     :taken | :taken_and_back | :discarded => {
       tab.type("Note", "Pumping")
       second = club.bo.open_tab("/log")
-      if step is not :discarded { second.click("Continue here") }
+      if step is not :discarded {
+        second.click("Continue here")
+        form.put_back()
+      }
+
       if step is :taken_and_back {
         tab.click("Continue here")
         form.put_back()

@@ -44,7 +44,8 @@ pub helper filling(
   live following = Part.all.filter(part => not @kept.has(part) and not linked.has(part))
 
   pub live has_begun: Bool = @left is not none
-  pub live hint: Text = hint_for(@window, @following)
+  pub live hint: Text = hint_for(@window, @following, draft.conditions)
+  pub live difference: Text = difference_from(@window, draft.conditions)
 
   // The form calls this at each of the member's entries.
   pub fn note_entry(entered_so_far: Draft<SessionDetails>) { @left = entered_so_far }
@@ -79,11 +80,29 @@ pub helper filling(
   }
 }
 
-fn hint_for(window: Window?, filled: [Part]) -> Text {
+// It goes by what the form has, so it never names a part that isn't the sheet's.
+fn hint_for(window: Window?, following: [Part], shown: Draft<Conditions>) -> Text {
   held = window else return ""
+  filled = following.filter(part => is_same(part, shown, held.conditions) == true)
   if filled.is_empty() { return "" }
   names = locale.list(filled.map(part => Text(part.name)))
   "Filled in from the day sheet for {wording.window(held)}: {names}."
+}
+
+fn difference_from(window: Window?, shown: Draft<Conditions>) -> Text {
+  held = window else return ""
+  if not Part.all.any(part => is_same(part, shown, held.conditions) == false) { return "" }
+  sea = wording.swell_wind_and_tide(held.conditions)
+  "The sheet has {sea} for {wording.window(held)}, which differs from what's above."
+}
+
+// It's none if the part's field is empty or can't be read.
+fn is_same(part: Part, shown: Draft<Conditions>, sea: Conditions) -> Bool? {
+  match part {
+    :swell => shown.swell.value().map(it => it == sea.swell)
+    :wind => shown.wind.value().map(it => it == sea.wind)
+    :tide => shown.tide.value().map(it => it == sea.tide)
+  }
 }
 
 pub fn given(swell: Swell?, wind: Wind?, tide: Tide?) -> List<Part> {

@@ -114,6 +114,7 @@ view NewSessionForm(
       details={edit @draft}
       all_spots={all_spots}
       hint={@filling.hint}
+      difference={@filling.difference}
       on.move={@filling.follow_start()}
       on.choose={@filling.keep(value)}
     />
@@ -195,6 +196,7 @@ view SessionFields(
   edit details: Draft<SessionDetails>,
   all_spots: [ListedSpot],
   hint: Str = "",
+  difference: Str = "",
   on.move,
   on.choose: Part,
 ) {
@@ -253,6 +255,9 @@ view SessionFields(
       }
     </Compass>
   </div>
+
+  // This is below the conditions, so that it doesn't move them as it comes and goes.
+  <p class="alert difference" role="status">{difference}</p>
   <RatingPicker chosen={edit @details.rating}/>
   <div>
     <label>

@@ -12,14 +12,21 @@ pub fn conditions(given: Conditions) -> Text {
 }
 
 // Such as "1.0 m and a southerly".
-pub fn swell_and_wind(swell: Swell, wind: Wind) -> Text {
+pub fn swell_and_wind(swell: Swell, wind: Wind) -> Text { "{swell} m and {a_wind(wind)}" }
+
+// Such as "1.0 m, a southerly and low tide".
+pub fn swell_wind_and_tide(given: Conditions) -> Text {
+  "{given.swell} m, {a_wind(given.wind)} and {given.tide.name} tide"
+}
+
+fn a_wind(wind: Wind) -> Text {
   article = match wind {
     :calm => ""
     :east => "an "
     else => "a "
   }
 
-  "{swell} m and {article}{wind.label.lower_ascii()}"
+  "{article}{wind.label.lower_ascii()}"
 }
 
 pub fn day(date: Date) -> Text { locale.date(date, :full) }
