@@ -337,6 +337,65 @@ test "a link's conditions and the member's own are compared too, but not a swell
   })
 }
 
+// ## When the sheet may be out
+
+// Gives an open form time to catch up first.
+fn warning(tab: BrowserTab) -> Text {
+  wait(3s)
+  tab.texts(css(".may-be-out")).join("")
+}
+
+fn southerly_at(spot_id: Str) -> SessionDetails {
+  surf(spot_id, date: "2027-03-02", at: "07:15", swell: 1, wind: :south, tide: :low)
+}
+
+const after_southerly =
+  "The sheet may be out. The latest session, at 7:15 am, had 1.0 m and a southerly."
+
+test "a form that's dated today has the plan's warning, until the sheet is corrected" {
+  play(() => {
+    Club { ann, bo, reef, .. } = club_at_noon()
+    tab = bo.open_tab("/log")
+    expect at_time(tab, "07:30") == "1.5 west low" and warning(tab) == ""
+    _ = log_session(ann, southerly_at(reef))
+    expect warning(tab) == after_southerly and conditions_in(tab) == "1.5 west low"
+    tab.type("Date", "2027-03-01")
+    expect warning(tab) == ""
+    tab.type("Date", "2027-03-02")
+    expect warning(tab) == after_southerly
+    lines = [line(5, 1, :south), line(11, 1.8, :north_east)]
+    save_sheet(ann, Entries { ..usual_sheet(), lines })
+    expect warning(tab) == "" and conditions_in(tab) == "1.0 south low"
+  })
+}
+
+test "a session that's hidden from a member doesn't warn in their form" {
+  play(() => {
+    Club { ann, bo, point, .. } = club_at_noon()
+    id = log_session(ann, southerly_at(point))
+    expect warning(ann.open_tab("/log")) == after_southerly and warning(bo.open_tab("/log")) == ""
+    expect not ann.open_tab("/logbook/{id}").screen().contains("sheet")
+  })
+}
+
+test "the form's warning lasts until midnight, whatever its time, and never stops a save" {
+  play(() => {
+    Club { ann, bo, reef, .. } = club_at_noon()
+    _ = log_session(ann, southerly_at(reef))
+    wait(11h + 59m)
+    tab = bo.open_tab("/log")
+    expect tab.value("Paddled out at") == "23:45" and warning(tab) == after_southerly
+    tab.type("Paddled out at", "06:00")
+    if each(true, false) {
+      wait(1m)
+      expect tab.value("Date") == "2027-03-02" and warning(tab) == ""
+    }
+
+    log_at(tab, reef, "2 stars")
+    expect saved_at(bo, "06:00") == surf(reef, date: "2027-03-02", tide: :low, rating: 2)
+  })
+}
+
 // ## A plain version
 
 // `chosen` has the swell, wind and tide that are the member's own, as `conditions_in` gives them.
