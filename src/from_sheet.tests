@@ -8,8 +8,8 @@ import ./account { joined }
 import ./logbook
 import ./main { play }
 import ./plans { club_with_sheet }
-import ./sessions { log_session, surf }
-import ./sheets { remove_sheet, save_sheet }
+import ./sessions { delete_session, log_session, surf }
+import ./sheets { change_sheet, remove_sheet, save_sheet }
 import ./spots { add_spot, captain }
 import ./state { SessionDetails }
 import ./windows { any_sheet, line, plain_windows, turn, usual_sheet }
@@ -393,6 +393,44 @@ test "the form's warning lasts until midnight, whatever its time, and never stop
 
     log_at(tab, reef, "2 stars")
     expect saved_at(bo, "06:00") == surf(reef, date: "2027-03-02", tide: :low, rating: 2)
+  })
+}
+
+test "the form warns just when the plan does, and tells no more than the plan's line" (seed: u32) {
+  set_time_limit(2m)
+  play(() => {
+    Club { ann, bo, point, reef } = club_at_noon()
+    (tab, plan) = (bo.open_tab("/log"), bo.open_tab("/plan"))
+    var rng = random.new(seed), is_today = true, logged = List<(TestClient, Text)>()
+    for minute in 0..8 {
+      match rng.below(8) {
+        0 => _ = change_sheet(ann, edit rng)
+        1 => {
+          is_today = not is_today
+          tab.type("Date", if is_today { "2027-03-02" } else { "2027-03-01" })
+        }
+        2 => if logged.pop() is some((author, id)) { delete_session(author, id) }
+        else => {
+          author = if rng.below(4) == 0 { copy bo } else { copy ann }
+          details = surf(
+            if rng.below(2) == 0 { point } else { reef },
+            date: "2027-03-02",
+            at: "{(4 + rng.below(8)).zero_pad(2)}:0{minute}",
+            swell: if rng.below(2) == 0 { 1 } else { 1.5 },
+            wind: [Wind.west, Wind.south][rng.below(2)],
+          )
+          logged.push((copy author, log_session(author, details)))
+        }
+      }
+
+      said = warning(tab)
+      if is_today and plan.is_visible("The sheet may be out.") {
+        latest = plan.texts(css(".so-far p"))[0].cut_text("The latest").1 else never
+        expect said == "The sheet may be out. The latest session{latest}"
+      } else {
+        expect said == ""
+      }
+    }
   })
 }
 

@@ -154,7 +154,7 @@ test "a screen that's out of date doesn't undo someone's save" with scenarios {
 }
 
 // Returns false if it was to remove the sheet, and there's none.
-fn change_sheet(member: TestClient, edit rng: Rng) -> Bool {
+pub fn change_sheet(member: TestClient, edit rng: Rng) -> Bool {
   turns: List<Turn> = [turn(:low, "07:00")]
   match rng.below(6) {
     0 | 1 => {
