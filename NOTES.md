@@ -45,6 +45,7 @@ Day sheets and plans:
   What I chose is never replaced.
 - The warning that the sheet may be out shows just when the session in my plan's line disagrees with
   the sheet for its own time.
+- The form tells me nothing about other members' sessions that my plan doesn't.
 - Logging a session never changes a sheet, and the warning changes no forecast, best bet or long
   shot.
 
@@ -142,6 +143,9 @@ Logging from a sheet:
   doesn't matter who supplied them. That replaces nothing and never stops a save, and correcting a
   session says nothing of it.
 - An empty field isn't a difference. Nor is a swell that the form would refuse, such as 25 or 1.85.
+- While my plan for today warns that the sheet may be out, so does a new session's form that's dated
+  today, whatever its time. Above the conditions, it gives the time, swell and wind of the session
+  in my plan's line, and it keeps up as the plan does.
 - "Went out? Log it" in a plan supplies that window's conditions. The form still starts at the
   present date and time.
 - The form says that the year for which a session opens its break runs from the day surfed.

@@ -434,6 +434,18 @@ test "the form warns just when the plan does, and tells no more than the plan's 
   })
 }
 
+test "on a phone the warning is above the conditions, and a difference is below them" {
+  play(() => {
+    Club { ann, bo, reef, .. } = club_at_noon()
+    _ = log_session(ann, southerly_at(reef))
+    tab = bo.open_tab("/log?wind=south")
+    tab.resize(320, 700)
+    expect warning(tab) == after_southerly
+    boxes = [".may-be-out", ".wraps", ".difference"].map(it => tab.bounding_box(css(it)))
+    expect boxes[0].y < boxes[1].y < boxes[2].y and not tab.overflows_horizontally(css("html"))
+  })
+}
+
 // ## A plain version
 
 // `chosen` has the swell, wind and tide that are the member's own, as `conditions_in` gives them.

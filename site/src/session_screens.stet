@@ -3,18 +3,22 @@ import calls { CallError, Edit }
 import drafts
 import editing { Draft }
 import form_state
+import locale
 import router
+import time { Date }
 import widgets/dialog
 import widgets/toasts
 import ../../share/conditions { Swell, Tide, Wind }
 import ../../share/take_backs { would_close }
 import ../../src/club
+import ../../src/plans
 import ../../src/sessions { SessionDetails }
 import ../../src/sheets { DayWindows }
 import ../../src/spots { ListedSpot }
 import ./from_sheet { Part }
 import ./layout { Field, Shell }
 import ./pickers { Compass, RatingPicker, TideChoice, Tides, WindChoice }
+import ./wording
 
 // A link can fill in the break and the conditions. The day's sheet fills in those that it doesn't.
 view LogScreen(
@@ -117,9 +121,28 @@ view NewSessionForm(
       difference={@filling.difference}
       on.move={@filling.follow_start()}
       on.choose={@filling.keep(value)}
-    />
+    >
+      view warning() {
+        if @draft.date.value() == today.date { <SheetWarning date={today.date}/> }
+      }
+    </SessionFields>
     <footer><button class="primary">"Log session"</button></footer>
   </form>
+}
+
+// This asks for the plan itself, so it can't tell a member anything that their plan doesn't.
+view SheetWarning(date: Date) {
+  live planned = Server.plans.on_day(date)
+
+  if @planned?.plan?.so_far is some(latest) and latest.disputed is not none {
+    <p class="alert warning may-be-out" role="status">
+      <span>
+        <strong>"The sheet may be out."</strong>
+        " The latest session, at {locale.time(latest.time)}, had "
+        "{wording.swell_and_wind(latest.swell, latest.wind)}."
+      </span>
+    </p>
+  }
 }
 
 view EditScreen(id: Text) at "/logbook/{id}" in Shell {
@@ -197,6 +220,7 @@ view SessionFields(
   all_spots: [ListedSpot],
   hint: Str = "",
   difference: Str = "",
+  warning: view() = view() {},
   on.move,
   on.choose: Part,
 ) {
@@ -222,6 +246,7 @@ view SessionFields(
       required
     />
   </div>
+  warning()
   <p class="muted from-sheet" role="status">{hint}</p>
   <div class="pair wraps">
     <div class="stack">
