@@ -504,6 +504,32 @@ test "typing from before a reload doesn't undo a save that came meanwhile"
   })
 }
 
+test "typing is put back after a reload or Back only if nobody has saved since"
+    with scenarios, test_tabs {
+  play(() => {
+    (ann, bo, has_news) = (joined("ann"), joined("bo"), each(false, true))
+    save_sheet(ann, usual_sheet())
+    tab = bo.open_tab("/sheets/2027-03-02")
+    tab.type("Line 1 swell (m)", "1.2")
+    if has_news {
+      for entries in [with_first_swell(2), usual_sheet()] { save_sheet(ann, entries) }
+    }
+
+    if each(true, false) {
+      tab.reload()
+    } else {
+      tab.click("Breaks")
+      tab.back()
+    }
+
+    wait(3s)
+    expect tab.screen().contains("You had typed: “1.2”") == has_news
+    tab.click("Save sheet")
+    expect sheet_on(ann).entries
+      == if has_news { with_first_swell(1.5) } else { with_first_swell(1.2) }
+  })
+}
+
 test "a sheet that's removed as a member corrects it isn't put back unasked"
     with scenarios, test_tabs {
   play(() => {
