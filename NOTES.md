@@ -98,6 +98,8 @@ Day sheets:
   Remove is stopped once, and I'm told. My typing is kept.
 - Once I've begun to type, my form only takes in their change as I'm told of it. The tides, or the
   lines, become theirs if I haven't changed any, so a removal empties those.
+- After a reload or Back, my typing only goes back in the form if nobody has saved or removed the
+  sheet since I opened it. Otherwise the form has the latest sheet, and my typing is quoted.
 
 The plan:
 - It covers 5 am to 7 pm. Each hour takes the conditions at its start. Its tide is the nearest

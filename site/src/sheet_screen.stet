@@ -43,6 +43,9 @@ view SheetScreen(date: Date) at "/sheets/{date}" in Shell {
 view SheetForm(sheet: ShownSheet) {
   live date = sheet.version.date
 
+  // This is the form's key, so that after a reload Stet only puts typing back over the same version.
+  var opened = sheet.version
+
   // The version that the member opened, or was last told of. The server refuses it once it's old.
   var known = sheet.version
 
@@ -104,7 +107,7 @@ view SheetForm(sheet: ShownSheet) {
     id="sheet"
     class="card"
     edits={edit @draft}
-    key={@date}
+    key={@opened}
     on.input={@has_begun = true}
     on.submit={await save(form)}
   >
