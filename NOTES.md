@@ -1,11 +1,7 @@
 # Notes
 
 ## Open questions
-Each says what the app does today.
-
-- **Should the line about today's sessions include those that are hidden from me?** It doesn't. The
-  ticket says "the sessions surfed today", but even a count would break the first rule below. So two
-  members can get different lines, and a session at a break that isn't open to me never warns me.
+There are none.
 
 ## Rules that must always hold
 Who sees what:
@@ -69,6 +65,7 @@ Day sheets and plans:
 - Swell is the open-water height in metres, from 0 to 20 in tenths. Wind is one of eight compass
   points that it blows from, or calm. Tide is low, mid or high. A rating is one to five stars.
 - What I've entered in a session's form stays on my device until I save it, discard it or sign out.
+  It may also be erased when my sign-in ends by itself, since the device may be the clubhouse's.
 - A session's date is in 1950 or later, which catches a mistyped year.
 - Newer means surfed later, by date and then time. If those are the same, it means logged later.
 - A forecast is the plain average of its sessions' ratings. Of two breaks with the same forecast,
@@ -154,6 +151,8 @@ Logging from a sheet:
 
 The owner has settled these:
 - There's no limit on a member's sessions.
+- Today's line leaves out the sessions that are hidden from its member. So two members can get
+  different lines, and a session at a break that isn't open to me never warns me.
 - A member whose year has run out at a break still gets a forecast there, from their own sessions
   alone, and it says so.
 - If only one or two sessions match, the forecast uses those, and says so. With none, the break

@@ -1,8 +1,8 @@
 # Days Like Today
 
-A web app for an Australian surf club. Members rate their sessions at the club's breaks. Before heading out, they enter today's swell, wind and tide, and get their breaks ranked by how the three most similar sessions went. A break's ratings are open only to members who have logged a session of their own there in the past year. NOTES.md has the rules, and the questions that are still open. REVIEWS.md has the bugs that reviews have found.
+A web app for an Australian surf club. Members rate their sessions at the club's breaks. Before heading out, they enter today's swell, wind and tide, and get their breaks ranked by how the three most similar sessions went. A break's ratings are open only to members who have logged a session of their own there in the past year. NOTES.md has the rules. REVIEWS.md has the bugs that reviews have found.
 
-Any member can also enter a *day sheet*, with the turns of the tide and the swell and wind through the day. Everyone then gets their own plan from it, with a best bet, and a new session's form fills in its conditions. Today's plan also says what the latest session had, among those that its member may see, and warns if that disagrees with the sheet.
+Any member can also enter a *day sheet*, with the turns of the tide and the swell and wind through the day. Everyone then gets their own plan from it, with a best bet, and a new session's form fills in its conditions. Today's plan also says what the latest session had, among those that its member may see, and warns if that disagrees with the sheet. A form that's dated today has that warning too, and any new session's form says when its conditions differ from the sheet's.
 
 **The plan's tide is a rule of thumb.** An hour counts as high or low if it starts within two hours of that turn, and as mid otherwise. That suits a coast whose tide turns about every six hours. It knows nothing of heights, so a neap high and a king tide are the same to it. Where the tide turns only twice a day, as it often does near Perth, it says mid while the water is still near its high or low. It also goes by the sheet alone, so the hours round a turn that was left out are taken for mid. If it's wrong for a day, type in the conditions, and choose the tide yourself when you log.
 
@@ -54,7 +54,7 @@ Who changes what:
 - No break can be deleted. Only a captain or an admin can change the breaks or the time zone.
 - Only the sheets for today and the next six days can change, and nobody can save one in someone else's name.
 - Saving or removing a sheet touches no other sheet and no session, and opens or closes no break. Logging a session, or changing the time zone, changes no sheet.
-- A sheet is only saved or removed if it's still the version that the page names. That's just the server's part in keeping one member from undoing another's save. That each save makes a new version, that the page names the one that the member knows of, and that what they entered is what's saved, are only tested.
+- A sheet is only saved or removed if it's still the version that the page names, and hasn't been removed since. That's just the server's part in keeping one member from undoing another's save. That each save makes a new version, that the page names the one that the member knows of, and that what they entered is what's saved, are only tested.
 
 Where the proofs stop:
 - They trust Stet's store, and that its server passes on the real caller and time and sends the reply as it was made. They're about calls that don't panic.
@@ -84,10 +84,25 @@ Where the proofs stop:
 - The figures, tables, bars and dates on each screen, against answers that were worked out by hand.
 - That a session's form lasts through a reload, Back or a closed tab, that its choices work from the keyboard, and that each of a member's screens fits a phone.
 - Which forecasts the plan marks as a rough guide, how it words today's line and its warning, and that an open plan keeps up with sessions, the sheet and midnight.
-- Which day the first screen leads to, and that a member on an older screen is told of someone else's sheet.
-- What a session's form fills in from the sheet and what it leaves alone, against a plain version, and after a reload, Back or a closed tab.
+- Which day the first screen leads to.
+- That a member is stopped once, with their typing kept, just when someone has saved or removed the sheet since they opened it, over random histories.
+- What a session's form fills in from the sheet, what it leaves alone and when it says that they differ. That's against a plain version, as entries are made and undone, the sheet changes, the page is reloaded and a second tab takes or discards the form.
+- That the form warns just when its member's plan does, over random sessions and sheets. It asks the server for that same plan.
 - Which names are accepted, against a plain list, over random renames and invitations in any spelling. That a refused invitation sends no mail, and that the server starts on names that already clash.
 - Searches, signing in, roles, duplicate names, old screens, lost replies, races and crashes.
+
+## Known limits
+
+- A session that's logged with the sheet's conditions ends the warning that the sheet may be out, even if its member never checked them.
+- In a form that's opened by "Went out? Log it", a cleared swell isn't filled in again.
+- If a forecast's dialog goes because the sheet changed, it opens again by itself if the sheet is put back.
+- A half-entered sheet doesn't last through a reload or Back once a row has been added or removed. Its typed times and swells are only quoted.
+- Two members' corrections to different lines of a sheet can't both be kept. The second chooses between all of their own lines and all of the other's.
+- After the club moves west, today's line and its warning may go by a session that's now in the future.
+- A member can leave no sign under "Sessions taken back" by correcting a session to almost a year ago, and deleting it once that year has run out. They can also hide there behind a new name.
+- Inviting someone again gives them the role that's in the form, which may lower theirs without a word.
+- A date that's made too early by mistake at a retired break can only be put right if a captain brings the break back. The warning doesn't say so.
+- Open screens keep the server busy, even when nothing changes. With 36,000 sessions, one that showed a forecast took 5% of a core, and 50 took 1.8 cores. An open plan, or a session's form that's dated today, does that kind of work too.
 
 ## Where things are
 
