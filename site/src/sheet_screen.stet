@@ -43,7 +43,8 @@ view SheetScreen(date: Date) at "/sheets/{date}" in Shell {
 view SheetForm(sheet: ShownSheet) {
   live date = sheet.version.date
 
-  // This is the form's key, so that after a reload Stet only puts typing back over the same version.
+  // This is the form's key, so that after a reload Stet only puts typing back over the same
+  // version.
   var opened = sheet.version
 
   // The version that the member opened, or was last told of. The server refuses it once it's old.
