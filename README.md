@@ -1,6 +1,6 @@
 # Days Like Today
 
-A web app for an Australian surf club. Members rate their sessions at the club's breaks. Before heading out, they enter today's swell, wind and tide, and get their breaks ranked by how the three most similar sessions went. A break's ratings are open only to members who have logged a session of their own there in the past year. NOTES.md has the rules. REVIEWS.md has the bugs that reviews have found.
+A web app for an Australian surf club. Members rate their sessions at the club's breaks. Before heading out, they enter today's swell, wind and tide, and get their breaks ranked by how the three most similar sessions went. A break's ratings are open only to members who have logged a session of their own there in the past year. NOTES.md has the rules.
 
 Any member can also enter a *day sheet*, with the turns of the tide and the swell and wind through the day. Everyone then gets their own plan from it, with a best bet, and a new session's form fills in its conditions. Today's plan also says what the latest session had, among those that its member may see, and warns if that disagrees with the sheet. A form that's dated today has that warning too, and any new session's form says when its conditions differ from the sheet's.
 
