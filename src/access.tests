@@ -7,14 +7,14 @@ import ../share/conditions { Conditions, Metres, Swell, Tide, Wind }
 import ./account { joined, signed_in }
 import ./main { play }
 import ./people { invited }
-import ./sessions { change_session, delete_session, log_session, surf }
+import ./sessions { change_session, delete_session, log_session }
 import ./spots { add_spot, captain, retire }
 import ./plans { plan_of }
 import ./sheets { remove_sheet, save_sheet }
-import ./windows { usual_sheet }
 import ./forecasts { Outlook }
 import ./logbook
 import ./state { SessionDetails }
+import ./testing/samples { surf, usual_sheet }
 
 // This fails if a member can see or change what's another's, or use what's only for captains. It
 // finds each export by itself.

@@ -6,8 +6,9 @@ import server/scenarios {
 import ./logbook { column }
 import ./main { play }
 import ./people { invited }
-import ./sessions { log_session, surf }
+import ./sessions { log_session }
 import ./spots { add_spot, captain }
+import ./testing/samples { surf }
 
 // `Server.FILE.NAME(…)` makes the call that the page would. A client's `send` sends it and returns
 // the result, or fails as it would on the page. `post_call` returns the whole reply.

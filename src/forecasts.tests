@@ -2,8 +2,9 @@ import test_tabs { BrowserTab, css }
 import server/scenarios { TestClient, becomes_true, wait }
 import ./account { joined }
 import ./main { play }
-import ./sessions { change_session, log_session, surf }
+import ./sessions { change_session, log_session }
 import ./spots { add_spot, captain, retire }
+import ./testing/samples { surf }
 
 with scenarios
 

@@ -8,11 +8,12 @@ import ./account { joined }
 import ./logbook
 import ./main { play }
 import ./plans { club_with_sheet }
-import ./sessions { delete_session, log_session, surf }
+import ./sessions { delete_session, log_session }
 import ./sheets { change_sheet, remove_sheet, save_sheet }
 import ./spots { add_spot, captain }
 import ./state { SessionDetails }
-import ./windows { any_sheet, line, plain_windows, turn, usual_sheet }
+import ./testing/plain_windows { plain_windows }
+import ./testing/samples { any_sheet, line, southerly_all_day, surf, turn, usual_sheet }
 
 with scenarios, test_tabs
 
@@ -162,8 +163,6 @@ test "a choice that leaves the form as it began isn't replaced by the clock or a
     expect conditions_in(tab) == "2.0 south low"
   })
 }
-
-fn southerly_all_day() -> DaySheet { Entries { ..usual_sheet(), lines: [line(5, 2, :south)] } }
 
 // Gives a field another value, and then the one that it had.
 fn change_and_change_back(tab: BrowserTab, label: Str, other: Str) {

@@ -2,8 +2,9 @@ import test_tabs { BrowserTab, css }
 import server/scenarios
 import ./account { joined }
 import ./main { play }
-import ./sessions { log_session, surf }
+import ./sessions { log_session }
 import ./spots { add_spot, captain }
+import ./testing/samples { surf }
 
 with scenarios, test_tabs
 

@@ -1,6 +1,6 @@
 import ../share/conditions { Rating, Swell }
-import ./sessions { surf }
 import ./state { SessionDetails }
+import ./testing/samples { surf }
 
 const today = Conditions { swell: 1.5, wind: :west, tide: :mid }
 

@@ -10,10 +10,11 @@ import server/store
 import ./account { joined, mailed_code, signed_in }
 import ./main { play, play_after_upgrade }
 import ./people { id_of, invited }
-import ./sessions { log_session, surf }
+import ./sessions { log_session }
 import ./state
-import ./spots { add_spot, captain, respell }
+import ./spots { add_spot, captain }
 import ./reset
+import ./testing/samples { respell, surf }
 
 with scenarios
 

@@ -14,13 +14,14 @@ import ./logbook { ShownSession }
 import ./main { play }
 import ./plans { Plan, PlannedDay, Slot }
 import ./reports { TakenBack }
-import ./sessions { OwnSession, surf }
+import ./sessions { OwnSession }
 import ./sharing { Standing }
 import ./sheets { remove_sheet, save_sheet }
 import ./so_far { SoFar }
 import ./spots { add_spot, captain }
 import ./state { SessionDetails }
-import ./windows { any_sheet, plain_windows }
+import ./testing/plain_windows { plain_windows }
+import ./testing/samples { any_sheet, surf }
 
 with scenarios
 

@@ -5,13 +5,12 @@ import ../share/conditions { Swell, Tide }
 import ../share/day_sheets { Entries }
 import ./account { joined }
 import ./main { play }
-import ./sessions { change_session, delete_session, log_session, surf }
-import ./sharing { day }
+import ./sessions { change_session, delete_session, log_session }
 import ./sheets { enter_usual_sheet, save_sheet }
 import ./spots { add_spot, captain, retire }
 import ./state { SessionDetails }
-import ./windows { in_words, line, turn, usual_sheet }
 import ./logbook
+import ./testing/samples { day, in_words, line, surf, turn, usual_sheet }
 
 with scenarios
 

@@ -5,9 +5,10 @@ import ../share/regions { Region }
 import ./account { joined, signed_in }
 import ./logbook { column }
 import ./main { play }
-import ./sessions { change_session, delete_session, log_session, surf }
+import ./sessions { change_session, delete_session, log_session }
 import ./spots { add_spot, captain, retire }
 import ./club
+import ./testing/samples { surf }
 
 with scenarios
 

@@ -1,34 +1,13 @@
 import random
 import tasks
 import test_tabs { BrowserTab, css }
-import time
 import server/scenarios { TestClient, anonymous, kill, start, wait }
 import ../share/conditions { Conditions, Rating, Swell, Tide, Wind }
 import ./account { joined, sign_in_by_form }
 import ./main { play }
 import ./spots { add_spot, captain, find_spot, retire }
 import ./reports
-
-// A scene starts just after 8 pm on 1 March 2027, by the club's clock.
-pub fn surf(
-  spot_id: Str,
-  date: Str = "2027-03-01",
-  at: Str = "06:00",
-  swell: Swell = 1.5,
-  wind: Wind = :west,
-  tide: Tide = :mid,
-  rating: Rating = 4,
-  note: Str = "",
-) -> SessionDetails {
-  SessionDetails {
-    spot_id,
-    date: time.Date.parse(date) else panic("that isn't a date"),
-    time: time.TimeOfDay.parse(at) else panic("that isn't a time"),
-    conditions: Conditions { swell, wind, tide },
-    rating,
-    note,
-  }
-}
+import ./testing/samples { surf }
 
 // Returns the new session's id.
 pub fn log_session(member: TestClient, details: SessionDetails) -> Text {

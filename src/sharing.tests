@@ -1,6 +1,4 @@
-import ./sessions { surf }
-
-pub fn day(text: Str) -> Date { Date.parse(text) else panic("that isn't a date") }
+import ./testing/samples { day, surf }
 
 fn session(id: Str, author_id: Str, spot_id: Str, date: Str) -> Session {
   Session { id, author_id, details: surf(spot_id, date: date), logged_at: Moment.epoch() }

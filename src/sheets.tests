@@ -2,12 +2,10 @@ import random { Rng }
 import tasks
 import test_tabs { BrowserTab, css }
 import server/scenarios { TestClient, anonymous, kill, start, wait }
-import ../share/conditions { Swell }
 import ./account { joined }
 import ./main { play }
-import ./sharing { day }
 import ./spots { captain }
-import ./windows { any_sheet, line, turn, usual_sheet }
+import ./testing/samples { any_sheet, day, line, turn, usual_sheet, with_first_swell }
 
 pub fn sheet_on(member: TestClient, date: Str = "2027-03-02") -> ShownSheet {
   member.send(Server.sheets.on_day(day(date)))
@@ -23,12 +21,6 @@ fn save_over(member: TestClient, seen: ShownSheet, entries: Entries) {
 
 pub fn remove_sheet(member: TestClient, date: Str = "2027-03-02") {
   member.send(Server.sheets.remove(Seen.of(sheet_on(member, date: date).version)))
-}
-
-fn with_first_swell(swell: Swell) -> Entries {
-  var entries: Entries = usual_sheet()
-  entries.lines[0].swell = swell
-  entries
 }
 
 test "any member enters, corrects and removes a sheet, and it names the last to save it"

@@ -5,10 +5,10 @@ import ../share/day_sheets { Entries }
 import ./account { joined }
 import ./main { play }
 import ./plans { Plan, plan_of }
-import ./sessions { change_session, delete_session, log_session, surf }
+import ./sessions { change_session, delete_session, log_session }
 import ./sheets { remove_sheet, save_sheet, sheet_on }
 import ./spots { add_spot, captain, retire }
-import ./windows { line, usual_sheet }
+import ./testing/samples { line, surf, usual_sheet }
 
 with scenarios, test_tabs
 

@@ -1,14 +1,12 @@
-import random
 import test_tabs { css }
-import unicode
 import server/scenarios { TestClient, anonymous }
 import ../share/day_sheets { Entries }
 import ./account { joined, signed_in }
 import ./main { play }
 import ./people { invited }
-import ./sessions { delete_session, log_session, surf }
+import ./sessions { delete_session, log_session }
 import ./sheets { save_sheet }
-import ./windows { line, turn }
+import ./testing/samples { blanks, line, respell, surf, turn }
 
 pub fn captain() -> TestClient { invited("cap", :captain).0 }
 
@@ -56,42 +54,6 @@ test "a name that's pasted with a no-break space is still the same name" with sc
     _ = add_spot(cap, "The Point")
     expect add_spot(cap, "The\u{a0}Point") fails e and e.message.contains("already has a break")
   })
-}
-
-// Spaces of each kind, and characters that draw nothing.
-const blanks: List<Text> = [
-  " ",
-  "\t",
-  "\n",
-  "\u{0}",
-  "\u{a0}",
-  "\u{ad}",
-  "\u{2009}",
-  "\u{200b}",
-  "\u{200e}",
-  "\u{202f}",
-  "\u{2028}",
-  "\u{2060}",
-  "\u{3000}",
-  "\u{3164}",
-  "\u{feff}",
-  "\u{2800}",
-  "\u{fff9}",
-  "\u{fffc}",
-  "\u{1d159}",
-]
-
-// Writes the same name another way.
-pub fn respell(name: Str, seed: u32) -> Text {
-  var rng = random.new(seed), written = ""
-  for c in name.chars {
-    if rng.below(3) == 0 { written.add(blanks[rng.below(blanks.size)]) }
-    if c != ' ' {
-      written.push_char(if rng.below(2) == 0 { unicode.upper_char(c) } else { c })
-    }
-  }
-
-  written
 }
 
 test "a name is taken however it's written, and a different one is free" (seed: u32)

@@ -1,9 +1,7 @@
 // These tests break each rule in `State.rules` on purpose. The mutations never do, so nothing else
 // would notice if a rule were weakened or removed.
 
-import ./sessions { surf }
-import ./sharing { day }
-import ./windows { usual_sheet }
+import ./testing/samples { day, surf, usual_sheet }
 
 fn session_by(author_id: Str, details: SessionDetails) -> Private<LogEntry> {
   Private(author_id, LogEntry { details, logged_at: Moment.epoch() })

@@ -9,9 +9,10 @@ import ./main { play }
 import ./names { rename }
 import ./reports
 import ./club
-import ./sessions { change_session, delete_session, log_session, surf }
+import ./sessions { change_session, delete_session, log_session }
 import ./sharing { Standing }
 import ./spots { add_spot, captain, retire }
+import ./testing/samples { surf }
 
 with scenarios
 
