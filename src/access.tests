@@ -4,16 +4,18 @@ import server/access_test { Customer }
 import server/scenarios { Reply, TestClient, anonymous, wait }
 import server/two_worlds
 import ../share/conditions { Conditions, Metres, Swell, Tide, Wind }
-import ./account { joined, signed_in }
-import ./main { play }
-import ./people { invited }
-import ./sessions { change_session, delete_session, log_session }
-import ./spots { add_spot, captain, retire }
-import ./plans { plan_of }
-import ./sheets { remove_sheet, save_sheet }
+import ./account
 import ./forecasts { Outlook }
 import ./logbook
+import ./main { play }
+import ./people
+import ./sessions
+import ./spots
 import ./state { SessionDetails }
+import ./testing/accounts { captain, invited, joined, signed_in }
+import ./testing/actions {
+  add_spot, change_session, delete_session, log_session, plan_of, remove_sheet, retire, save_sheet,
+}
 import ./testing/samples { surf, usual_sheet }
 
 // This fails if a member can see or change what's another's, or use what's only for captains. It

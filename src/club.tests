@@ -1,9 +1,8 @@
 import test_tabs
 import time
 import server/scenarios { wait }
-import ./account { joined }
 import ./main { play }
-import ./spots { captain }
+import ./testing/accounts { captain, joined }
 
 test "a captain moves the club's clock to Perth, and a member can't" with scenarios, test_tabs {
   play(() => {

@@ -1,9 +1,8 @@
 import test_tabs { BrowserTab, css }
 import server/scenarios { TestClient, becomes_true, wait }
-import ./account { joined }
 import ./main { play }
-import ./sessions { change_session, log_session }
-import ./spots { add_spot, captain, retire }
+import ./testing/accounts { captain, joined }
+import ./testing/actions { add_spot, change_session, log_session, retire }
 import ./testing/samples { surf }
 
 with scenarios

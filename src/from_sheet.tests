@@ -4,14 +4,15 @@ import test_tabs { BrowserTab, css }
 import server/scenarios { TestClient, wait }
 import ../share/conditions { Conditions, Tide, Wind }
 import ../share/day_sheets { DaySheet, Entries, Window }
-import ./account { joined }
 import ./logbook
 import ./main { play }
 import ./plans { club_with_sheet }
-import ./sessions { delete_session, log_session }
-import ./sheets { change_sheet, remove_sheet, save_sheet }
-import ./spots { add_spot, captain }
+import ./sessions
 import ./state { SessionDetails }
+import ./testing/accounts { captain, joined }
+import ./testing/actions {
+  add_spot, change_sheet, delete_session, log_session, remove_sheet, save_sheet,
+}
 import ./testing/plain_windows { plain_windows }
 import ./testing/samples { any_sheet, line, southerly_all_day, surf, turn, usual_sheet }
 

@@ -1,17 +1,12 @@
 import test_tabs { BrowserTab, css }
 import server/scenarios
-import ./account { joined }
 import ./main { play }
-import ./sessions { log_session }
-import ./spots { add_spot, captain }
+import ./testing/accounts { captain, joined }
+import ./testing/actions { add_spot, log_session }
 import ./testing/samples { surf }
+import ./testing/screens { column }
 
 with scenarios, test_tabs
-
-// Returns what's in one column of the table of sessions, counting from 1.
-pub fn column(tab: BrowserTab, number: Int) -> List<Text> {
-  tab.texts(css("[aria-label=Sessions] tbody td:nth-child({number})"))
-}
 
 test "a logbook has its owner's sessions alone, newest first, and their totals" {
   play(() => {

@@ -7,20 +7,16 @@ import server/members
 import server/saved_state
 import server/scenarios { TestClient, anonymous, checkpoint, wait }
 import server/store
-import ./account { joined, mailed_code, signed_in }
+import ./account
 import ./main { play, play_after_upgrade }
-import ./people { id_of, invited }
-import ./sessions { log_session }
-import ./state
-import ./spots { add_spot, captain }
+import ./people
 import ./reset
+import ./state
+import ./testing/accounts { captain, id_of, invited, joined, mailed_code, rename_member, signed_in }
+import ./testing/actions { add_spot, log_session }
 import ./testing/samples { respell, surf }
 
 with scenarios
-
-pub fn rename(member: TestClient, name: Str) {
-  _ = member.send(Server.account.rename(Edit.of(member.send(Server.account.my_name()), name)))
-}
 
 // Invites `mailbox`@example.com.
 fn invite(staff: TestClient, mailbox: Str, name: Str) {
@@ -33,13 +29,13 @@ test "a member can't become You, another member or a blank" {
   play(() => {
     (_, bo) = (joined("Ann"), joined("Bo"))
     for name in ["You", " y o u ", "\u{3164}", "\u{ad}", "\u{2800}", "You\u{2800}"] {
-      expect rename(bo, name) fails e and e.kind is :invalid
+      expect rename_member(bo, name) fails e and e.kind is :invalid
     }
 
-    expect rename(bo, "ANN") fails e and e.message == is_taken
+    expect rename_member(bo, "ANN") fails e and e.message == is_taken
     expect bo.send(Server.account.my_name()) == "Bo"
     for name in ["BO", "Ann B", "Young"] {
-      rename(bo, name)
+      rename_member(bo, name)
       expect bo.send(Server.account.my_name()) == name
     }
   })
@@ -69,9 +65,9 @@ test "an invitation can be sent again, and holds its name until it's withdrawn" 
       _ = mailed_code("new", since)
     }
 
-    expect rename(bo, "Cy") fails e and e.message == is_taken
+    expect rename_member(bo, "Cy") fails e and e.message == is_taken
     cap.send(Server.people.withdraw(id_of(cap, "new")))
-    rename(bo, "Cy")
+    rename_member(bo, "Cy")
   })
 }
 
@@ -192,8 +188,8 @@ test "names that are already saved stay, and don't stop a start or a new admin" 
     for name in ["ann", "anne", "you"] { _ = log_session(signed_in(name), surf(point)) }
 
     ann = signed_in(each("ann", "anne"))
-    rename(ann, "ANN")
-    rename(ann, "Ann B")
-    expect rename(ann, "Ann") fails e and e.message == is_taken
+    rename_member(ann, "ANN")
+    rename_member(ann, "Ann B")
+    expect rename_member(ann, "Ann") fails e and e.message == is_taken
   })
 }

@@ -8,7 +8,6 @@ import server/scenarios { TestClient, kill, start, wait }
 import ../share/conditions { Conditions, Metres, Rating, Swell, Tide, Wind }
 import ../share/day_sheets { Entries }
 import ../share/scores { Score }
-import ./account { joined }
 import ./forecasts { Outlook, Place, RankedSpot }
 import ./logbook { ShownSession }
 import ./main { play }
@@ -16,10 +15,11 @@ import ./plans { Plan, PlannedDay, Slot }
 import ./reports { TakenBack }
 import ./sessions { OwnSession }
 import ./sharing { Standing }
-import ./sheets { remove_sheet, save_sheet }
 import ./so_far { SoFar }
-import ./spots { add_spot, captain }
+import ./spots
 import ./state { SessionDetails }
+import ./testing/accounts { captain, joined }
+import ./testing/actions { add_spot, remove_sheet, save_sheet }
 import ./testing/plain_windows { plain_windows }
 import ./testing/samples { any_sheet, surf }
 

@@ -3,14 +3,16 @@ import extra/data_table { Query }
 import server/scenarios { TestClient, anonymous, kill, start, wait }
 import ../share/conditions { Swell, Tide }
 import ../share/day_sheets { Entries }
-import ./account { joined }
-import ./main { play }
-import ./sessions { change_session, delete_session, log_session }
-import ./sheets { enter_usual_sheet, save_sheet }
-import ./spots { add_spot, captain, retire }
-import ./state { SessionDetails }
 import ./logbook
+import ./main { play }
+import ./spots
+import ./state { SessionDetails }
+import ./testing/accounts { captain, joined }
+import ./testing/actions {
+  add_spot, change_session, delete_session, log_session, plan_of, retire, save_sheet,
+}
 import ./testing/samples { day, in_words, line, surf, turn, usual_sheet }
+import ./testing/screens { enter_usual_sheet }
 
 with scenarios
 
@@ -55,10 +57,6 @@ pub fn club_with_sheet() -> Club {
 fn Club.correct_point(self, swell: Swell) {
   details = surf(@point, date: "2027-02-03", swell: swell, tide: :low, rating: 5)
   change_session(@ann, @at_point, details)
-}
-
-pub fn plan_of(member: TestClient, date: Str = "2027-03-02") -> Plan {
-  member.send(Server.plans.on_day(day(date))).plan else panic("that day has a sheet")
 }
 
 fn Slot.in_words(self) -> Text {

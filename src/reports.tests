@@ -2,13 +2,12 @@ import calls { Edit }
 import test_tabs { css }
 import server/scenarios { TestClient, becomes_true, wait }
 import ../share/regions { Region }
-import ./account { joined, signed_in }
-import ./logbook { column }
-import ./main { play }
-import ./sessions { change_session, delete_session, log_session }
-import ./spots { add_spot, captain, retire }
 import ./club
+import ./main { play }
+import ./testing/accounts { captain, joined, signed_in }
+import ./testing/actions { add_spot, change_session, delete_session, log_session, retire }
 import ./testing/samples { surf }
+import ./testing/screens { column }
 
 with scenarios
 

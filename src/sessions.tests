@@ -3,25 +3,15 @@ import tasks
 import test_tabs { BrowserTab, css }
 import server/scenarios { TestClient, anonymous, kill, start, wait }
 import ../share/conditions { Conditions, Rating, Swell, Tide, Wind }
-import ./account { joined, sign_in_by_form }
 import ./main { play }
-import ./spots { add_spot, captain, find_spot, retire }
 import ./reports
+import ./spots
+import ./testing/accounts { captain, joined }
+import ./testing/actions {
+  add_spot, change_session, delete_session, find_spot, log_session, retire,
+}
 import ./testing/samples { surf }
-
-// Returns the new session's id.
-pub fn log_session(member: TestClient, details: SessionDetails) -> Text {
-  member.send(Server.sessions.log(details))
-}
-
-pub fn change_session(member: TestClient, id: Str, details: SessionDetails) {
-  saved = member.send(Server.sessions.own(id))
-  _ = member.send(Server.sessions.update(id, Edit.of(saved.details, details)))
-}
-
-pub fn delete_session(member: TestClient, id: Str) {
-  member.send(Server.sessions.delete(Seen.of(member.send(Server.sessions.own(id)))))
-}
+import ./testing/screens { sign_in_by_form }
 
 with scenarios
 

@@ -2,26 +2,11 @@ import random { Rng }
 import tasks
 import test_tabs { BrowserTab, css }
 import server/scenarios { TestClient, anonymous, kill, start, wait }
-import ./account { joined }
 import ./main { play }
-import ./spots { captain }
+import ./testing/accounts { captain, joined }
+import ./testing/actions { change_sheet, remove_sheet, save_over, save_sheet, sheet_on }
 import ./testing/samples { any_sheet, day, line, turn, usual_sheet, with_first_swell }
-
-pub fn sheet_on(member: TestClient, date: Str = "2027-03-02") -> ShownSheet {
-  member.send(Server.sheets.on_day(day(date)))
-}
-
-pub fn save_sheet(member: TestClient, entries: Entries, date: Str = "2027-03-02") {
-  save_over(member, sheet_on(member, date: date), entries)
-}
-
-fn save_over(member: TestClient, seen: ShownSheet, entries: Entries) {
-  _ = member.send(Server.sheets.save(Seen.of(seen.version), Edit.of(seen.entries, entries)))
-}
-
-pub fn remove_sheet(member: TestClient, date: Str = "2027-03-02") {
-  member.send(Server.sheets.remove(Seen.of(sheet_on(member, date: date).version)))
-}
+import ./testing/screens { enter_usual_sheet }
 
 test "any member enters, corrects and removes a sheet, and it names the last to save it"
     with scenarios {
@@ -145,22 +130,6 @@ test "a screen that's out of date doesn't undo someone's save" with scenarios {
   })
 }
 
-// Returns false if it was to remove the sheet, and there's none.
-pub fn change_sheet(member: TestClient, edit rng: Rng) -> Bool {
-  turns: List<Turn> = [turn(:low, "07:00")]
-  match rng.below(6) {
-    0 | 1 => {
-      if sheet_on(member).saved_by is none { return false }
-      remove_sheet(member)
-    }
-    2 => save_sheet(member, with_first_swell(2))
-    3 => save_sheet(member, Entries { ..usual_sheet(), turns })
-    else => save_sheet(member, usual_sheet())
-  }
-
-  true
-}
-
 test "no screen from before a save or a removal is ever up to date again" (seed: u32)
     with scenarios {
   play(() => {
@@ -199,21 +168,6 @@ test "of three members who save a sheet at once, one is saved and two are told" 
 }
 
 // ## Through the page
-
-pub fn enter_usual_sheet(tab: BrowserTab) {
-  tab.type("Turn 1 tide", "low")
-  for i, at in ["06:10", "12:20", "18:40"] {
-    if i > 0 { tab.click("Add a turn") }
-    tab.type("Turn {i + 1} time", at)
-  }
-
-  tab.type("Line 1 swell (m)", "1.5")
-  tab.type("Line 1 wind", "west")
-  tab.click("Add a line")
-  tab.type("Line 2 from", "11")
-  tab.type("Line 2 swell (m)", "1.8")
-  tab.type("Line 2 wind", "north_east")
-}
 
 test "a sheet is entered, corrected and removed on its screen" with scenarios, test_tabs {
   play(() => {

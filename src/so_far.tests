@@ -2,12 +2,13 @@ import test_tabs { BrowserTab, css }
 import server/scenarios { TestClient, kill, start, wait }
 import ../share/conditions { Tide }
 import ../share/day_sheets { Entries }
-import ./account { joined }
 import ./main { play }
-import ./plans { Plan, plan_of }
-import ./sessions { change_session, delete_session, log_session }
-import ./sheets { remove_sheet, save_sheet, sheet_on }
-import ./spots { add_spot, captain, retire }
+import ./plans { Plan }
+import ./testing/accounts { captain, joined }
+import ./testing/actions {
+  add_spot, change_session, delete_session, log_session, plan_of, remove_sheet, retire, save_sheet,
+  sheet_on,
+}
 import ./testing/samples { line, surf, usual_sheet }
 
 with scenarios, test_tabs

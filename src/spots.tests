@@ -1,27 +1,11 @@
 import test_tabs { css }
 import server/scenarios { TestClient, anonymous }
 import ../share/day_sheets { Entries }
-import ./account { joined, signed_in }
+import ./account
 import ./main { play }
-import ./people { invited }
-import ./sessions { delete_session, log_session }
-import ./sheets { save_sheet }
+import ./testing/accounts { captain, joined, signed_in }
+import ./testing/actions { add_spot, delete_session, find_spot, log_session, retire, save_sheet }
 import ./testing/samples { blanks, line, respell, surf, turn }
-
-pub fn captain() -> TestClient { invited("cap", :captain).0 }
-
-// Returns the new break's id.
-pub fn add_spot(client: TestClient, name: Str) -> Text {
-  client.send(Server.spots.add(SpotDetails { name }))
-}
-
-pub fn find_spot(client: TestClient, id: Str) -> ListedSpot {
-  client.send(Server.spots.list()).first_where(spot => spot.id == id) else panic("not listed")
-}
-
-pub fn retire(client: TestClient, id: Str) {
-  client.send(Server.spots.set_retired(Seen.of(find_spot(client, id)), true))
-}
 
 fn rename(client: TestClient, id: Str, name: Str) {
   _ = client.send(Server.spots.update(id, Edit.of(find_spot(client, id).details, SpotDetails {

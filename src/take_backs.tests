@@ -4,14 +4,13 @@ import tasks
 import test_tabs { BrowserTab, css }
 import server/scenarios { TestClient, day, kill, start, wait }
 import ../share/regions { Region }
-import ./account { joined, signed_in }
-import ./main { play }
-import ./names { rename }
-import ./reports
 import ./club
-import ./sessions { change_session, delete_session, log_session }
+import ./main { play }
+import ./reports
+import ./sessions
 import ./sharing { Standing }
-import ./spots { add_spot, captain, retire }
+import ./testing/accounts { captain, joined, rename_member, signed_in }
+import ./testing/actions { add_spot, change_session, delete_session, log_session, retire }
 import ./testing/samples { surf }
 
 with scenarios
@@ -118,7 +117,7 @@ test "the newest is first, and ties go by their present names" {
     log_and_delete(joined("Zed"), club.point)
     expect listed(club.ann, club.point)
       == ["Zed 2027-03-02", "Bo 2027-03-01", "cy 2027-03-01", "Di 2027-03-01"]
-    rename(di, "Al")
+    rename_member(di, "Al")
     expect listed(club.ann, club.point)
       == ["Zed 2027-03-02", "Al 2027-03-01", "Bo 2027-03-01", "cy 2027-03-01"]
   })
