@@ -16,6 +16,7 @@ import ./testing/accounts { captain, invited, joined, signed_in }
 import ./testing/actions {
   add_spot, change_session, delete_session, log_session, plan_of, remove_sheet, retire, save_sheet,
 }
+import ./testing/clubs { Club, new_club }
 import ./testing/samples { surf, usual_sheet }
 
 // This fails if a member can see or change what's another's, or use what's only for captains. It
@@ -59,41 +60,30 @@ test "a member with no recent session at a break can't tell that anyone has surf
   })
 }
 
-// The Point and the Bombie are hidden from Bo and the captain, and the Reef is open to them. Bo has
-// lapsed at the Point, so he has a forecast there that Ann's sessions mustn't shape.
-data Club {
-  ann: TestClient,
-  bo: TestClient,
-  cap: TestClient,
-  point: Text,
-  bombie: Text,
-  reef: Text,
-}
-
 const first_day = "2027-03-01"
 
-fn new_club() -> Club {
-  (ann, bo, cap) = (joined("ann"), joined("bo"), captain())
-  (point, bombie, reef) =
-    (add_spot(cap, "The Point"), add_spot(cap, "Bombie"), add_spot(cap, "The Reef"))
-  _ = log_session(bo, surf(point, date: "2026-03-01", swell: 3))
-  for member in [copy ann, copy bo, copy cap] {
-    _ = log_session(member, surf(reef, date: "2027-02-01"))
+// The Point and the Bombie are hidden from Bo and the captain, and the Reef is open to them. Bo has
+// lapsed at the Point, so he has a forecast there that Ann's sessions mustn't shape.
+fn club_with_outsiders() -> Club {
+  club = new_club()
+  _ = log_session(club.bo, surf(club.point, date: "2026-03-01", swell: 3))
+  for member in [copy club.ann, copy club.bo, copy club.cap] {
+    _ = log_session(member, surf(club.reef, date: "2027-02-01"))
   }
 
   // The hidden sessions are today's, and one of tomorrow's windows has their conditions.
-  save_sheet(ann, usual_sheet(), date: first_day)
-  save_sheet(ann, usual_sheet())
-  Club { ann, bo, cap, point, bombie, reef }
+  save_sheet(club.ann, usual_sheet(), date: first_day)
+  save_sheet(club.ann, usual_sheet())
+  club
 }
 
-fn Club.outsiders(self) -> List<TestClient> { [copy @bo, copy @cap, anonymous()] }
+fn outsiders_of(club: Club) -> List<TestClient> { [copy club.bo, copy club.cap, anonymous()] }
 
-fn Club.pry(self) {
-  for outsider in [copy @bo, copy @cap] {
+fn pry(club: Club) {
+  for outsider in [copy club.bo, copy club.cap] {
     _ = forecasts_for(outsider, [0, 1.5, 20])
     _ = (plan_of(outsider), plan_of(outsider, date: first_day))
-    surf_elsewhere(outsider, @reef)
+    surf_elsewhere(outsider, club.reef)
   }
 }
 
@@ -113,18 +103,18 @@ test "nobody can tell that a session which is hidden from them was changed, move
   set_time_limit(5m)
   change = each(HiddenChange.all)
   two_worlds.run(play, worlds => {
-    club = new_club()
+    club = club_with_outsiders()
     (ann, point) = (club.ann, club.point)
     id = log_session(ann, surf(point))
     another_day = surf(point, date: "2020-01-01", swell: 20, wind: :calm, rating: 1, note: "Sharky")
-    reply = worlds.secretly(owner: ann, outsiders: club.outsiders(), () => match change {
+    reply = worlds.secretly(owner: ann, outsiders: outsiders_of(club), () => match change {
       :rewritten => post_change(ann, id, another_day)
       :moved => post_change(ann, id, surf(club.bombie))
       :deleted => post_delete(ann, id)
     })
 
     expect reply.status() == 200
-    club.pry()
+    pry(club)
   })
 }
 
@@ -132,17 +122,17 @@ test "a session that leaves an open break could as well have been deleted as mov
     with scenarios {
   set_time_limit(5m)
   two_worlds.run(play, worlds => {
-    club = new_club()
+    club = club_with_outsiders()
     id = log_session(club.ann, surf(club.reef, rating: 1, note: "Sharky"))
     _ = worlds.secretly_either(
       owner: club.ann,
-      outsiders: club.outsiders(),
+      outsiders: outsiders_of(club),
       () => post_change(club.ann, id, surf(club.point, rating: 1, note: "Sharky")),
       () => post_delete(club.ann, id),
     )
 
     expect not club.bo.send(Server.logbook.latest()).any(it => it.id == id)
-    club.pry()
+    pry(club)
   })
 }
 
@@ -150,17 +140,17 @@ test "a session that's moved to an open break shows nothing of what it was at a 
     with scenarios {
   set_time_limit(5m)
   two_worlds.run(play, worlds => {
-    club = new_club()
+    club = club_with_outsiders()
     id = log_session(club.ann, surf(club.point))
     _ = worlds.secretly(
       owner: club.ann,
-      outsiders: club.outsiders(),
+      outsiders: outsiders_of(club),
       () => post_change(club.ann, id, surf(club.bombie, swell: 20, rating: 1, note: "Sharky")),
     )
 
     change_session(club.ann, id, surf(club.reef))
     expect club.bo.send(Server.logbook.latest()).any(it => it.id == id)
-    club.pry()
+    pry(club)
   })
 }
 
@@ -168,16 +158,16 @@ test "nobody can tell that a session was taken back at a break that isn't open t
     with scenarios {
   set_time_limit(5m)
   two_worlds.run(play, worlds => {
-    (club, cy) = (new_club(), joined("cy"))
+    (club, cy) = (club_with_outsiders(), joined("cy"))
     _ = log_session(club.ann, surf(club.point))
-    outsiders = club.outsiders() + [signed_in("admin")]
+    outsiders = outsiders_of(club) + [signed_in("admin")]
     _ = worlds.secretly(owner: club.ann, outsiders: outsiders, () => {
       id = log_session(cy, surf(club.point))
       change_session(cy, id, surf(club.bombie))
       post_delete(cy, id)
     })
 
-    club.pry()
+    pry(club)
   })
 }
 
@@ -186,14 +176,14 @@ test "a hidden session isn't counted in today's plan, and doesn't start or end i
   set_time_limit(5m)
   is_retired = each(false, true)
   two_worlds.run(play, worlds => {
-    club = new_club()
+    club = club_with_outsiders()
     _ = log_session(club.ann, surf(club.reef, at: "05:00", wind: :south))
 
     // two_worlds has each outsider send this call too, which would rightly open the Point to them.
     // So it has the start of their session in `pry`, and theirs is refused.
     _ = worlds.secretly(
       owner: club.ann,
-      outsiders: club.outsiders(),
+      outsiders: outsiders_of(club),
       () => club.ann.post_call(Server.sessions.log(surf(club.point))),
     )
 
@@ -201,7 +191,7 @@ test "a hidden session isn't counted in today's plan, and doesn't start or end i
     expect plan_of(club.bo, date: first_day).so_far is some(line)
       and line.count == 1
       and line.disputed is not none
-    club.pry()
+    pry(club)
   })
 }
 
@@ -209,7 +199,7 @@ test "hidden sessions make no difference to the forecast for any conditions at a
   set_time_limit(5m)
   every_swell = List.filled_by(201, tenths => Swell.of(Metres.units(tenths)) else never)
   play(() => {
-    club = new_club()
+    club = club_with_outsiders()
     before = forecasts_for(club.bo, every_swell)
     for i, conditions in conditions_with([1.5]) {
       for hour, spot in [copy club.point, copy club.bombie] {
@@ -228,7 +218,7 @@ test "hidden sessions make no difference to the forecast for any conditions at a
 test "no open screen is sent anything as hidden sessions are logged, changed and deleted"
     with scenarios, test_tabs {
   play(() => {
-    club = new_club()
+    club = club_with_outsiders()
     own = club.bo.send(Server.logbook.latest()).first_where(it => it.is_mine) else never
     tab = club.bo.open_tab(
       each(
@@ -257,7 +247,7 @@ test "no open screen is sent anything as hidden sessions are logged, changed and
     wait(3s)
     expect tab.received_text() == before
 
-    _ = club.bo.send(Server.account.rename(Edit.of("bo", "Bo")))
+    _ = club.bo.send(Server.account.rename(Edit.of("Bo", "Bodhi")))
     wait(3s)
     expect tab.received_text() != before
   })

@@ -6,13 +6,12 @@ import ../share/conditions { Conditions, Tide, Wind }
 import ../share/day_sheets { DaySheet, Entries, Window }
 import ./logbook
 import ./main { play }
-import ./plans { club_with_sheet }
 import ./sessions
 import ./state { SessionDetails }
-import ./testing/accounts { captain, joined }
 import ./testing/actions {
   add_spot, change_sheet, delete_session, log_session, remove_sheet, save_sheet,
 }
+import ./testing/clubs { Club, club_at_noon, club_with_sheet }
 import ./testing/plain_windows { plain_windows }
 import ./testing/samples { any_sheet, line, southerly_all_day, surf, turn, usual_sheet }
 
@@ -35,20 +34,6 @@ fn hint(tab: BrowserTab) -> Text { tab.texts(css(".from-sheet")).join("") }
 fn difference(tab: BrowserTab) -> Text { tab.texts(css(".difference")).join("") }
 
 fn sheet_has(words: Str) -> Text { "The sheet has {words}, which differs from what's above." }
-
-data Club { ann: TestClient, bo: TestClient, point: Text, reef: Text }
-
-// It's noon on 2 March, which has the usual sheet. The Point is open to Ann, and locked to Bo.
-fn club_at_noon() -> Club {
-  (ann, bo, cap) = (joined("ann"), joined("bo"), captain())
-  (point, reef) = (add_spot(cap, "The Point"), add_spot(cap, "Reef"))
-  _ = log_session(ann, surf(point, date: "2027-02-01"))
-  _ = log_session(ann, surf(reef, date: "2027-02-02"))
-  _ = log_session(bo, surf(reef, date: "2027-02-03", swell: 1.8, wind: :north_east, tide: :low))
-  save_sheet(ann, usual_sheet())
-  wait(16h)
-  Club { ann, bo, point, reef }
-}
 
 fn log_at(tab: BrowserTab, spot_id: Str, stars: Str) {
   tab.type("Break", spot_id)
@@ -85,8 +70,7 @@ test "the conditions follow the date and time, apart from what the member has ty
 
 test "a form that's opened from a forecast keeps its conditions at any time" {
   play(() => {
-    bo = club_with_sheet().bo
-    wait(16h)
+    bo = club_at_noon().bo
     tab = bo.open_tab("/?swell=1.4&wind=west&tide=mid")
     tab.click("Log a session at Reef")
     expect conditions_in(tab) == "1.4 west mid" and hint(tab) == ""
@@ -96,8 +80,7 @@ test "a form that's opened from a forecast keeps its conditions at any time" {
 
 test "a session keeps what was filled in, whatever becomes of the sheet" {
   play(() => {
-    club = club_with_sheet()
-    wait(16h)
+    club = club_at_noon()
     tab = club.bo.open_tab("/log?spot={club.reef}")
     expect conditions_in(tab) == "1.8 north_east high"
     tab.type("Paddled out at", "09:15")
@@ -123,8 +106,7 @@ test "a session keeps what was filled in, whatever becomes of the sheet" {
 
 test "a choice is kept even if it's what was filled in, and a cleared swell waits for a new time" {
   play(() => {
-    bo = club_with_sheet().bo
-    wait(16h)
+    bo = club_at_noon().bo
     tab = bo.open_tab("/log")
     tab.type("Swell in metres", "")
     wait(5s)
@@ -142,7 +124,7 @@ test "a form that nobody has touched follows the clock and the sheet, and leaves
     expect conditions_in(tab) == "1.5 west low"
     wait(65s)
     expect conditions_in(tab) == "1.5 west mid"
-    save_sheet(club.ann, Entries { ..usual_sheet(), lines: [line(5, 2, :south)] })
+    save_sheet(club.ann, southerly_all_day())
     wait(5s)
     expect conditions_in(tab) == "2.0 south mid"
     tab.reload()
@@ -225,8 +207,7 @@ type WayBack = reload | back | later | later_over_new_entries
 
 test "what an unsaved form supplies is never replaced, until it's discarded" {
   play(() => {
-    (club, way) = (club_with_sheet(), each(WayBack.all))
-    wait(16h)
+    (club, way) = (club_at_noon(), each(WayBack.all))
     var tab = club.bo.open_tab("/log")
     tab.click("North-easterly")
     expect at_time(tab, "09:15") == "1.5 north_east mid"
@@ -238,7 +219,7 @@ test "what an unsaved form supplies is never replaced, until it's discarded" {
       }
       :later | :later_over_new_entries => {
         tab.close()
-        save_sheet(club.ann, Entries { ..usual_sheet(), lines: [line(5, 2, :south)] })
+        save_sheet(club.ann, southerly_all_day())
         wait(20m)
         tab = club.bo.open_tab("/log")
         if way is :later_over_new_entries { expect at_time(tab, "06:00") == "2.0 south low" }
@@ -279,11 +260,7 @@ test "a form that starts over, as another tab takes or discards it, follows the 
 test "another day's conditions are never left in the form while the new day's are on their way" {
   play(() => {
     club = club_with_sheet()
-    save_sheet(
-      club.ann,
-      Entries { ..usual_sheet(), lines: [line(5, 2, :south)] },
-      date: "2027-03-01",
-    )
+    save_sheet(club.ann, southerly_all_day(), date: "2027-03-01")
     wait(16h)
     tab = club.bo.open_tab("/log")
     tab.set_network(:offline)
@@ -318,7 +295,7 @@ test "a form that has kept another hour's conditions says so, and is saved as it
 test "a link's conditions and the member's own are compared too, but not a swell that can't be read" {
   play(() => {
     tab = club_at_noon().bo.open_tab("/plan")
-    tab.click("Reef, 5 to 7 pm, 4.0 stars, a rough guide")
+    tab.click("Bombie, 5 to 7 pm, 5.0 stars")
     tab.click(css("dialog a", showing: "Went out? Log it"))
     said = sheet_has("1.8 m, a north-easterly and high tide for 11 am to 3 pm")
     expect tab.value("Paddled out at") == "12:00" and conditions_in(tab) == "1.8 north_east low"
@@ -399,7 +376,7 @@ test "the form's warning lasts until midnight, whatever its time, and never stop
 test "the form warns just when the plan does, and tells no more than the plan's line" (seed: u32) {
   set_time_limit(2m)
   play(() => {
-    Club { ann, bo, point, reef } = club_at_noon()
+    Club { ann, bo, point, reef, .. } = club_at_noon()
     (tab, plan) = (bo.open_tab("/log"), bo.open_tab("/plan"))
     var rng = random.new(seed), is_today = true, logged = List<(TestClient, Text)>()
     for minute in 0..8 {

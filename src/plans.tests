@@ -11,52 +11,28 @@ import ./testing/accounts { captain, joined }
 import ./testing/actions {
   add_spot, change_session, delete_session, log_session, plan_of, retire, save_sheet,
 }
+import ./testing/clubs { Club, club_with_sheet }
 import ./testing/samples { day, in_words, line, surf, turn, usual_sheet }
 import ./testing/screens { enter_usual_sheet }
 
 with scenarios
 
-// `at_point` is Ann's session in 1.7 m there, and `at_reef` is her only one at the Reef.
-pub data Club {
-  ann: TestClient,
-  bo: TestClient,
-  cap: TestClient,
-  point: Text,
-  reef: Text,
-  cove: Text,
-  at_point: Text,
-  at_reef: Text,
+fn session_on(member: TestClient, date: Str) -> Text {
+  rows = member.send(Server.logbook.mine(Query {})).rows
+  rows.first_where(it => it.date == day(date))?.id else panic("they didn't surf that day")
 }
 
-// Ann has saved the usual sheet for 2 March, and the captain has no sessions.
-pub fn club_with_sheet() -> Club {
-  (ann, bo, cap) = (joined("ann"), joined("bo"), captain())
-  (point, reef) = (add_spot(cap, "The Point"), add_spot(cap, "Reef"))
-  (cove, bombie) = (add_spot(cap, "Cove"), add_spot(cap, "Bombie"))
-  _ = log_session(ann, surf(point, date: "2027-02-01", swell: 1.4, tide: :low, rating: 5))
-  _ = log_session(ann, surf(point, date: "2027-02-02", swell: 1.5, tide: :low, rating: 4))
-  at_point = log_session(ann, surf(point, date: "2027-02-03", swell: 1.7, tide: :low, rating: 5))
-  at_reef = log_session(ann, surf(reef, date: "2027-02-04", swell: 1.3, rating: 3))
-  _ = log_session(bo, surf(reef, date: "2027-02-05", swell: 1.5, rating: 4))
-  _ = log_session(bo, surf(reef, date: "2027-02-06", swell: 1.6, rating: 4))
-  _ = log_session(
-    ann,
-    surf(cove, date: "2027-02-07", swell: 1.8, wind: :north_east, tide: :high, rating: 5),
-  )
-  for date in ["2027-02-08", "2027-02-09", "2027-02-10"] {
-    _ = log_session(
-      bo,
-      surf(bombie, date: date, swell: 1.8, wind: :north_east, tide: :low, rating: 5),
-    )
-  }
-
-  save_sheet(ann, usual_sheet())
-  Club { ann, bo, cap, point, reef, cove, at_point, at_reef }
+// Gives another swell to Ann's session in 1.7 m at the Point.
+fn correct_point(club: Club, swell: Swell) {
+  details = surf(club.point, date: "2027-02-03", swell: swell, tide: :low, rating: 5)
+  change_session(club.ann, session_on(club.ann, "2027-02-03"), details)
 }
 
-fn Club.correct_point(self, swell: Swell) {
-  details = surf(@point, date: "2027-02-03", swell: swell, tide: :low, rating: 5)
-  change_session(@ann, @at_point, details)
+// Moves Ann's only session at the Reef to where its year runs out at midnight. Returns its id.
+fn backdate_reef(club: Club) -> Text {
+  id = session_on(club.ann, "2027-02-04")
+  change_session(club.ann, id, surf(club.reef, date: "2026-03-02", swell: 1.3, rating: 3))
+  id
 }
 
 fn Slot.in_words(self) -> Text {
@@ -116,16 +92,16 @@ test "a window leaves the plan as it ends" {
 test "a session that's a metre out makes a forecast a long shot, and an earlier window wins a tie" {
   play(() => {
     club = club_with_sheet()
-    club.correct_point(2.4)
+    correct_point(club, 2.4)
     expect picks_of(club.ann).0 == "The Point 4.7 at 5"
-    club.correct_point(2.5)
+    correct_point(club, 2.5)
     expect picks_of(club.ann) == (some("Reef 3.7 at 9"), some("Cove 5.0 at 11"))
     retire(club.cap, club.cove)
     expect picks_of(club.ann) == (some("Reef 3.7 at 9"), some("The Point 4.7 at 5"))
     plan = plan_of(club.ann)
     expect names(plan.places + plan.locked) == ["The Point", "Reef", "Bombie"]
 
-    club.correct_point(1.7)
+    correct_point(club, 1.7)
     save_sheet(club.ann, Entries { ..usual_sheet(), lines: [line(5, 1.5, :west)] })
     expect slots_of(club.ann)
       == ["The Point 4.7 at 5", "The Point 4.7 at 17", "Reef 3.7 at 9", "Reef 3.7 at 15"]
@@ -163,17 +139,13 @@ test "forecasts tie by sessions, swell, window and name, and an equal average is
 test "what's open goes by today, whichever day is planned" {
   play(() => {
     club = club_with_sheet()
-    change_session(
-      club.ann,
-      club.at_reef,
-      surf(club.reef, date: "2026-03-02", swell: 1.3, rating: 3),
-    )
+    at_reef = backdate_reef(club)
     expect slots_of(club.ann).has("Reef 3.7 at 9")
     expect not plan_of(club.ann).places.any(it => it.is_lapsed)
     wait(9h)
     plan = plan_of(club.ann)
     expect slots_of(club.ann).last() == "Reef 3.0 at 9"
-    expect plan.slots.last()?.spot.sessions.map(it => it.id) == [club.at_reef]
+    expect plan.slots.last()?.spot.sessions.map(it => it.id) == [at_reef]
     expect names(plan.places.filter(it => it.is_lapsed)) == ["Reef"]
   })
 }
@@ -237,7 +209,7 @@ test "the page shows the picks, the windows and each break's forecasts" with tes
 test "choosing a forecast shows its sessions and warnings" with test_tabs {
   play(() => {
     club = club_with_sheet()
-    club.correct_point(2.5)
+    correct_point(club, 2.5)
     tab = club.ann.open_tab("/plan")
     tab.click("The Point, 5 to 9 am, 4.7 stars, a rough guide")
     expect tab.texts(css("dialog hgroup > *")) == ["5 to 9 am", "1.5 m, westerly, low tide"]
@@ -287,11 +259,7 @@ fn forecasts_shown(tab: BrowserTab) -> List<Text> {
 test "an open plan follows the clock, and says when there's nothing left to pick" with test_tabs {
   play(() => {
     club = club_with_sheet()
-    change_session(
-      club.ann,
-      club.at_reef,
-      surf(club.reef, date: "2026-03-02", swell: 1.3, rating: 3),
-    )
+    _ = backdate_reef(club)
     wait(12h + 59m)
     tab = club.ann.open_tab("/plan?day=2027-03-02")
     expect tab.texts(css(".place:has(.badge) :is(h2, .badge, button strong)"))

@@ -4,30 +4,14 @@ import ../share/conditions { Tide }
 import ../share/day_sheets { Entries }
 import ./main { play }
 import ./plans { Plan }
-import ./testing/accounts { captain, joined }
 import ./testing/actions {
   add_spot, change_session, delete_session, log_session, plan_of, remove_sheet, retire, save_sheet,
   sheet_on,
 }
+import ./testing/clubs { Club, club_at_noon }
 import ./testing/samples { line, surf, usual_sheet }
 
 with scenarios, test_tabs
-
-data Club { ann: TestClient, bo: TestClient, cap: TestClient, point: Text, reef: Text }
-
-// It's noon on 2 March, which has the usual sheet. Both breaks are open to Ann and Bo.
-fn club_at_noon() -> Club {
-  (ann, bo, cap) = (joined("ann"), joined("bo"), captain())
-  (point, reef) = (add_spot(cap, "The Point"), add_spot(cap, "Reef"))
-  for member in [copy ann, copy bo] {
-    _ = log_session(member, surf(point, date: "2027-02-20", wind: :calm))
-    _ = log_session(member, surf(reef, date: "2027-02-21", wind: :calm))
-  }
-
-  save_sheet(ann, usual_sheet())
-  wait(16h)
-  Club { ann, bo, cap, point, reef }
-}
 
 fn log_today(member: TestClient, spot: Str, at: Str, swell: Swell, wind: Wind) -> Text {
   wait(1s)  // so that no two sessions are logged at the same moment
@@ -66,7 +50,7 @@ test "only today's plan has the line, once it has a sheet and a session" {
 
 test "a corrected sheet ends the warning, and the line counts retired breaks until midnight" {
   play(() => {
-    Club { ann, bo, cap, point, reef } = club_at_noon()
+    Club { ann, bo, cap, point, reef, .. } = club_at_noon()
     _ = log_today(bo, point, "07:15", 1.0, :south)
     _ = log_today(ann, reef, "06:00", 1.5, :west)
     tab = ann.open_tab("/plan?day=2027-03-02")
@@ -93,7 +77,7 @@ test "a corrected sheet ends the warning, and the line counts retired breaks unt
 
 test "the line leaves out the sessions at a break that isn't open to its member" {
   play(() => {
-    Club { ann, bo, cap, point, reef } = club_at_noon()
+    Club { ann, bo, cap, point, reef, .. } = club_at_noon()
     if each(true, false) { _ = log_session(cap, surf(point, date: "2026-03-02")) }
     _ = log_today(bo, point, "07:15", 1.0, :south)
     tab = cap.open_tab("/plan")
@@ -128,7 +112,7 @@ test "the line follows a correction, and puts each kind of wind into words" {
 test "the warning goes by the session surfed last, leads to the sheet, and changes nothing else" {
   play(() => {
     Club { ann, bo, point, reef, .. } = club_at_noon()
-    high = surf(point, date: "2027-02-01", swell: 1.8, wind: :north_east, tide: :high)
+    high = surf(point, date: "2027-02-20", swell: 1.8, wind: :north_east, tide: :high)
     _ = log_session(ann, high)
     (sheet, plan) = (sheet_on(ann), plan_of(ann))
     _ = log_today(bo, point, "07:15", 1.0, :south)

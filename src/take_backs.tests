@@ -11,28 +11,27 @@ import ./sessions
 import ./sharing { Standing }
 import ./testing/accounts { captain, joined, rename_member, signed_in }
 import ./testing/actions { add_spot, change_session, delete_session, log_session, retire }
+import ./testing/clubs { Club, new_club }
 import ./testing/samples { surf }
 
 with scenarios
 
-// Ann has a session from February at each break. Bo and the captain have none.
-data Club { ann: TestClient, bo: TestClient, cap: TestClient, point: Text, reef: Text, cove: Text }
-
-fn new_club() -> Club {
-  (ann, bo, cap) = (joined("Ann"), joined("Bo"), captain())
-  (point, reef, cove) = (add_spot(cap, "The Point"), add_spot(cap, "Reef"), add_spot(cap, "Cove"))
-  for i, spot in [copy point, copy reef, copy cove] {
-    _ = log_session(ann, surf(spot, date: "2027-02-1{i}"))
+// Ann has a session from February at the Point, the Reef and the Cove.
+// Bo and the captain have none.
+fn club_that_ann_has_surfed() -> Club {
+  club = new_club()
+  for i, spot in [copy club.point, copy club.reef, copy club.cove] {
+    _ = log_session(club.ann, surf(spot, date: "2027-02-1{i}"))
   }
 
-  Club { ann, bo, cap, point, reef, cove }
+  club
 }
 
 // Bo logs a session at The Point, moves it to Reef, and deletes it.
-fn Club.peek(self) {
-  id = log_session(@bo, surf(@point, date: "2027-02-28"))
-  change_session(@bo, id, surf(@reef, date: "2027-02-28"))
-  delete_session(@bo, id)
+fn peek(club: Club) {
+  id = log_session(club.bo, surf(club.point, date: "2027-02-28"))
+  change_session(club.bo, id, surf(club.reef, date: "2027-02-28"))
+  delete_session(club.bo, id)
 }
 
 fn listed(reader: TestClient, spot: Str) -> List<Text> {
@@ -45,8 +44,8 @@ fn log_and_delete(member: TestClient, spot: Str) {
 
 test "a break's page lists whoever has read it with a session and taken that back" with test_tabs {
   play(() => {
-    club = new_club()
-    club.peek()
+    club = club_that_ann_has_surfed()
+    peek(club)
     for spot in [club.point, club.reef] {
       tab = club.ann.open_tab("/breaks/{spot}")
       expect tab.is_visible("Sessions taken back")
@@ -60,8 +59,8 @@ test "a break's page lists whoever has read it with a session and taken that bac
 test "a line lasts through a restart, and until the club's midnight on its thirtieth day" {
   set_time_limit(2m)
   play(() => {
-    club = new_club()
-    club.peek()
+    club = club_that_ann_has_surfed()
+    peek(club)
     kill()
     start([])
     spots = [copy club.point, copy club.reef]
@@ -77,9 +76,9 @@ test "a line lasts through a restart, and until the club's midnight on its thirt
 test "a member is left off while the break is open to them, and comes once with their latest date" {
   set_time_limit(2m)
   play(() => {
-    club = new_club()
+    club = club_that_ann_has_surfed()
     (ann, bo, point) = (club.ann, club.bo, club.point)
-    club.peek()
+    peek(club)
     wait(day * 2)
     id = log_session(bo, surf(point, date: "2027-03-03"))
     expect listed(ann, point) == [] and listed(ann, club.reef) == ["Bo 2027-03-01"]
@@ -97,8 +96,8 @@ test "a member is left off while the break is open to them, and comes once with 
 
 test "a session that's about to run out only hides a line until it does" {
   play(() => {
-    club = new_club()
-    club.peek()
+    club = club_that_ann_has_surfed()
+    peek(club)
     _ = log_session(club.bo, surf(club.point, date: "2026-03-02"))
     expect listed(club.ann, club.point) == []
     wait(day)
@@ -108,7 +107,7 @@ test "a session that's about to run out only hides a line until it does" {
 
 test "the newest is first, and ties go by their present names" {
   play(() => {
-    club = new_club()
+    club = club_that_ann_has_surfed()
     (cy, di) = (joined("cy"), joined("Di"))
     for member in [copy di, copy club.bo, copy cy] { log_and_delete(member, club.point) }
 
@@ -125,7 +124,7 @@ test "the newest is first, and ties go by their present names" {
 
 test "a new time zone doesn't hide a line or shorten its stay" {
   play(() => {
-    club = new_club()
+    club = club_that_ann_has_surfed()
 
     // It's 12:30 am on the 2nd in Sydney, and 9:30 pm on the 1st in Perth.
     wait(4h + 30m)
@@ -140,7 +139,7 @@ test "a new time zone doesn't hide a line or shorten its stay" {
 test "deleting the last two sessions at once still leaves a line" {
   play(() => {
     simulate(only: [], () => {
-      club = new_club()
+      club = club_that_ann_has_surfed()
       ids = ["06:00", "09:00"].map(at => log_session(club.bo, surf(club.point, at: at)))
       _ = tasks.map_index(2, i => delete_session(club.bo, ids[i]))
       expect listed(club.ann, club.point) == ["Bo 2027-03-01"]
@@ -150,7 +149,7 @@ test "deleting the last two sessions at once still leaves a line" {
 
 test "a correction at a retired break is only listed if it closes the break" {
   play(() => {
-    club = new_club()
+    club = club_that_ann_has_surfed()
     (ann, bo, reef) = (club.ann, club.bo, club.reef)
     long_ago = log_session(bo, surf(reef, date: "2024-10-31"))
     recent = log_session(club.cap, surf(reef))
@@ -185,7 +184,7 @@ fn standing(member: TestClient, spot: Str) -> Standing {
 
 test "a member is told which break will close, before a move and before a deletion" with test_tabs {
   play(() => {
-    club = new_club()
+    club = club_that_ann_has_surfed()
     id = log_session(club.bo, surf(club.point, date: "2027-02-28"))
     tab = club.bo.open_tab("/logbook/{id}")
     tab.type("Break", club.reef)
@@ -210,7 +209,7 @@ test "a member is told which break will close, before a move and before a deleti
 
 test "only the last recent session brings a warning, and the member can back out" with test_tabs {
   play(() => {
-    club = new_club()
+    club = club_that_ann_has_surfed()
     (ann, bo, point) = (club.ann, club.bo, club.point)
     first = log_session(bo, surf(point, date: "2027-01-10"))
     tab = bo.open_tab("/logbook/{log_session(bo, surf(point, date: "2027-02-28"))}")
@@ -236,7 +235,7 @@ test "only the last recent session brings a warning, and the member can back out
 
 test "a year that runs out by itself brings no warning and no line" with test_tabs {
   play(() => {
-    club = new_club()
+    club = club_that_ann_has_surfed()
     (ann, bo, point) = (club.ann, club.bo, club.point)
     id = log_session(bo, surf(point, date: "2027-01-10"))
     tab = bo.open_tab("/logbook/{id}")
@@ -255,7 +254,7 @@ test "a year that runs out by itself brings no warning and no line" with test_ta
 
 test "a member is still warned if their other session goes while they're deciding" with test_tabs {
   play(() => {
-    club = new_club()
+    club = club_that_ann_has_surfed()
     other = log_session(club.bo, surf(club.point, date: "2027-01-10"))
     tab = club.bo.open_tab("/logbook/{log_session(club.bo, surf(club.point))}")
     tab.click("Delete")
@@ -269,7 +268,7 @@ test "a member is still warned if their other session goes while they're decidin
 
 test "a correction is asked about once and saved once, whatever the network does" with test_tabs {
   play(() => {
-    club = new_club()
+    club = club_that_ann_has_surfed()
     tab = club.bo.open_tab("/logbook/{log_session(club.bo, surf(club.point))}")
     tab.type("Break", club.reef)
     for label in ["Save", "Save anyway"] {
@@ -284,7 +283,7 @@ test "a correction is asked about once and saved once, whatever the network does
 
 test "going ahead doesn't undo a change from another device" with test_tabs {
   play(() => {
-    club = new_club()
+    club = club_that_ann_has_surfed()
     id = log_session(club.bo, surf(club.point))
     tab = club.bo.open_tab("/logbook/{id}")
     tab.type("Date", "2026-03-01")
