@@ -9,7 +9,7 @@ import ./main { play }
 import ./sessions
 import ./state { SessionDetails }
 import ./testing/actions {
-  add_spot, change_sheet, delete_session, log_session, remove_sheet, save_sheet,
+  change_sheet, delete_session, log_session, remove_sheet, retire, save_sheet,
 }
 import ./testing/clubs { Club, club_at_noon, club_with_sheet }
 import ./testing/plain_windows { plain_windows }
@@ -254,6 +254,34 @@ test "a form that starts over, as another tab takes or discards it, follows the 
     expect hint(tab) == "Filled in from the day sheet for 5 to 9 am: swell, wind and tide."
     log_at(tab, reef, "2 stars")
     expect saved_at(bo, "06:00") == surf(reef, date: "2027-03-02", tide: :low, rating: 2)
+  })
+}
+
+test "a form from a forecast starts over with that forecast's break and conditions" {
+  play(() => {
+    Club { bo, reef, .. } = club_at_noon()
+    tab = bo.open_tab("/?swell=1.4&wind=west&tide=mid")
+    tab.click("Log a session at Reef")
+    tab.type("Swell in metres", "2.5")
+    tab.type("Note", "Long lefts")
+    bo.open_tab("/log").click("Discard")
+    wait(3s)
+    expect tab.value("Break") == reef and tab.value("Note") == ""
+    expect conditions_in(tab) == "1.4 west mid"
+    expect at_time(tab, "06:00") == "1.4 west mid" and hint(tab) == ""
+    expect difference(tab) == sheet_has("1.5 m, a westerly and low tide for 5 to 9 am")
+  })
+}
+
+test "a link to log at a break that's since been retired gives just its conditions" {
+  play(() => {
+    Club { bo, cap, reef, .. } = club_at_noon()
+    forecast = bo.open_tab("/?swell=1.4&wind=west&tide=mid")
+    link = forecast.attribute("Log a session at Reef", "href") else panic("it's a link")
+    retire(cap, reef)
+    tab = bo.open_tab(link)
+    expect tab.value("Break") == "" and conditions_in(tab) == "1.4 west mid"
+    expect tab.texts(css("option")) == ["Choose a break", "Bombie", "Cove", "The Point"]
   })
 }
 

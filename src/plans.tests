@@ -11,7 +11,7 @@ import ./testing/accounts { captain, joined }
 import ./testing/actions {
   add_spot, change_session, delete_session, log_session, plan_of, retire, save_sheet,
 }
-import ./testing/clubs { Club, club_with_sheet }
+import ./testing/clubs { Club, club_at_noon, club_with_sheet }
 import ./testing/samples { day, in_words, line, surf, turn, usual_sheet }
 import ./testing/screens { enter_usual_sheet }
 
@@ -292,6 +292,16 @@ test "a member picks a day that has no sheet, enters one, and gets its plan" wit
     tab.click("Save sheet")
     tab.reload()
     expect tab.is_visible("Plan for Sunday, 7 March 2027") and tab.count(css(".pick")) == 2
+  })
+}
+
+test "a link to a day beyond the week adds that day, and offers no sheet for it" with test_tabs {
+  play(() => {
+    tab = club_at_noon().bo.open_tab("/plan?day=2027-03-20")
+    expect tab.texts(css("[role=tab]"))
+      == ["Today 2", "Wed 3", "Thu 4", "Fri 5", "Sat 6", "Sun 7", "Mon 8", "Sat 20"]
+    expect tab.is_visible("There's no sheet for this day.")
+    expect tab.count(css("a[href^='/sheets']")) == 0
   })
 }
 

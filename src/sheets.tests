@@ -3,9 +3,10 @@ import tasks
 import test_tabs { BrowserTab, css }
 import server/scenarios { TestClient, anonymous, kill, start, wait }
 import ./main { play }
-import ./testing/accounts { captain, joined }
+import ./testing/accounts { captain, joined, rename_member }
 import ./testing/actions { change_sheet, remove_sheet, save_over, save_sheet, sheet_on }
-import ./testing/samples { any_sheet, day, line, turn, usual_sheet, with_first_swell }
+import ./testing/clubs { Club, club_at_noon }
+import ./testing/samples { any_sheet, line, turn, usual_sheet, with_first_swell }
 import ./testing/screens { enter_usual_sheet }
 
 test "any member enters, corrects and removes a sheet, and it names the last to save it"
@@ -501,6 +502,41 @@ test "a Remove is stopped once by a sheet that's been entered since" with scenar
     expect is_told(tab) and sheet_on(ann).saved_by == "bo"
     for button in ["Remove sheet", "Remove it"] { tab.click(button) }
     expect sheet_on(ann).saved_by is none
+  })
+}
+
+test "a Save isn't stopped by a new name, or by another day's sheet" with scenarios, test_tabs {
+  play(() => {
+    Club { ann, bo, .. } = club_at_noon()
+    tab = bo.open_tab("/sheets/2027-03-02")
+    tab.type("Line 1 swell (m)", "1.2")
+    is_renamed = each(true, false)
+    if is_renamed {
+      rename_member(ann, "Annie")
+    } else {
+      save_sheet(ann, usual_sheet(), date: "2027-03-03")
+      remove_sheet(ann, date: "2027-03-03")
+    }
+
+    wait(3s)
+    expect tab.is_visible(if is_renamed { "Last saved by Annie." } else { "Last saved by Ann." })
+    tab.click("Save sheet")
+    expect sheet_on(ann).entries == with_first_swell(1.2) and sheet_on(ann).saved_by == "Bo"
+  })
+}
+
+test "a form that's left until its day is over goes, and its typing is quoted"
+    with scenarios, test_tabs {
+  play(() => {
+    bo = club_at_noon().bo
+    tab = bo.open_tab("/sheets/2027-03-02")
+    tab.type("Line 1 swell (m)", "1.2")
+    tab.hide()
+    wait(12h + 1m)
+    tab.show()
+    expect tab.count(css("main form")) == 0
+    expect tab.is_visible("Only the sheets for today and the next six days can be changed.")
+    expect tab.screen().contains("You had typed: “1.2”") and sheet_on(bo).entries == usual_sheet()
   })
 }
 
