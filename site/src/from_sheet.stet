@@ -6,9 +6,8 @@ import ../../share/conditions { Conditions, Swell, Tide, Wind }
 import ../../share/day_sheets { Window }
 import ../../src/sessions { SessionDetails }
 import ../../src/sheets { DayWindows }
+import ./session_fields { Part }
 import ./wording
-
-pub type Part = swell | wind | tide
 
 pub fn window_at(day: DayWindows, date: Date, at: TimeOfDay) -> Window? {
   if day.date != date { return none }

@@ -1,11 +1,6 @@
 .session-form { display: grid; gap: 1.25rem; width: 100%; max-width: 42rem; margin-inline: auto }
-.pair { display: grid; gap: 1rem; grid-template-columns: 1fr 1fr }
 .from-sheet, .difference, .may-be-out { margin: 0 }
 .from-sheet:empty, .difference:empty { display: none }
-
-@media (max-width: 34rem) {
-  .wraps { grid-template-columns: 1fr }
-}
 
 /* The buttons that offer an earlier draft. */
 form > :global(:not(footer) button + button) { margin-inline-start: .5rem }

@@ -15,9 +15,10 @@ import ../../src/plans
 import ../../src/sessions { SessionDetails }
 import ../../src/sheets { DayWindows }
 import ../../src/spots { ListedSpot }
-import ./from_sheet { Part }
-import ./layout { Field, Shell }
-import ./pickers { Compass, RatingPicker, TideChoice, Tides, WindChoice }
+import ./from_sheet
+import ./layout { Shell }
+import ./pickers { RatingPicker }
+import ./session_fields { ConditionFields, DateAndTimeFields, NoteField, Part, SpotField }
 import ./wording
 
 // A link can fill in the break and the conditions. The day's sheet fills in those that it doesn't.
@@ -114,18 +115,16 @@ view NewSessionForm(
     }
   >
     <drafts.Autosave name="session"/>
-    <SessionFields
-      details={edit @draft}
-      all_spots={all_spots}
-      hint={@filling.hint}
-      difference={@filling.difference}
-      on.move={@filling.follow_start()}
-      on.choose={@filling.keep(value)}
-    >
-      view warning() {
-        if @draft.date.value() == today.date { <SheetWarning date={today.date}/> }
-      }
-    </SessionFields>
+    <SpotField spot_id={edit @draft.spot_id} all_spots={all_spots}/>
+    <DateAndTimeFields details={edit @draft} on.input={@filling.follow_start()}/>
+    if @draft.date.value() == today.date { <SheetWarning date={today.date}/> }
+    <p class="muted from-sheet" role="status">{@filling.hint}</p>
+    <ConditionFields sea={edit @draft.conditions} on.choose={@filling.keep(value)}/>
+
+    // This is below the conditions, so that it doesn't move them as it comes and goes.
+    <p class="alert difference" role="status">{@filling.difference}</p>
+    <RatingPicker chosen={edit @draft.rating}/>
+    <NoteField note={edit @draft.note}/>
     <footer><button class="primary">"Log session"</button></footer>
   </form>
 }
@@ -185,7 +184,11 @@ view EditScreen(id: Text) at "/logbook/{id}" in Shell {
     </div>
     <form class="card" edits={edit @draft} key={id} on.submit={await save(form)}>
       <drafts.Autosave name="session"/>
-      <SessionFields details={edit @draft} all_spots={@all_spots}/>
+      <SpotField spot_id={edit @draft.spot_id} all_spots={@all_spots}/>
+      <DateAndTimeFields details={edit @draft}/>
+      <ConditionFields sea={edit @draft.conditions}/>
+      <RatingPicker chosen={edit @draft.rating}/>
+      <NoteField note={edit @draft.note}/>
       <footer>
         <button
           type="button"
@@ -211,86 +214,4 @@ fn agrees_to_close(refusal: CallError, accept: Str) -> Bool {
     accept: accept,
     is_destructive: true,
   )
-}
-
-// `on.move` says that the member has changed the date or the time. `on.choose` says that they've
-// entered one of the conditions, even as it already was.
-view SessionFields(
-  edit details: Draft<SessionDetails>,
-  all_spots: [ListedSpot],
-  hint: Str = "",
-  difference: Str = "",
-  warning: view() = view() {},
-  on.move,
-  on.choose: Part,
-) {
-  // A break stays on offer if it's retired once it has been chosen, so the server can say why not.
-  live choices = all_spots.filter(it => not it.is_retired or it.id == @details.spot_id.text())
-
-  <div>
-    <label>
-      "Break"
-      <select value={edit @details.spot_id} required>
-        <option value="">"Choose a break"</option>
-        for spot in @choices { <option value={spot.id}>{spot.details.name}</option> }
-      </select>
-    </label>
-  </div>
-  <div class="pair">
-    <Field label="Date" type="date" value={edit @details.date} on.input={on.move()} required/>
-    <Field
-      label="Paddled out at"
-      type="time"
-      value={edit @details.time}
-      on.input={on.move()}
-      required
-    />
-  </div>
-  warning()
-  <p class="muted from-sheet" role="status">{hint}</p>
-  <div class="pair wraps">
-    <div class="stack">
-      <Field
-        label="Swell in metres"
-        inputmode="decimal"
-        placeholder="As forecast, such as 1.5"
-        value={edit @details.conditions.swell}
-        on.input={on.choose(:swell)}
-        required
-      />
-      <Tides>
-        for tide in Tide.all {
-          <TideChoice
-            tide={tide}
-            checked={edit @details.conditions.tide}
-            on.click={on.choose(:tide)}
-            on.change={on.choose(:tide)}
-          />
-        }
-      </Tides>
-    </div>
-    <Compass>
-      for wind in Wind.all {
-        <WindChoice
-          wind={wind}
-          checked={edit @details.conditions.wind}
-          on.click={on.choose(:wind)}
-          on.change={on.choose(:wind)}
-        />
-      }
-    </Compass>
-  </div>
-
-  // This is below the conditions, so that it doesn't move them as it comes and goes.
-  <p class="alert difference" role="status">{difference}</p>
-  <RatingPicker chosen={edit @details.rating}/>
-  <div>
-    <label>
-      "Note"
-      <textarea
-        value={edit @details.note}
-        placeholder="The banks, the crowd, the board you wished you'd brought"
-      ></textarea>
-    </label>
-  </div>
 }
