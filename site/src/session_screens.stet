@@ -2,23 +2,18 @@
 import calls { CallError, Edit }
 import drafts
 import editing { Draft }
-import form_state
-import locale
 import router
-import time { Date }
 import widgets/dialog
-import widgets/toasts
 import ../../share/conditions { Swell, Tide, Wind }
 import ../../share/take_backs { would_close }
 import ../../src/club
-import ../../src/plans
 import ../../src/sessions { SessionDetails }
-import ../../src/sheets { DayWindows }
-import ../../src/spots { ListedSpot }
-import ./from_sheet
+import ../../src/sheets
+import ../../src/spots
 import ./layout { Shell }
+import ./new_session_form { NewSessionForm }
 import ./pickers { RatingPicker }
-import ./session_fields { ConditionFields, DateAndTimeFields, NoteField, Part, SpotField }
+import ./session_fields { ConditionFields, DateAndTimeFields, NoteField, SpotField }
 import ./wording
 
 // A link can fill in the break and the conditions. The day's sheet fills in those that it doesn't.
@@ -30,23 +25,16 @@ view LogScreen(
 ) at "/log" in Shell {
   live all_spots = await Server.spots.list()
   live now = await Server.club.clock()
-  live today = await Server.sheets.windows_on(none)
+  live todays_windows = await Server.sheets.windows_on(none)
   live in_use = @all_spots.filter(it => not it.is_retired)
   live suggested = Draft<SessionDetails>.blank().preset((edit new) => {
     new.date.set(@now.date)
     new.time.set(@now.time)
     if @in_use.any(it => it.id == spot) { new.spot_id.set(spot) }
-    if from_sheet.window_at(@today, @now.date, @now.time) is some(window) {
-      new.conditions.set(window.conditions)
-    }
-
     if swell is some(given) { new.conditions.swell.set(given) }
     if wind is some(given) { new.conditions.wind.set(given) }
     if tide is some(given) { new.conditions.tide.set(given) }
   })
-
-  // A form that starts over is replaced by a new one, so that nothing of the old is left.
-  var restarts = 0
 
   <title>"Log a session"</title>
   <div class="session-form flow">
@@ -60,88 +48,12 @@ view LogScreen(
       <p class="empty">"There's nowhere to log one until the captain adds a break."</p>
     } else {
       <NewSessionForm
-        key={@restarts}
         suggested={@suggested}
-        linked={from_sheet.given(swell, wind, tide)}
-        today={@today}
+        todays_windows={@todays_windows}
         all_spots={@all_spots}
-        on.start_over={@restarts += 1}
       />
     }
   </div>
-}
-
-view NewSessionForm(
-  suggested: Draft<SessionDetails>,
-  linked: List<Part>,
-  today: DayWindows,
-  all_spots: [ListedSpot],
-  on.start_over,
-) {
-  var start = suggested
-  var draft = Draft<SessionDetails>.blank().preset((edit new) => { new = copy @start })
-
-  live filling = from_sheet.filling(
-    @draft,
-    @start,
-    today,
-    is_dirty: form_state.is_dirty("new-session"),
-    linked: linked,
-    on.fill: @draft.conditions = value,
-    on.start_over: on.start_over(),
-  )
-
-  // The preset has to stay as the form began. Otherwise Stet may put an unsaved form back over a
-  // newer one, and replace an entry that matched the old.
-  task follow_until_begun {
-    run while not @filling.has_begun
-    restart on suggested
-
-    @start = suggested
-  }
-
-  <form
-    id="new-session"
-    class="card"
-    edits={edit @draft}
-    key={1}
-    on.input={@filling.note_entry(@draft)}
-    on.change={@filling.note_entry(@draft)}
-    on.submit={
-      spot_id = @draft.spot_id.text()
-      _ = await Server.sessions.log(form)
-      toasts.show("Session logged.", kind: :success)
-      router.replace("/breaks/{spot_id}")
-    }
-  >
-    <drafts.Autosave name="session"/>
-    <SpotField spot_id={edit @draft.spot_id} all_spots={all_spots}/>
-    <DateAndTimeFields details={edit @draft} on.input={@filling.follow_start()}/>
-    if @draft.date.value() == today.date { <SheetWarning date={today.date}/> }
-    <p class="muted from-sheet" role="status">{@filling.hint}</p>
-    <ConditionFields sea={edit @draft.conditions} on.choose={@filling.keep(value)}/>
-
-    // This is below the conditions, so that it doesn't move them as it comes and goes.
-    <p class="alert difference" role="status">{@filling.difference}</p>
-    <RatingPicker chosen={edit @draft.rating}/>
-    <NoteField note={edit @draft.note}/>
-    <footer><button class="primary">"Log session"</button></footer>
-  </form>
-}
-
-// This asks for the plan itself, so it can't tell a member anything that their plan doesn't.
-view SheetWarning(date: Date) {
-  live planned = Server.plans.on_day(date)
-
-  if @planned?.plan?.so_far is some(latest) and latest.disputed is not none {
-    <p class="alert warning may-be-out" role="status">
-      <span>
-        <strong>"The sheet may be out."</strong>
-        " The latest session, at {locale.time(latest.time)}, had "
-        "{wording.swell_and_wind(latest.swell, latest.wind)}."
-      </span>
-    </p>
-  }
 }
 
 view EditScreen(id: Text) at "/logbook/{id}" in Shell {
