@@ -45,6 +45,12 @@ pub fn is_well_formed(sheet: Entries) -> Bool {
     and lines.all(line => line.from < end_hour)
 }
 
+// Says which save of a day's sheet is on a member's screen. With no sheet, `revision` is none, and
+// `removals` tells one such time from another.
+pub data Version { date: Date, revision: Text?, removals: Int }
+
+pub fn Version.has_sheet(self) -> Bool { @revision is not none }
+
 // A run of hours that have the same conditions. It ends as the hour `until` begins.
 pub data Window { key from: Hour, until: Hour, conditions: Conditions }
 

@@ -3,7 +3,7 @@ import calls { CallError, Edit, Problem, Seen }
 import time { Date }
 import server/backend { Now, Tx, User }
 import ../share/day_sheets {
-  DaySheet, Entries, Line, Turn, Window, end_hour, first_hour, max_lines, max_turns,
+  DaySheet, Entries, Line, Turn, Version, Window, end_hour, first_hour, max_lines, max_turns,
 }
 import ./access
 import ./account
@@ -12,11 +12,7 @@ import ./ids
 import ./state { SavedSheet, State }
 import ./windows
 
-// Says which save of a day's sheet is on a member's screen. With no sheet, `revision` is none, and
-// `removals` tells one such time from another.
-pub data Version { date: Date, revision: Text?, removals: Int }
-
-// With no sheet, `entries` has no turns or lines.
+// With no sheet, `entries` has no turns or lines, and `saved_by` is none.
 pub data ShownSheet { version: Version, entries: Entries, saved_by: Text? }
 
 export query on_day(_: User, db: State, date: Date) -> ShownSheet { shown(db, date) }
@@ -68,9 +64,9 @@ export mutation remove(edit db: State, edit tx: Tx, seen: Seen<Version>) {
   claim if succeeds { db.sheets.row(seen.value.date) is none }
   claim if succeeds { changes_just_what_was_seen(old db, db, seen.value) }
 
-  Version { date, revision, removals } = to_change(db, tx, seen).version
-  db.sheets.remove(date)
-  if revision is not none { db.sheet_removals.put(date, removals + 1) }
+  version = to_change(db, tx, seen).version
+  db.sheets.remove(version.date)
+  if version.has_sheet() { db.sheet_removals.put(version.date, version.removals + 1) }
 }
 
 // The sheet was still the one on the member's screen. No other sheet or session is touched, and

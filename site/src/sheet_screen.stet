@@ -1,5 +1,5 @@
 // The screen where a member enters a day's tide, swell and wind for the whole club.
-import calls { CallError, Edit, Seen }
+import calls { Edit, Seen }
 import editing { Draft }
 import form_state
 import icons { Icon }
@@ -13,6 +13,7 @@ import ../../share/day_sheets { Entries, Line, Turn, end_hour, first_hour, max_l
 import ../../src/club
 import ../../src/sheets { ShownSheet }
 import ./layout { Field, Shell }
+import ./sheet_in_hand { sheet_in_hand }
 import ./wording
 
 view SheetScreen(date: Date) at "/sheets/{date}" in Shell {
@@ -24,61 +25,38 @@ view SheetScreen(date: Date) at "/sheets/{date}" in Shell {
     <hgroup>
       <h1>"Day sheet for {wording.day(date)}"</h1>
       <p class="saved-by">
-        if @sheet.saved_by is some(name) {
-          "Last saved by {name}."
-        } else {
-          "There's no sheet for this day."
-        }
+        if not @sheet.version.has_sheet() { "There's no sheet for this day." }
+        if @sheet.saved_by is some(name) { "Last saved by {name}." }
       </p>
     </hgroup>
     if day_sheets.is_in_coming_week(date, @now.date) {
-      <SheetForm sheet={@sheet}/>
+      <SheetForm latest={@sheet}/>
     } else {
       <p class="alert">"Only the sheets for today and the next six days can be changed."</p>
     }
-    if @sheet.saved_by is not none { <AsSaved entries={@sheet.entries}/> }
+    if @sheet.version.has_sheet() { <AsSaved entries={@sheet.entries}/> }
   </div>
 }
 
-view SheetForm(sheet: ShownSheet) {
-  live date = sheet.version.date
+view SheetForm(latest: ShownSheet) {
+  live date = latest.version.date
+  live in_hand = sheet_in_hand(latest, is_dirty: form_state.is_dirty("sheet"))
+  var draft = Draft.of(@in_hand.entries else Entries { turns: [], lines: [] })
+    .preset((edit new) => {
+      if @in_hand.entries is none {
+        _ = new.turns.add()
+        new.lines.add().from.set(first_hour)
+      }
+    })
 
-  // This is the form's key, so that after a reload Stet only puts typing back over the same
-  // version.
-  var opened = sheet.version
-
-  // The version that the member opened, or was last told of. The server refuses it once it's old.
-  var known = sheet.version
-
-  // What the form edits. Once the member has begun, it takes in someone else's save only as they're
-  // told of it. Otherwise the form might stop them a second time, or merge their typing away.
-  var base = sheet
-  var has_begun = false
-  var draft = Draft.of(@base.entries).preset((edit new) => {
-    if @base.saved_by is none {
-      _ = new.turns.add()
-      new.lines.add().from.set(first_hour)
-    }
-  })
-
-  task follow_until_begun {
-    run while not @has_begun
-    restart on sheet, form_state.is_dirty("sheet")
-
-    if form_state.is_dirty("sheet") { @has_begun = true } else { @base = sheet }
-  }
-
-  // If the refusal tells the member of someone else's save, their next press can go ahead.
-  fn catch_up(refusal: CallError) {
-    if refusal.code != "changed_elsewhere" { return }
-    @base = await Server.sheets.on_day(@date)  // `sheet` may lag after an outage.
-    @known = @base.version
-  }
+  // This never changes. After a reload, Stet only puts typing back in a form with the same key, and
+  // so only if nobody has saved or removed the sheet since it was first drawn.
+  var form_key = latest.version
 
   fn save(change: Edit<Entries>) {
-    // allow(unchecked-edit): `known` doesn't follow a refresh that the member won't be told of.
-    await Server.sheets.save(Seen.of(@known), change) catch e {
-      await catch_up(e)
+    // allow(unchecked-edit): this version doesn't follow a refresh that the member isn't told of.
+    await Server.sheets.save(Seen.of(@in_hand.version), change) catch e {
+      await @in_hand.catch_up(e)
       fail e
     }
 
@@ -94,9 +72,9 @@ view SheetForm(sheet: ShownSheet) {
       accept: "Remove it",
       is_destructive: true,
     ) {
-      // allow(unchecked-edit): this is the same `known` as in `save`.
-      await Server.sheets.remove(Seen.of(@known)) catch e {
-        await catch_up(e)
+      // allow(unchecked-edit): this is the same version as in `save`.
+      await Server.sheets.remove(Seen.of(@in_hand.version)) catch e {
+        await @in_hand.catch_up(e)
         fail e
       }
 
@@ -108,14 +86,14 @@ view SheetForm(sheet: ShownSheet) {
     id="sheet"
     class="card"
     edits={edit @draft}
-    key={@opened}
-    on.input={@has_begun = true}
+    key={@form_key}
+    on.input={@in_hand.begin()}
     on.submit={await save(form)}
   >
     <TurnFields turns={edit @draft.turns}/>
     <LineFields lines={edit @draft.lines}/>
     <footer>
-      if sheet.saved_by is not none {
+      if latest.version.has_sheet() {
         <button type="button" class="ghost danger" on.click={await remove()}>"Remove sheet"</button>
       }
       <button class="primary">"Save sheet"</button>
