@@ -1,6 +1,7 @@
 // Signing in, and a user's own account.
 import calls { Edit }
 import server/backend { Password, Session, Tx, User }
+import ./names { key_of_you, name_key }
 import ./roles { Role }
 import ./state { database, State }
 
@@ -10,10 +11,10 @@ pub fn name_of(db: State, user_id: Str) -> Text { db.names.get(user_id) else "" 
 
 // Refuses a name by which a member could pass as someone else. They may always respell their own.
 pub fn check_name(db: State, member_id: Str, name: Str, field: Str? = none) {
-  key = state.name_key(name)
-  if db.names.get(member_id) is some(own) and state.name_key(own) == key { return }
+  key = name_key(name)
+  if db.names.get(member_id) is some(own) and name_key(own) == key { return }
   if key.is_empty() { fail calls.invalid("Enter a name.", field: field) }
-  if key == state.key_of_you {
+  if key == key_of_you {
     fail calls.invalid(
       "Each member's own sessions say “You”, so choose another name.",
       field: field,

@@ -7,6 +7,7 @@ import ../share/scores { Score }
 import ./access
 import ./account
 import ./club_time
+import ./names { name_key }
 import ./sharing { Session, Standing }
 import ./spots { ListedSpot }
 import ./state { State, TakeBack }
@@ -79,7 +80,7 @@ export query report(user: User, db: State, now: Now, id: Text) -> Report {
 
 fn newest_first(db: State, take_backs: [TakeBack]) -> List<TakenBack> {
   lines = take_backs.map(it => TakenBack { name: account.name_of(db, it.member_id), date: it.date })
-  lines.sorted_by(line => (-line.date.day_number(), state.name_key(line.name)))
+  lines.sorted_by(line => (-line.date.day_number(), name_key(line.name)))
 }
 
 fn summarize(spot: ListedSpot, sessions: [Session], user: User, today: Date) -> Summary {

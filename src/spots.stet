@@ -3,6 +3,7 @@ import calls { Edit, Seen }
 import server/backend { Staff, Tx, User }
 import ./access
 import ./ids
+import ./names { name_key }
 import ./state { Spot, State }
 
 pub type SpotDetails = state.SpotDetails
@@ -28,7 +29,7 @@ pub fn by_name(db: State) -> List<ListedSpot> {
   // The index of names has this order too, but the store doesn't promise a proof that a walk of an
   // index gives each row just once.
   var all = db.spots.all().to_list().map(((id, spot)) => listed(id, spot))
-  all.sort_by(spot => state.name_key(spot.details.name))
+  all.sort_by(spot => name_key(spot.details.name))
   all
 }
 
@@ -52,9 +53,7 @@ export mutation update(
 ) -> SpotDetails {
   saved = access.spot(db, id)
   details = change.over(saved.details)
-  if state.name_key(details.name) != state.name_key(saved.details.name) {
-    check_new_name(db, details.name)
-  }
+  if name_key(details.name) != name_key(saved.details.name) { check_new_name(db, details.name) }
 
   db.spots.put(id, Spot { ..saved, details })
   details
@@ -68,7 +67,7 @@ export mutation set_retired(_: Staff, edit db: State, seen: Seen<ListedSpot>, is
 }
 
 fn check_new_name(db: State, name: Str) {
-  key = state.name_key(name)
+  key = name_key(name)
   if key.is_empty() { fail calls.invalid("Enter a name.", field: "name") }
   others = db.spots.all_with_key(it => it.name, key).values()
   other = others.first() else return

@@ -11,6 +11,7 @@ import ../share/day_sheets { DaySheet }
 import ../share/regions { Region }
 import ./access
 import ./club_time
+import ./names { key_of_you, name_key }
 import ./roles { Role }
 import ./sharing
 
@@ -37,30 +38,12 @@ pub SpotIndexes is store.Indexes<Text, Spot> {
   fn add_keys(edit self, _id: Text, spot: Spot) { @name.add(name_key(spot.details.name)) }
 }
 
-// Two names are the same if they differ only in their capitals, or in what draws nothing.
-pub fn name_key(name: Str) -> Text {
-  unicode.name_key(unicode.split_where(name, is_unseen).join(""))
-}
-
-fn is_unseen(c: Char) -> Bool {
-  // Unicode's classes leave out the Braille blank, the anchors for notes and objects, and music's
-  // empty notehead.
-  is_blank_sign = c is '\u{2800}' | '\u{fff9}'..='\u{fffc}' | '\u{1d159}'
-  is_blank_sign
-    or c.is_space()
-    or unicode.is_default_ignorable(c)
-    or unicode.category(c) is :control
-}
-
 pub data NameIndexes { name: store.Index<Text> }
 
 // This isn't unique either, since members may have shared a name from before that was refused.
 pub NameIndexes is store.Indexes<Text, UserName> {
   fn add_keys(edit self, _id: Text, name: UserName) { @name.add(name_key(name)) }
 }
-
-// The page says "You" in place of the reader's own name.
-pub const key_of_you = "you"
 
 pub type SessionDate = time.Date where it.year >= 1950, "Check the year."
 pub type StartTime = time.TimeOfDay where it.second == 0 and it.ms == 0, "Leave out the seconds."
