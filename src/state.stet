@@ -1,10 +1,12 @@
-// What the server saves, and the rules that it follows. Rows are held in memory, and each change is
-// synced to a log on disk before the reply is sent.
+// What the server saves. Rows are held in memory, and each change is synced to a log on disk before
+// the reply is sent. rules.stet has the rules that a change has to pass.
+part rules
+
 import time
 import unicode
 import server/members
 import server/private_rows { Private }
-import server/saved_state
+import server/saved_state { Tx }
 import server/store
 import ../share/conditions { Conditions, Rating }
 import ../share/day_sheets { DaySheet }
@@ -147,151 +149,4 @@ pub const store_options: saved_state.Options = saved_state.Options {
     // the rest.
     top_role: Role.admin.rank(),
   },
-}
-
-pub State is saved_state.Stored {
-  keeps_members = true
-  keeps_jobs = true
-  staff_role = Role.captain.rank()  // The lowest rank for an export that takes `Staff`.
-
-  // This runs after every change. If a rule is broken, nothing is saved. Each `proved require` has
-  // `stet prove` show that no mutation can break its rule.
-  fn rules(before: State, after: State, edit tx: saved_state.Tx) {
-    State { region, names, spots, sessions, sheets, sheet_removals, take_backs } = after
-    is_captain = tx.role >= Role.captain.rank()
-
-    only_own_name = names.all_changes(before.names, (member_id, _, _) => member_id == tx.user_id)
-    tx.guard_rule("only a captain can set someone else's name", only_own_name or is_captain)
-
-    own_names = names.all_changes(before.names, (member_id, old_name, new_name) => {
-      key = name_key(new_name else return true)
-
-      // Only the server's settings add an admin who is their own caller.
-      is_from_settings =
-        old_name is none and member_id == tx.user_id and tx.role >= Role.admin.rank()
-      is_from_settings
-        or (old_name is some(was) and name_key(was) == key)
-        or (not key.is_empty() and key != key_of_you and names.count_by(it => it.name, key) == 1)
-    })
-
-    tx.guard_rule("each member is given a name of their own", own_names)
-
-    kept_region =
-      tx.keeps_rule("only a captain sets the time zone", region == before.region or is_captain)
-    proved require kept_region
-
-    only_captains = spots.all_changes(before.spots, (_, _, _) => is_captain)
-    kept_only_captains = tx.keeps_rule("only a captain changes the list of breaks", only_captains)
-    proved require kept_only_captains
-
-    spots_stay = spots.all_changes(before.spots, (_, _, spot) => spot is not none)
-    kept_spots_stay = tx.keeps_rule("a break is never deleted", spots_stay)
-    proved require kept_spots_stay
-
-    names_differ = spots.all_new_values(
-      before.spots,
-      spot => name_key(spot.details.name),
-      key => not key.is_empty() and spots.count_by(it => it.name, key) == 1,
-    )
-    tx.guard_rule("each break is given a name of its own", names_differ)
-
-    only_authors = sessions.all_old_rows(before.sessions, stored => stored.owner == tx.user_id)
-      and sessions.all_new_values(before.sessions, stored => stored.owner, id => id == tx.user_id)
-    kept_only_authors =
-      tx.keeps_rule("only its author logs, changes or deletes a session", only_authors)
-    proved require kept_only_authors
-
-    at_open_spots = sessions.all_new_values(
-      before.sessions,
-      stored => stored.read(private_rows.read_as(stored.owner))?.details.spot_id,
-      spot_id => spot_id is some(id) and spots.get(id)?.is_retired == false,
-    )
-    kept_open_spots =
-      tx.keeps_rule("a session is only added to a break that's in use", at_open_spots)
-    proved require kept_open_spots
-
-    no_later_if_retired = sessions.all_changes(before.sessions, (_, old_row, new_row) => {
-      saved = details_in(new_row) else return true
-      spots.get(saved.spot_id)?.is_retired != true
-        or (details_in(old_row) is some(was) and saved.date <= was.date)
-    })
-
-    kept_no_later =
-      tx.keeps_rule("a session at a retired break isn't given a later date", no_later_if_retired)
-    proved require kept_no_later
-
-    have_started = sessions.all_new_values(
-      before.sessions,
-      stored => stored.read(private_rows.read_as(stored.owner))?.details.start(),
-      start => {
-        now = club_time.at(region, tx.now)
-        start is some(started) and started <= (now.date, now.time)
-      },
-    )
-    kept_started = tx.keeps_rule("a session isn't logged before it starts", have_started)
-    proved require kept_started
-
-    are_recorded = sessions.all_changes(before.sessions, (_, old_row, _) => {
-      (some(stored), some(was)) = (old_row, details_in(old_row)) else return true
-      today = club_time.at(region, tx.now).date
-      not sharing.is_in_past_year(was.date, today)
-        or access.is_open_to(after, stored.owner, was.spot_id, today)
-        or (take_backs.get((was.spot_id, stored.owner)) is some(date) and date >= today)
-    })
-
-    kept_recorded =
-      tx.keeps_rule("closing a break by taking a session back is recorded", are_recorded)
-    proved require kept_recorded
-
-    records_last = take_backs.all_changes(
-      before.take_backs,
-      ((_, member_id), old_date, new_date) => {
-        member_id == tx.user_id and new_date is some(date) and date >= (old_date else date)
-      },
-    )
-    kept_records_last = tx.keeps_rule(
-      "a take-back is its member's own, and is never erased or backdated",
-      records_last,
-    )
-    proved require kept_records_last
-
-    in_coming_week = sheets.all_changes(before.sheets, (date, _, _) => {
-      day_sheets.is_in_coming_week(date, club_time.at(region, tx.now).date)
-    })
-
-    kept_coming_week =
-      tx.keeps_rule("only the sheets for today and the next six days change", in_coming_week)
-    proved require kept_coming_week
-
-    are_signed = sheets.all_changes(before.sheets, (_, _, sheet) => {
-      sheet is none or sheet?.saved_by == tx.user_id
-    })
-
-    kept_signed = tx.keeps_rule("a sheet names whoever last saved it", are_signed)
-    proved require kept_signed
-
-    are_counted = sheets.all_changes(before.sheets, (date, _, sheet) => {
-      sheet is not none
-        or (sheet_removals.get(date) else 0) > (before.sheet_removals.get(date) else 0)
-    })
-
-    counts_rise = sheet_removals.all_changes(before.sheet_removals, (_, old_count, new_count) => {
-      (new_count else 0) >= (old_count else 0)
-    })
-
-    kept_counted =
-      tx.keeps_rule("each removal of a sheet is counted for good", are_counted and counts_rise)
-    proved require kept_counted
-
-    sheets_stand_alone = sheets.all_changes(before.sheets, (_, _, _) => false)
-      or (sessions.all_changes(before.sessions, (_, _, _) => false) and region == before.region)
-    kept_alone =
-      tx.keeps_rule("a sheet never changes a session or opens a break", sheets_stand_alone)
-    proved require kept_alone
-  }
-}
-
-fn details_in(row: Private<LogEntry>?) -> SessionDetails? {
-  stored = try row
-  stored.read(private_rows.read_as(stored.owner))?.details
 }
