@@ -5,7 +5,7 @@ pub type Metres = Decimal(1)
 // The open-water height, as a marine forecast gives it, so that one figure serves every break.
 pub type Swell = Metres where 0 <= it <= 20, "Enter the swell in metres, from 0 to 20."
 
-// A session this far from today's swell is a poor guide to it.
+// A session this far from a forecast's swell is a poor guide to it.
 pub const wide_gap: Metres = 1
 
 // Where the wind blows from. `bearing` is in degrees from north.

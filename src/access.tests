@@ -188,9 +188,9 @@ test "a hidden session isn't counted in today's plan, and doesn't start or end i
     )
 
     if is_retired { retire(club.cap, club.point) }
-    expect plan_of(club.bo, date: first_day).so_far is some(line)
-      and line.count == 1
-      and line.disputed is not none
+    expect plan_of(club.bo, date: first_day).so_far is some(so_far)
+      and so_far.count == 1
+      and so_far.disputed is not none
     pry(club)
   })
 }
@@ -263,7 +263,7 @@ fn conditions_with(swells: [Swell]) -> List<Conditions> {
 
 // Asks with every wind and tide, since two_worlds only combines a few of them by itself.
 fn forecasts_for(member: TestClient, swells: [Swell]) -> List<Outlook?> {
-  conditions_with(swells).map(today => member.send(Server.forecasts.outlook(today)))
+  conditions_with(swells).map(conditions => member.send(Server.forecasts.outlook(conditions)))
 }
 
 fn surf_elsewhere(member: TestClient, spot: Str) {

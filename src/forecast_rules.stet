@@ -1,8 +1,8 @@
 // What the claims on `outlook` mean, in terms of the saved rows. None of this runs.
 part of forecasts
 
-// A member asks, at some moment, how their breaks will be in today's conditions.
-spec data Question { db: State, member_id: Text, now: Moment, today: Conditions }
+// A member asks, at some moment, how their breaks will be in some conditions.
+spec data Question { db: State, member_id: Text, now: Moment, conditions: Conditions }
 
 spec fn Outlook.times_listed(self, spot_id: Str) -> Int {
   @ranked.count(it => it.place.id == spot_id)
@@ -30,7 +30,7 @@ spec fn Question.is_unmatched(self, place: Place) -> Bool {
 spec fn Question.is_match(self, session: Session, spot_id: Str) -> Bool {
   session.details.spot_id == spot_id
     and access.may_see(@db, @member_id, session, @now)
-    and matching.has_same_wind_and_tide(session, @today)
+    and matching.has_same_wind_and_tide(session, @conditions)
 }
 
 spec fn Question.shows_best_matches(self, spot: RankedSpot) -> Bool {
@@ -45,7 +45,7 @@ spec fn Question.shows_best_matches(self, spot: RankedSpot) -> Bool {
     if @is_match(other, spot.place.id) and not spot.sessions.any(it => it.id == other.id) {
       spot.sessions.size == 3 and every shown in spot.sessions {
         access.saved_session(@db, shown.id) is some(used)
-          and not matching.is_better_match(other, used, @today)
+          and not matching.is_better_match(other, used, @conditions)
       }
     }
   }
@@ -56,16 +56,16 @@ spec fn Question.shows_best_matches(self, spot: RankedSpot) -> Bool {
     and none_is_missed
 }
 
-pub spec fn RankedSpot.adds_up(self, today: Conditions) -> Bool {
+pub spec fn RankedSpot.adds_up(self, conditions: Conditions) -> Bool {
   @score.count == @sessions.size
     and @score.stars == @sessions.sum(it => Int(it.rating))
-    and @sessions.all(it => gap(it, today) <= @widest_gap.units)
-    and @sessions.any(it => gap(it, today) == @widest_gap.units)
+    and @sessions.all(it => gap(it, conditions) <= @widest_gap.units)
+    and @sessions.any(it => gap(it, conditions) == @widest_gap.units)
 }
 
 // In tenths of a metre.
-pub spec fn gap(shown: ShownSession, today: Conditions) -> Int {
-  (shown.conditions.swell.units - today.swell.units).abs()
+pub spec fn gap(shown: ShownSession, conditions: Conditions) -> Int {
+  (shown.conditions.swell.units - conditions.swell.units).abs()
 }
 
 spec fn Outlook.has_best_first(self) -> Bool {
@@ -75,11 +75,11 @@ spec fn Outlook.has_best_first(self) -> Bool {
 }
 
 // The higher average wins, then the one with more sessions, and then the one with closer swells.
-spec fn RankedSpot.beats(self, other: RankedSpot, today: Conditions) -> Bool {
+spec fn RankedSpot.beats(self, other: RankedSpot, conditions: Conditions) -> Bool {
   lead = @score.stars * other.score.count - other.score.stars * @score.count
   if lead != 0 { return lead > 0 }
   if @score.count != other.score.count { return @score.count > other.score.count }
-  @sessions.sum(it => gap(it, today)) < other.sessions.sum(it => gap(it, today))
+  @sessions.sum(it => gap(it, conditions)) < other.sessions.sum(it => gap(it, conditions))
 }
 
 // ## For the proof alone
@@ -115,7 +115,7 @@ spec fn Question.uses_best_matches(self, made: Forecast) -> Bool {
     and every other: Session {
       if @is_match(other, made.spot_id) and not made.sessions.has(other) {
         made.sessions.size == 3
-          and every used in made.sessions { not matching.is_better_match(other, used, @today) }
+          and every used in made.sessions { not matching.is_better_match(other, used, @conditions) }
       }
     }
 }
@@ -125,20 +125,20 @@ spec fn RankedSpot.presents(
   made: Forecast,
   db: State,
   member_id: Str,
-  today: Conditions,
+  conditions: Conditions,
 ) -> Bool {
   @score == made.score
     and @sessions.size == made.sessions.size
     and (every i in 0..@sessions.size { @sessions[i].shows(made.sessions[i], db, member_id) })
-    and @widest_gap == (made.sessions.map(it => matching.swell_gap(it, today)).max() else 0)
+    and @widest_gap == (made.sessions.map(it => matching.swell_gap(it, conditions)).max() else 0)
 }
 
 proof fn shown_as_made(asked: Question, spot: RankedSpot, made: Forecast) {
   require spot.place.id == made.spot_id
-    and spot.presents(made, asked.db, asked.member_id, asked.today)
+    and spot.presents(made, asked.db, asked.member_id, asked.conditions)
   require asked.uses_best_matches(made)
   claim asked.shows_best_matches(spot)
-  claim spot.adds_up(asked.today)
-  claim spot.sessions.sum(it => gap(it, asked.today))
-    == made.sessions.sum(it => matching.swell_gap(it, asked.today)).units
+  claim spot.adds_up(asked.conditions)
+  claim spot.sessions.sum(it => gap(it, asked.conditions))
+    == made.sessions.sum(it => matching.swell_gap(it, asked.conditions)).units
 }

@@ -1,4 +1,4 @@
-// Today's ranking of the breaks that a member has contributed to.
+// The ranking of the breaks that a member has contributed to, for the conditions that they give.
 part forecast_rules
 
 import server/backend { Now, User }
@@ -38,7 +38,7 @@ export query outlook(user: User, db: State, now: Now, given: Conditions?) -> Out
 
   // A break is forecast if the member has surfed it and may see a match there, and not otherwise.
   claim if succeeds and result is some(reply) {
-    asked = Question { db, member_id: user.id, now, today: reply.conditions }
+    asked = Question { db, member_id: user.id, now, conditions: reply.conditions }
     reply.locked.all(place => asked.is_locked(place))
       and reply.unmatched.all(place => asked.is_unmatched(place))
       and reply.ranked.all(spot => asked.is_surfed(spot.place))
@@ -46,8 +46,10 @@ export query outlook(user: User, db: State, now: Now, given: Conditions?) -> Out
 
   // A forecast shows the best matches at its own break, and its figures come from just those.
   claim if succeeds and result is some(reply) {
-    asked = Question { db, member_id: user.id, now, today: reply.conditions }
-    every spot in reply.ranked { asked.shows_best_matches(spot) and spot.adds_up(asked.today) }
+    asked = Question { db, member_id: user.id, now, conditions: reply.conditions }
+    every spot in reply.ranked {
+      asked.shows_best_matches(spot) and spot.adds_up(asked.conditions)
+    }
   }
 
   claim if succeeds and result is some(reply) { reply.has_best_first() }
@@ -105,7 +107,7 @@ pub fn outlook_from(
   conditions: Conditions,
 ) -> Outlook {
   proved require is_whole_survey(surveys, db, user.id, now)
-  spec asked = Question { db, member_id: user.id, now, today: conditions }
+  spec asked = Question { db, member_id: user.id, now, conditions }
   claim result.conditions == conditions and result.has_best_first()
   claim every id: Text {
     result.times_listed(id) == if db.spots.row(id)?.is_retired == false { 1 } else { 0 }
@@ -170,9 +172,9 @@ pub fn outlook_from(
 
 type Finding = locked | unmatched | forecast(Forecast)
 
-fn finding_at(db: State, user: User, now: Moment, one: Survey, today: Conditions) -> Finding {
+fn finding_at(db: State, user: User, now: Moment, one: Survey, conditions: Conditions) -> Finding {
   proved require one.is_true(db, user.id, now)
-  spec asked = Question { db, member_id: user.id, now, today }
+  spec asked = Question { db, member_id: user.id, now, conditions }
   claim match result {
     :locked => asked.is_locked(one.place)
     :unmatched => asked.is_unmatched(one.place)
@@ -181,7 +183,7 @@ fn finding_at(db: State, user: User, now: Moment, one: Survey, today: Conditions
   }
 
   if one.is_locked { return :locked }
-  :forecast(matching.forecast(one.place.id, one.sessions, today) else return :unmatched)
+  :forecast(matching.forecast(one.place.id, one.sessions, conditions) else return :unmatched)
 }
 
 fn ranked_spot(
@@ -189,14 +191,14 @@ fn ranked_spot(
   user: User,
   place: Place,
   forecast: Forecast,
-  today: Conditions,
+  conditions: Conditions,
 ) -> RankedSpot {
-  claim result.place == place and result.presents(forecast, db, user.id, today)
+  claim result.place == place and result.presents(forecast, db, user.id, conditions)
 
   RankedSpot {
     place,
     score: forecast.score,
     sessions: forecast.sessions.map(session => logbook.shown(db, user, session)),
-    widest_gap: forecast.sessions.map(it => matching.swell_gap(it, today)).max() else 0,
+    widest_gap: forecast.sessions.map(it => matching.swell_gap(it, conditions)).max() else 0,
   }
 }

@@ -42,8 +42,8 @@ fn club_with_history() -> (TestClient, TestClient) {
 }
 
 fn outlook_for(member: TestClient) -> Outlook {
-  today = Conditions { swell: 1.5, wind: :west, tide: :mid }
-  member.send(Server.forecasts.outlook(today)) else panic("the conditions were given")
+  conditions = Conditions { swell: 1.5, wind: :west, tide: :mid }
+  member.send(Server.forecasts.outlook(conditions)) else panic("the conditions were given")
 }
 
 fn ranking(outlook: Outlook) -> List<Text> {

@@ -1,24 +1,25 @@
-// Finding the days that were most like today, and ranking breaks by how those went.
+// Finding the sessions that were most like some conditions, and ranking breaks by how those went.
 import ../share/conditions { Conditions, Metres }
 import ../share/scores { Score, sessions_per_forecast }
 import ./sharing { Session }
 
-pub fn swell_gap(session: Session, today: Conditions) -> Metres {
+pub fn swell_gap(session: Session, conditions: Conditions) -> Metres {
   claim result >= 0
-  claim session.details.conditions.swell + result == today.swell
-    or session.details.conditions.swell - result == today.swell
+  claim session.details.conditions.swell + result == conditions.swell
+    or session.details.conditions.swell - result == conditions.swell
 
   swell = session.details.conditions.swell
-  if swell > today.swell { swell - today.swell } else { today.swell - swell }
+  if swell > conditions.swell { swell - conditions.swell } else { conditions.swell - swell }
 }
 
-pub spec fn has_same_wind_and_tide(session: Session, today: Conditions) -> Bool {
-  session.details.conditions.wind == today.wind and session.details.conditions.tide == today.tide
+pub spec fn has_same_wind_and_tide(session: Session, conditions: Conditions) -> Bool {
+  session.details.conditions.wind == conditions.wind
+    and session.details.conditions.tide == conditions.tide
 }
 
-pub spec fn is_better_match(one: Session, other: Session, today: Conditions) -> Bool {
-  swell_gap(one, today) < swell_gap(other, today)
-    or (swell_gap(one, today) == swell_gap(other, today) and is_newer(one, other))
+pub spec fn is_better_match(one: Session, other: Session, conditions: Conditions) -> Bool {
+  swell_gap(one, conditions) < swell_gap(other, conditions)
+    or (swell_gap(one, conditions) == swell_gap(other, conditions) and is_newer(one, other))
 }
 
 pub spec fn is_newer(one: Session, other: Session) -> Bool {
@@ -27,14 +28,16 @@ pub spec fn is_newer(one: Session, other: Session) -> Bool {
 }
 
 // Returns the sessions that a forecast rests on, with the best match first.
-pub fn most_similar(sessions: [Session], today: Conditions) -> List<Session> {
-  claim result.size == min(3, sessions.count(it => has_same_wind_and_tide(it, today)))
-  claim every used in result { sessions.has(used) and has_same_wind_and_tide(used, today) }
+pub fn most_similar(sessions: [Session], conditions: Conditions) -> List<Session> {
+  claim result.size == min(3, sessions.count(it => has_same_wind_and_tide(it, conditions)))
+  claim every used in result {
+    sessions.has(used) and has_same_wind_and_tide(used, conditions)
+  }
 
   // No session that's left out is closer in swell than one that's used, or as close and newer.
   claim every other in sessions {
-    if has_same_wind_and_tide(other, today) and not result.has(other) {
-      result.size == 3 and every used in result { not is_better_match(other, used, today) }
+    if has_same_wind_and_tide(other, conditions) and not result.has(other) {
+      result.size == 3 and every used in result { not is_better_match(other, used, conditions) }
     }
   }
 
@@ -46,14 +49,17 @@ pub fn most_similar(sessions: [Session], today: Conditions) -> List<Session> {
 
   // No session is listed below a worse match.
   claim every above in 0..result.size {
-    every below in above..result.size { not is_better_match(result[below], result[above], today) }
+    every below in above..result.size {
+      not is_better_match(result[below], result[above], conditions)
+    }
   }
 
   var matching = sessions.filter(session => {
-    session.details.conditions.wind == today.wind and session.details.conditions.tide == today.tide
+    session.details.conditions.wind == conditions.wind
+      and session.details.conditions.tide == conditions.tide
   })
 
-  matching.sort_by(session => (swell_gap(session, today), newest_first(session)))
+  matching.sort_by(session => (swell_gap(session, conditions), newest_first(session)))
   matching.truncate(sessions_per_forecast)
   matching
 }
@@ -67,25 +73,25 @@ pub fn newest_first(session: Session) -> (Int, Int, Int) {
 pub data Forecast { spot_id: Text, sessions: List<Session>, score: Score }
   where 1 <= score.count <= sessions_per_forecast and score.count <= score.stars <= 5 * score.count
 
-// It's none if no session had today's wind and tide.
-pub fn forecast(spot_id: Str, sessions: [Session], today: Conditions) -> Forecast? {
-  claim (result is none) == not sessions.any(it => has_same_wind_and_tide(it, today))
+// It's none if no session had that wind and tide.
+pub fn forecast(spot_id: Str, sessions: [Session], conditions: Conditions) -> Forecast? {
+  claim (result is none) == not sessions.any(it => has_same_wind_and_tide(it, conditions))
 
   // The score comes from just the sessions that are shown with it.
   claim if result is some(made) {
     made.spot_id == spot_id
-      and made.sessions == most_similar(sessions, today)
+      and made.sessions == most_similar(sessions, conditions)
       and made.score.count == made.sessions.size
       and made.score.stars == made.sessions.sum(it => Int(it.details.rating))
   }
 
-  similar = most_similar(sessions, today)
+  similar = most_similar(sessions, conditions)
   if similar.is_empty() { return none }
   Forecast { spot_id, score: sharing.score_of(similar), sessions: similar }
 }
 
 // Puts the best first. Breaks that nothing separates stay in the order that they came in.
-pub fn ranked(forecasts: [Forecast], today: Conditions) -> List<Forecast> {
+pub fn ranked(forecasts: [Forecast], conditions: Conditions) -> List<Forecast> {
   claim is_permutation(result, forecasts)
 
   // No break is above one with a higher average. The averages are compared as exact fractions.
@@ -103,14 +109,14 @@ pub fn ranked(forecasts: [Forecast], today: Conditions) -> List<Forecast> {
       if first.score.stars * second.score.count == second.score.stars * first.score.count {
         first.score.count > second.score.count
           or (first.score.count == second.score.count
-            and first.sessions.sum(it => swell_gap(it, today))
-              <= second.sessions.sum(it => swell_gap(it, today)))
+            and first.sessions.sum(it => swell_gap(it, conditions))
+              <= second.sessions.sum(it => swell_gap(it, conditions)))
       }
     }
   }
 
   forecasts.sorted_by(it => {
-    (-sixths(it.score), -it.score.count, it.sessions.sum(session => swell_gap(session, today)))
+    (-sixths(it.score), -it.score.count, it.sessions.sum(session => swell_gap(session, conditions)))
   })
 }
 

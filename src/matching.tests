@@ -2,13 +2,13 @@ import ../share/conditions { Rating, Swell }
 import ./state { SessionDetails }
 import ./testing/samples { surf }
 
-const today = Conditions { swell: 1.5, wind: :west, tide: :mid }
+const wanted = Conditions { swell: 1.5, wind: :west, tide: :mid }
 
 fn session(id: Str, details: SessionDetails, logged_ms: Int = 0) -> Session {
   Session { id, author_id: "ann", details, logged_at: Moment.epoch() + Duration.from_ms(logged_ms) }
 }
 
-fn chosen(sessions: [Session]) -> List<Text> { most_similar(sessions, today).map(it => it.id) }
+fn chosen(sessions: [Session]) -> List<Text> { most_similar(sessions, wanted).map(it => it.id) }
 
 test "the three closest in swell are used, whether they were bigger or smaller" {
   sessions = [
@@ -23,7 +23,7 @@ test "the three closest in swell are used, whether they were bigger or smaller" 
 
   expect chosen(sessions) == ["old but exact", "under", "over"]
   expect chosen(sessions[..3]) == ["over", "far under"]
-  expect forecast("point", sessions[2..3], today) is none and forecast("point", [], today) is none
+  expect forecast("point", sessions[2..3], wanted) is none and forecast("point", [], wanted) is none
 }
 
 test "a tie goes to the later date, then the later start, and then the one logged later" {
@@ -40,7 +40,7 @@ test "a tie goes to the later date, then the later start, and then the one logge
 
 fn rated(spot_id: Str, ratings: [Rating], swell: Swell = 1.5) -> Forecast {
   sessions = ratings.map(rating => session("id", surf(spot_id, swell: swell, rating: rating)))
-  forecast(spot_id, sessions, today) else panic("they match")
+  forecast(spot_id, sessions, wanted) else panic("they match")
 }
 
 test "breaks go by their average, then by how many sessions back it, then by how close those were" {
@@ -53,6 +53,6 @@ test "breaks go by their average, then by how many sessions back it, then by how
     rated("4.5", [4, 5]),
   ]
 
-  expect ranked(forecasts, today).map(it => it.spot_id)
+  expect ranked(forecasts, wanted).map(it => it.spot_id)
     == ["4.5", "4.3", "close fours", "far fours", "one four", "another four"]
 }

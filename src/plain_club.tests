@@ -12,7 +12,7 @@ import ./forecasts { Outlook, Place, RankedSpot }
 import ./logbook { ShownSession }
 import ./main { play }
 import ./plans { Plan, PlannedDay, Slot }
-import ./reports { TakenBack }
+import ./reports { ShownTakeBack }
 import ./sessions { OwnSession }
 import ./sharing { Standing }
 import ./so_far { SoFar }
@@ -75,18 +75,18 @@ fn PlainClub.seen_by(self, name: Str) -> List<ShownSession> {
 
 fn PlainClub.spot(self, id: Str) -> PlainSpot { @spots.first_where(it => it.id == id) else never }
 
-fn PlainClub.outlook(self, name: Str, today: Conditions) -> Outlook {
-  var outlook = Outlook { conditions: today }
+fn PlainClub.outlook(self, name: Str, conditions: Conditions) -> Outlook {
+  var outlook = Outlook { conditions }
   matches = @seen_by(name)
-    .filter(it => it.conditions.wind == today.wind and it.conditions.tide == today.tide)
+    .filter(it => it.conditions.wind == conditions.wind and it.conditions.tide == conditions.tide)
   for spot in @spots.filter(it => not it.is_retired) {
     standing = @standing(name, spot.id)
     place = Place { id: spot.id, name: spot.name, is_lapsed: standing is :lapsed(_) }
-    var sessions = matches.filter(it => it.spot_id == spot.id).sorted_by(it => gap(it, today))
+    var sessions = matches.filter(it => it.spot_id == spot.id).sorted_by(it => gap(it, conditions))
     sessions.truncate(3)
     if standing is :locked {
       outlook.locked.push(place)
-    } else if sessions.map(it => gap(it, today)).max() is some(widest) {
+    } else if sessions.map(it => gap(it, conditions)).max() is some(widest) {
       outlook.ranked.push(RankedSpot {
         place,
         score: score(sessions),
@@ -102,7 +102,7 @@ fn PlainClub.outlook(self, name: Str, today: Conditions) -> Outlook {
     (
       -1000 * spot.score.stars / spot.score.count,
       -spot.score.count,
-      spot.sessions.sum(it => gap(it, today)),
+      spot.sessions.sum(it => gap(it, conditions)),
     )
   })
 
@@ -169,8 +169,8 @@ fn is_sound(slot: Slot) -> Bool {
   slot.spot.sessions.count(it => gap(it, slot.window.conditions) < 10) == 3
 }
 
-fn gap(session: ShownSession, today: Conditions) -> Int {
-  (session.conditions.swell.units - today.swell.units).abs()
+fn gap(session: ShownSession, conditions: Conditions) -> Int {
+  (session.conditions.swell.units - conditions.swell.units).abs()
 }
 
 fn score(sessions: [ShownSession]) -> Score {
@@ -209,21 +209,21 @@ fn PlainClub.note_take_backs(edit self, before: PlainClub, name: Str) -> Bool {
   not closed.is_empty()
 }
 
-fn PlainClub.taken_back(self, reader: Str, spot_id: Str) -> List<TakenBack> {
-  var lines = List<TakenBack>()
-  if @standing(reader, spot_id) is not :open(_) { return lines }
+fn PlainClub.taken_back(self, reader: Str, spot_id: Str) -> List<ShownTakeBack> {
+  var listed = List<ShownTakeBack>()
+  if @standing(reader, spot_id) is not :open(_) { return listed }
   for days_ago in 0..30 {
     date = @today.plus_days(-days_ago) else never
     for name in ["ann", "bo", "cap"] {
       if @take_backs.has(PlainTakeBack { name, spot_id, date })
           and @standing(name, spot_id) is not :open(_)
-          and not lines.any(it => it.name == name) {
-        lines.push(TakenBack { name, date })
+          and not listed.any(it => it.name == name) {
+        listed.push(ShownTakeBack { name, date })
       }
     }
   }
 
-  lines
+  listed
 }
 
 // ## A random history
@@ -384,9 +384,9 @@ fn PlainClub.days_to_plan(self) -> List<Date> {
   List.filled_by(3, i => @today.plus_days(i - 1) else never)
 }
 
-fn compare(club: PlainClub, member: Member, today: Conditions) {
+fn compare(club: PlainClub, member: Member, conditions: Conditions) {
   (client, seen) = (member.client, club.seen_by(member.name))
-  expect client.send(Server.forecasts.outlook(today)) == club.outlook(member.name, today)
+  expect client.send(Server.forecasts.outlook(conditions)) == club.outlook(member.name, conditions)
 
   for date in club.days_to_plan() {
     expect client.send(Server.plans.on_day(date))
@@ -413,13 +413,13 @@ fn compare(club: PlainClub, member: Member, today: Conditions) {
   }
 }
 
-// Returns the outlooks, the plans and the lines of take-backs that were compared.
+// Returns the outlooks, the plans and the take-backs that were compared.
 fn play_history(
   seed: u32,
   step_count: Int,
   actions: [Action],
-) -> (List<Outlook>, List<Plan>, List<TakenBack>) {
-  var rng = random.new(seed), outlooks = List<Outlook>(), lines = List<TakenBack>()
+) -> (List<Outlook>, List<Plan>, List<ShownTakeBack>) {
+  var rng = random.new(seed), outlooks = List<Outlook>(), listed = List<ShownTakeBack>()
   var plans = List<Plan>()
   members = [
     Member { name: "cap", client: captain() },
@@ -436,15 +436,15 @@ fn play_history(
     wait(1s)  // so that no two sessions are logged at the same moment
     take_step(edit rng, edit club, members, actions, step)
     for member in members {
-      today = any_conditions(edit rng)
-      compare(club, member, today)
-      outlooks.push(club.outlook(member.name, today))
+      conditions = any_conditions(edit rng)
+      compare(club, member, conditions)
+      outlooks.push(club.outlook(member.name, conditions))
       plans += club.days_to_plan().filter_map(date => club.plan(member.name, date))
-      lines += club.spots.flat_map(spot => club.taken_back(member.name, spot.id))
+      listed += club.spots.flat_map(spot => club.taken_back(member.name, spot.id))
     }
   }
 
-  (outlooks, plans, lines)
+  (outlooks, plans, listed)
 }
 
 test "the server agrees with a plain list, whatever the members do" (seed: u32) {
@@ -455,8 +455,8 @@ test "the server agrees with a plain list, whatever the members do" (seed: u32) 
 test "a long history agrees too, and meets each kind of forecast" {
   set_time_limit(2m)
   play(() => {
-    (outlooks, plans, lines) = play_history(1, 200, usual_actions)
-    expect not lines.is_empty()
+    (outlooks, plans, listed) = play_history(1, 200, usual_actions)
+    expect not listed.is_empty()
     ranked = outlooks.flat_map(it => it.ranked)
     for count in 1..=3 {
       expect ranked.any(it => it.score.count == count and it.place.is_lapsed)
@@ -479,8 +479,8 @@ test "histories with many of today's sessions agree too, and meet each kind of l
   set_time_limit(2m)
   seed: u32 = each(1, 2, 3)
   play(() => {
-    lines = play_history(seed, 80, todays_actions).1.filter_map(plan => plan.so_far)
-    expect lines.any(it => it.count > 2) and lines.any(it => it.disputed is not none)
-    expect lines.any(it => it.disputed is none and 5 <= it.time.hour < 19)
+    days_so_far = play_history(seed, 80, todays_actions).1.filter_map(plan => plan.so_far)
+    expect days_so_far.any(it => it.count > 2) and days_so_far.any(it => it.disputed is not none)
+    expect days_so_far.any(it => it.disputed is none and 5 <= it.time.hour < 19)
   })
 }

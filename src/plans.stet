@@ -66,8 +66,8 @@ export query on_day(user: User, db: State, now: Now, picked: Date?) -> PlannedDa
     }
   }
 
-  claim if succeeds and result.plan?.so_far is some(line) {
-    db.sheets.row(result.date) is some(sheet) and line.warns_rightly(sheet.entries)
+  claim if succeeds and result.plan?.so_far is some(day_so_far) {
+    db.sheets.row(result.date) is some(sheet) and day_so_far.warns_rightly(sheet.entries)
   }
 
   at_club = club_time.at(db.region, now)
@@ -84,13 +84,13 @@ export query on_day(user: User, db: State, now: Now, picked: Date?) -> PlannedDa
     places.count(it => it.id == id) == surfed.count(it => it.id == id)
   }
 
-  line = if date == at_club.date {
-    so_far.today(db, user, now, surveys, sheet.entries)
+  day_so_far = if date == at_club.date {
+    so_far.summarize(db, user, now, surveys, sheet.entries)
   } else {
     none
   }
 
-  plan = Plan { windows: to_come, slots, places, locked, best_bet, long_shot, so_far: line }
+  plan = Plan { windows: to_come, slots, places, locked, best_bet, long_shot, so_far: day_so_far }
   PlannedDay { date, plan }
 }
 

@@ -23,13 +23,13 @@ pub WindRow is fields.Fields
 pub data SwellBand { from: Metres, through: Metres?, score: Score }
 
 // A member who has closed the break by taking a session back, and the club's date when they did.
-pub data TakenBack { name: Text, date: Date }
+pub data ShownTakeBack { name: Text, date: Date }
 
 pub data Report {
   summary: Summary,
   winds: List<WindRow>,
   swells: List<SwellBand>,
-  taken_back: List<TakenBack>,
+  taken_back: List<ShownTakeBack>,
 }
 
 const band_starts: List<Metres> = [0, 1, 1.5, 2, 2.5, 3]
@@ -58,12 +58,12 @@ export query report(user: User, db: State, now: Now, id: Text) -> Report {
     result.summary.spot.id == id and result.summary.is_right_for(user, db, now)
   }
 
-  // It has a line for each take-back that the member may see, and for no other.
+  // It shows each take-back that the member may see, and no other.
   claim if succeeds {
-    every line: TakenBack {
-      result.taken_back.has(line) == any member_id: Text {
-        access.may_see_take_back(db, user.id, id, TakeBack { member_id, date: line.date }, now)
-          and line.name == (db.names.row(member_id) else "")
+    every one: ShownTakeBack {
+      result.taken_back.has(one) == any member_id: Text {
+        access.may_see_take_back(db, user.id, id, TakeBack { member_id, date: one.date }, now)
+          and one.name == (db.names.row(member_id) else "")
       }
     }
   }
@@ -78,9 +78,10 @@ export query report(user: User, db: State, now: Now, id: Text) -> Report {
   }
 }
 
-fn newest_first(db: State, take_backs: [TakeBack]) -> List<TakenBack> {
-  lines = take_backs.map(it => TakenBack { name: account.name_of(db, it.member_id), date: it.date })
-  lines.sorted_by(line => (-line.date.day_number(), name_key(line.name)))
+fn newest_first(db: State, take_backs: [TakeBack]) -> List<ShownTakeBack> {
+  shown =
+    take_backs.map(it => ShownTakeBack { name: account.name_of(db, it.member_id), date: it.date })
+  shown.sorted_by(one => (-one.date.day_number(), name_key(one.name)))
 }
 
 fn summarize(spot: ListedSpot, sessions: [Session], user: User, today: Date) -> Summary {

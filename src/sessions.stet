@@ -33,7 +33,7 @@ export mutation log(edit db: State, edit tx: Tx, details: SessionDetails) -> Tex
   claim if succeeds { start_is_free(old db, tx.user_id, result, details) }
 
   id = ids.new_id(edit tx)
-  check_spot_is_open(db, details.spot_id)
+  check_spot_is_in_use(db, details.spot_id)
   check_start(db, tx, id, details)
   db.sessions.insert(id, Private(tx.user_id, LogEntry { details, logged_at: tx.now }))
   id
@@ -76,7 +76,7 @@ export mutation update(
 
   saved = access.own_entry(db, tx.user_id, id)
   details = change.over(saved.details)
-  if details.spot_id != saved.details.spot_id { check_spot_is_open(db, details.spot_id) }
+  if details.spot_id != saved.details.spot_id { check_spot_is_in_use(db, details.spot_id) }
   if details.date > saved.details.date { check_date_may_be_later(db, details.spot_id) }
   if details.start() != saved.details.start() { check_start(db, tx, id, details) }
   db.sessions.put(id, Private(tx.user_id, LogEntry { ..saved, details }))
@@ -178,7 +178,7 @@ spec fn start_is_free(db: State, member_id: Str, id: Str, details: SessionDetail
   }
 }
 
-fn check_spot_is_open(db: State, spot_id: Str) {
+fn check_spot_is_in_use(db: State, spot_id: Str) {
   spot = access.spot(db, spot_id)
   if spot.is_retired {
     fail calls.invalid(

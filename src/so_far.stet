@@ -22,10 +22,10 @@ const telling_gap: Metres = 0.5
 pub data SoFar { count: Int, time: StartTime, swell: Swell, wind: Wind, disputed: Window? }
 
 // It's none if the member may see no session from today.
-pub fn today(db: State, user: User, now: Moment, surveys: [Survey], sheet: DaySheet) -> SoFar? {
+pub fn summarize(db: State, user: User, now: Moment, surveys: [Survey], sheet: DaySheet) -> SoFar? {
   proved require forecasts.is_whole_survey(surveys, db, user.id, now)
   claim is_true(result, db, user.id, now)
-  claim if result is some(line) { line.warns_rightly(sheet) }
+  claim if result is some(shown) { shown.warns_rightly(sheet) }
 
   sessions = seen_today(db, user, now, surveys)
   latest = try sessions.min_by(session => matching.newest_first(session))

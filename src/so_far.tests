@@ -19,7 +19,7 @@ fn log_today(member: TestClient, spot: Str, at: Str, swell: Swell, wind: Wind) -
 }
 
 // Gives an open plan time to catch up first.
-fn lines_in(tab: BrowserTab) -> List<Text> {
+fn so_far_in(tab: BrowserTab) -> List<Text> {
   wait(3s)
   tab.texts(css(".so-far p"))
 }
@@ -34,17 +34,17 @@ test "only today's plan has the line, once it has a sheet and a session" {
   play(() => {
     Club { ann, bo, point, .. } = club_at_noon()
     tab = ann.open_tab("/plan")
-    expect lines_in(tab) == []
+    expect so_far_in(tab) == []
     _ = log_session(bo, surf(point, date: "2027-03-01", at: "18:00"))
-    expect lines_in(tab) == []
+    expect so_far_in(tab) == []
     _ = log_today(bo, point, "06:00", 1.5, :west)
-    expect lines_in(tab) == [one_at_six] and lines_in(bo.open_tab("/plan")) == [one_at_six]
+    expect so_far_in(tab) == [one_at_six] and so_far_in(bo.open_tab("/plan")) == [one_at_six]
 
     save_sheet(ann, usual_sheet(), date: "2027-03-03")
     tomorrow = ann.open_tab("/plan?day=2027-03-03")
-    expect lines_in(tomorrow) == [] and tomorrow.count(css(".windows")) == 1
+    expect so_far_in(tomorrow) == [] and tomorrow.count(css(".windows")) == 1
     remove_sheet(ann)
-    expect lines_in(tab) == [] and tab.is_visible("There's no sheet for this day.")
+    expect so_far_in(tab) == [] and tab.is_visible("There's no sheet for this day.")
   })
 }
 
@@ -54,24 +54,24 @@ test "a corrected sheet ends the warning, and the line counts retired breaks unt
     _ = log_today(bo, point, "07:15", 1.0, :south)
     _ = log_today(ann, reef, "06:00", 1.5, :west)
     tab = ann.open_tab("/plan?day=2027-03-02")
-    expect lines_in(tab) == [two_by_seven, not_westerly]
+    expect so_far_in(tab) == [two_by_seven, not_westerly]
     lines = [line(5, 1.0, :south), line(11, 1.8, :north_east)]
     save_sheet(ann, Entries { ..usual_sheet(), lines })
-    expect lines_in(tab) == [two_by_seven]
+    expect so_far_in(tab) == [two_by_seven]
     retire(cap, each(reef, point))
-    expect lines_in(tab) == [two_by_seven]
+    expect so_far_in(tab) == [two_by_seven]
     tab.close()
 
     wait(7h)
     evening = ann.open_tab("/plan?day=2027-03-02")
-    expect lines_in(evening) == [two_by_seven] and evening.has_text(css(".picks"), "ended at 7 pm")
+    expect so_far_in(evening) == [two_by_seven] and evening.has_text(css(".picks"), "ended at 7 pm")
     evening.close()
 
     wait(4h + 59m)
     night = ann.open_tab("/plan?day=2027-03-02")
-    expect lines_in(night) == [two_by_seven]
+    expect so_far_in(night) == [two_by_seven]
     wait(1m)
-    expect lines_in(night) == []
+    expect so_far_in(night) == []
   })
 }
 
@@ -81,16 +81,16 @@ test "the line leaves out the sessions at a break that isn't open to its member"
     if each(true, false) { _ = log_session(cap, surf(point, date: "2026-03-02")) }
     _ = log_today(bo, point, "07:15", 1.0, :south)
     tab = cap.open_tab("/plan")
-    expect lines_in(tab) == []
+    expect so_far_in(tab) == []
 
     _ = log_today(ann, reef, "06:00", 1.5, :west)
     _ = log_session(cap, surf(reef))
-    expect lines_in(tab) == [one_at_six]
+    expect so_far_in(tab) == [one_at_six]
     opener = log_session(cap, surf(point, at: "09:00"))
-    expect lines_in(tab) == [two_by_seven, not_westerly]
+    expect so_far_in(tab) == [two_by_seven, not_westerly]
     delete_session(cap, opener)
     retire(cap, point)
-    expect lines_in(tab) == [one_at_six]
+    expect so_far_in(tab) == [one_at_six]
   })
 }
 
@@ -99,13 +99,13 @@ test "the line follows a correction, and puts each kind of wind into words" {
     Club { ann, bo, point, .. } = club_at_noon()
     id = log_today(bo, point, "00:00", 0, :calm)
     tab = ann.open_tab("/plan")
-    expect lines_in(tab)
+    expect so_far_in(tab)
       == ["1 session so far today. The latest, at 12:00 am, had 0.0 m and no wind."]
     change_session(bo, id, surf(point, date: "2027-03-02", at: "04:05", swell: 20, wind: :east))
-    expect lines_in(tab)
+    expect so_far_in(tab)
       == ["1 session so far today. The latest, at 4:05 am, had 20.0 m and an easterly."]
     change_session(bo, id, surf(point, date: "2027-03-01"))
-    expect lines_in(tab) == []
+    expect so_far_in(tab) == []
   })
 }
 
@@ -119,7 +119,7 @@ test "the warning goes by the session surfed last, leads to the sheet, and chang
     _ = log_today(ann, reef, "06:00", 1.5, :west)
     for _ in 0..2 {
       tab = ann.open_tab("/plan")
-      expect lines_in(tab) == [two_by_seven, not_westerly]
+      expect so_far_in(tab) == [two_by_seven, not_westerly]
       expect plan.long_shot is not none and Plan { ..plan_of(ann), so_far: none } == plan
       tab.click("Correct the sheet")
       expect tab.address() == "/sheets/2027-03-02" and sheet_on(ann) == sheet
@@ -148,7 +148,7 @@ test "it warns of another wind or half a metre of swell, and not of the tide" {
     for (swell, wind, tide, warns) in cases {
       details = surf(point, date: "2027-03-02", at: "07:15", swell: swell, wind: wind, tide: tide)
       change_session(bo, id, details)
-      expect lines_in(tab)[1..] == if warns { [not_westerly] } else { [] }
+      expect so_far_in(tab)[1..] == if warns { [not_westerly] } else { [] }
     }
   })
 }
@@ -158,16 +158,16 @@ test "a session is compared with the window that holds its start, if any does" {
     Club { ann, bo, point, .. } = club_at_noon()
     id = log_today(bo, point, "10:59", 1.5, :west)
     tab = ann.open_tab("/plan")
-    expect lines_in(tab)
+    expect so_far_in(tab)
       == ["1 session so far today. The latest, at 10:59 am, had 1.5 m and a westerly."]
     change_session(bo, id, surf(point, date: "2027-03-02", at: "11:00"))
-    expect lines_in(tab) == [
+    expect so_far_in(tab) == [
       "1 session so far today. The latest, at 11:00 am, had 1.5 m and a westerly.",
       "The sheet may be out. It has 1.8 m and a north-easterly for that time. Correct the sheet",
     ]
 
     change_session(bo, id, surf(point, date: "2027-03-02", at: "04:30", swell: 3, wind: :south))
-    expect lines_in(tab)
+    expect so_far_in(tab)
       == ["1 session so far today. The latest, at 4:30 am, had 3.0 m and a southerly."]
     tab.close()
 
@@ -186,9 +186,9 @@ test "of two sessions that start together, the one logged later counts until it'
     _ = log_today(ann, first, "07:15", 1.5, :west)
     id = log_today(bo, second, "07:15", 1.0, :south)
     tab = ann.open_tab("/plan")
-    expect lines_in(tab) == [two_by_seven, not_westerly]
+    expect so_far_in(tab) == [two_by_seven, not_westerly]
     delete_session(bo, id)
-    expect lines_in(tab)
+    expect so_far_in(tab)
       == ["1 session so far today. The latest, at 7:15 am, had 1.5 m and a westerly."]
   })
 }
@@ -202,6 +202,6 @@ test "on a phone the line and its warning are in view, between the picks and the
     tab.resize(390, 700)
     boxes = [".picks", ".so-far", ".plan"].map(it => tab.bounding_box(css(it)))
     expect boxes[0].y < boxes[1].y < boxes[2].y < 600.0
-    expect lines_in(tab).size == 2 and not tab.overflows_horizontally(css("html"))
+    expect so_far_in(tab).size == 2 and not tab.overflows_horizontally(css("html"))
   })
 }

@@ -1,11 +1,11 @@
-// What the claims on the line about today's sessions mean, in terms of the saved rows. None of this
-// runs.
+// What the claims on a `SoFar` mean, in terms of the saved rows. None of this runs.
 part of so_far
 
 // It counts just today's sessions that the member may see, and describes one that none is newer
 // than. It's none just if there are none.
-pub spec fn is_true(line: SoFar?, db: State, member_id: Str, now: Moment) -> Bool {
-  shown = line else return every session: Session { not is_seen_today(session, db, member_id, now) }
+pub spec fn is_true(so_far: SoFar?, db: State, member_id: Str, now: Moment) -> Bool {
+  shown = so_far
+    else return every session: Session { not is_seen_today(session, db, member_id, now) }
   any seen: List<Session> {
     are_all_seen_today(seen, db, member_id, now)
       and shown.count == seen.size

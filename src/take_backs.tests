@@ -35,7 +35,7 @@ fn peek(club: Club) {
 }
 
 fn listed(reader: TestClient, spot: Str) -> List<Text> {
-  reader.send(Server.reports.report(spot)).taken_back.map(line => "{line.name} {line.date}")
+  reader.send(Server.reports.report(spot)).taken_back.map(it => "{it.name} {it.date}")
 }
 
 fn log_and_delete(member: TestClient, spot: Str) {

@@ -70,8 +70,8 @@ const isRecent = session => session.details.date > daysAgo(365);
 
 const sum = numbers => numbers.reduce((total, number) => total + number, 0);
 
-function plainOutlook(member, today) {
-  const gap = ({ details }) => Math.round(Math.abs(details.conditions.swell - today.swell) * 10);
+function plainOutlook(member, given) {
+  const gap = ({ details }) => Math.round(Math.abs(details.conditions.swell - given.swell) * 10);
   const start = ({ details }) => Date.parse(`${details.date}T${details.time}Z`);
   const [ranked, unmatched, locked] = [[], [], []];
   for (const spot of spots.filter(it => !it.is_retired)) {
@@ -80,7 +80,7 @@ function plainOutlook(member, today) {
     const isOpen = own.some(isRecent);
     const place = { id: spot.id, name: spot.details.name, is_lapsed: own.length > 0 && !isOpen };
     const used = (isOpen ? here : own)
-      .filter(({ details: { conditions } }) => conditions.wind === today.wind && conditions.tide === today.tide)
+      .filter(({ details: { conditions } }) => conditions.wind === given.wind && conditions.tide === given.tide)
       .sort((one, other) => gap(one) - gap(other) || start(other) - start(one))
       .slice(0, 3);
     if (own.length === 0) locked.push(place);
@@ -98,7 +98,7 @@ function plainOutlook(member, today) {
     }),
     widest_gap: Math.max(...used.map(gap)) / 10,
   });
-  return { conditions: today, ranked: ranked.map(shown), unmatched, locked };
+  return { conditions: given, ranked: ranked.map(shown), unmatched, locked };
 }
 
 // A sheet with every turn and line that's allowed, and its windows as worked out by hand. A row has
@@ -220,10 +220,10 @@ async function compare(members) {
   const usedIds = new Set();
   for (const wind of winds) {
     for (const tide of tides) {
-      const today = { swell: below(80) / 10, wind, tide };
+      const given = { swell: below(80) / 10, wind, tide };
       for (const member of members) {
-        const outlook = await call(member, "forecasts/outlook", { given: today });
-        assert.deepEqual(outlook, plainOutlook(member, today));
+        const outlook = await call(member, "forecasts/outlook", { given });
+        assert.deepEqual(outlook, plainOutlook(member, given));
         if (outlook.locked.length > 0) kindsMet.add("locked");
         if (outlook.unmatched.length > 0) kindsMet.add("unmatched");
         for (const { place, sessions: used } of outlook.ranked) {
@@ -292,7 +292,7 @@ try {
   // The admin still contributes at those three. Ann's own list is empty, since they've closed to her.
   for (const spot of busy) {
     const takenBack = async member => (await call(member, "reports/report", { id: spot.id })).taken_back;
-    assert.deepEqual((await takenBack(admin)).map(line => line.name), spots.indexOf(spot) < 3 ? ["Ann"] : []);
+    assert.deepEqual((await takenBack(admin)).map(it => it.name), spots.indexOf(spot) < 3 ? ["Ann"] : []);
     assert.deepEqual(await takenBack(ann), []);
   }
 

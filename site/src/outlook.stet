@@ -1,4 +1,4 @@
-// The ranking for one day's conditions, with the sessions behind each forecast.
+// The ranking for one set of conditions, with the sessions behind each forecast.
 import icons { Icon }
 import locale
 import ../../share/conditions { Conditions, wide_gap }
@@ -25,7 +25,7 @@ pub view OutlookView(outlook: Outlook) {
   }
   <ol class="ranking">
     for i, spot in outlook.ranked key spot.place.id {
-      <ForecastCard spot={spot} rank={i + 1} today={outlook.conditions}/>
+      <ForecastCard spot={spot} rank={i + 1} conditions={outlook.conditions}/>
     }
   </ol>
   <OtherPlaces
@@ -36,11 +36,11 @@ pub view OutlookView(outlook: Outlook) {
   <OtherPlaces title="Log a session to get a forecast" places={outlook.locked} class="locked"/>
 }
 
-pub view OneForecast(spot: RankedSpot, today: Conditions) {
-  <ul><ForecastCard spot={spot} rank={none} today={today}/></ul>
+pub view OneForecast(spot: RankedSpot, conditions: Conditions) {
+  <ul><ForecastCard spot={spot} rank={none} conditions={conditions}/></ul>
 }
 
-view ForecastCard(spot: RankedSpot, rank: Int?, today: Conditions) {
+view ForecastCard(spot: RankedSpot, rank: Int?, conditions: Conditions) {
   live place = spot.place
 
   <li class="card forecast">
@@ -54,7 +54,7 @@ view ForecastCard(spot: RankedSpot, rank: Int?, today: Conditions) {
       </p>
     </header>
     <ul class="evidence">
-      for session in spot.sessions { <Evidence session={session} today={today}/> }
+      for session in spot.sessions { <Evidence session={session} conditions={conditions}/> }
     </ul>
     <footer>
       if @place.is_lapsed {
@@ -68,7 +68,7 @@ view ForecastCard(spot: RankedSpot, rank: Int?, today: Conditions) {
       }
       <a
         aria-label="Log a session at {@place.name}"
-        href="/log?spot={@place.id}&swell={today.swell}&wind={today.wind.name}&tide={today.tide.name}"
+        href="/log?spot={@place.id}&swell={conditions.swell}&wind={conditions.wind.name}&tide={conditions.tide.name}"
       >
         "Went out? Log it"
       </a>
@@ -76,11 +76,11 @@ view ForecastCard(spot: RankedSpot, rank: Int?, today: Conditions) {
   </li>
 }
 
-view Evidence(session: ShownSession, today: Conditions) {
+view Evidence(session: ShownSession, conditions: Conditions) {
   <li>
     <p class="swell">
       <strong>"{session.conditions.swell} m"</strong>
-      <small>{wording.swell_difference(session.conditions.swell, today.swell)}</small>
+      <small>{wording.swell_difference(session.conditions.swell, conditions.swell)}</small>
     </p>
     <div class="story">
       <p class="byline">"{wording.author(session)}, {locale.date(session.date)}"</p>

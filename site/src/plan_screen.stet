@@ -18,7 +18,7 @@ view PlanScreen(edit day: Date? = none) at "/plan" in Shell {
   live planned = await Server.plans.on_day(@day)
   live now = await Server.club.clock()
   live date = @planned.date
-  live is_open = day_sheets.is_in_coming_week(@date, @now.date)
+  live can_change_sheet = day_sheets.is_in_coming_week(@date, @now.date)
 
   <title>"Your plan"</title>
   <h1>"Plan for {wording.day(@date)}"</h1>
@@ -42,13 +42,13 @@ view PlanScreen(edit day: Date? = none) at "/plan" in Shell {
       <PlanView plan={plan} date={@date} key={@date}/>
       <p>
         <a class="button" href="/sheets/{@date}">
-          if @is_open { "Correct the day sheet" } else { "See the day sheet" }
+          if @can_change_sheet { "Correct the day sheet" } else { "See the day sheet" }
         </a>
       </p>
     } else {
       <div class="empty">
         <p>"There's no sheet for this day."</p>
-        if @is_open {
+        if @can_change_sheet {
           <a class="button primary" href="/sheets/{@date}">"Enter the day sheet"</a>
         }
       </div>
@@ -210,7 +210,7 @@ view ForecastDialog(slot: Slot, on.close) {
       <hgroup>
         <h2>{wording.window(slot.window)}</h2><p>{wording.conditions(slot.window.conditions)}</p>
       </hgroup>
-      <OneForecast spot={slot.spot} today={slot.window.conditions}/>
+      <OneForecast spot={slot.spot} conditions={slot.window.conditions}/>
       <button on.click={on.close()}>"Close"</button>
     </div>
   </dialog.Dialog>

@@ -5,7 +5,7 @@ import extra/data_table { Query }
 import ../../share/take_backs { days_listed }
 import ../../src/club
 import ../../src/logbook
-import ../../src/reports { Summary, TakenBack }
+import ../../src/reports { Summary, ShownTakeBack }
 import ./layout { Shell }
 import ./patterns { SwellChart, WindAndTideTable }
 import ./session_table { SessionTable }
@@ -75,18 +75,18 @@ view SpotScreen(
       />
     </section>
   }
-  if not @report.taken_back.is_empty() { <TakenBackList lines={@report.taken_back}/> }
+  if not @report.taken_back.is_empty() { <TakeBackList take_backs={@report.taken_back}/> }
 }
 
-view TakenBackList(lines: [TakenBack]) {
+view TakeBackList(take_backs: [ShownTakeBack]) {
   <section class="taken-back">
     <h2>"Sessions taken back"</h2>
     <p class="muted">
       "In the last {days_listed} days, these members deleted or changed the session that opened this break to them."
     </p>
     <ul class="list">
-      for i, line in lines key i {
-        <li><div>{line.name}</div><small class="muted">{locale.date(line.date)}</small></li>
+      for i, one in take_backs key i {
+        <li><div>{one.name}</div><small class="muted">{locale.date(one.date)}</small></li>
       }
     </ul>
   </section>

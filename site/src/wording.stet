@@ -48,9 +48,9 @@ fn half_of_day(at: Hour) -> Str {
   if at < 12 { "am" } else { "pm" }
 }
 
-pub fn swell_difference(swell: Swell, today: Swell) -> Text {
-  if swell > today { return "{swell - today} m bigger" }
-  if swell < today { return "{today - swell} m smaller" }
+pub fn swell_difference(swell: Swell, wanted: Swell) -> Text {
+  if swell > wanted { return "{swell - wanted} m bigger" }
+  if swell < wanted { return "{wanted - swell} m smaller" }
   "same size"
 }
 
