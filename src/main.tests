@@ -1,7 +1,9 @@
 // Scenes run the real main on a simulated network, disk and clock.
+import test_tabs { css, open_tab }
 import server/scenarios
 import ./names { earlier_release }
 import ./testing/accounts { joined }  // so that stet eval has it
+import ./testing/screens { sign_in_by_form }
 
 // Starts the server and runs a scene.
 pub fn play(scene: fn()) {
@@ -30,4 +32,26 @@ fn either_release() -> u8 {
   if Env.get("RELEASE") != "earlier" { return main() }
   earlier_release() catch e { panic("{e}") }
   0
+}
+
+test "README.md's example gives the forecast that it shows" with scenarios, test_tabs {
+  play(() => {
+    tab = open_tab("/")
+    sign_in_by_form(tab, "admin", "a-password")
+    for label in ["Club", "Add a break"] { tab.click(label) }
+    tab.type("Name", "The Point")
+    for label in ["Save", "Log a surf"] { tab.click(label) }
+    tab.type("Break", "The Point")
+    tab.type("Swell in metres", "1.5")
+    for label in ["Mid tide", "Westerly", "4 stars", "Log session", "Today"] { tab.click(label) }
+    tab.type("Swell in metres", "1.4")
+    for label in ["Westerly", "Mid tide"] { tab.click(label) }
+
+    expect tab.texts(css(".results hgroup > *")) == ["Days like today", "1.4 m, westerly, mid tide"]
+    expect tab.texts(css(".forecast :is(.rank, h3, .verdict, strong, small, .byline, footer > *)"))
+      == [
+        "1", "The Point", "Really good", "4.0", "1.5 m", "0.1 m bigger", "You, 1 Mar 2027",
+        "Only 1 match", "Went out? Log it",
+      ]
+  })
 }
