@@ -401,7 +401,9 @@ test "the form's warning lasts until midnight, whatever its time, and never stop
   })
 }
 
-test "the form warns just when the plan does, and tells no more than the plan's line" (seed: u32) {
+test "the form warns just when the plan does, and tells no more than the plan's summary" (
+  seed: u32,
+) {
   set_time_limit(2m)
   play(() => {
     Club { ann, bo, point, reef, .. } = club_at_noon()

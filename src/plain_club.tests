@@ -475,7 +475,7 @@ test "a long history agrees too, and meets each kind of forecast" {
   })
 }
 
-test "histories with many of today's sessions agree too, and meet each kind of line" {
+test "histories with many of today's sessions agree too, and meet each kind of summary" {
   set_time_limit(2m)
   seed: u32 = each(1, 2, 3)
   play(() => {

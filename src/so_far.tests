@@ -30,7 +30,7 @@ const two_by_seven = "2 sessions so far today. The latest, at 7:15 am, had 1.0 m
 const not_westerly =
   "The sheet may be out. It has 1.5 m and a westerly for that time. Correct the sheet"
 
-test "only today's plan has the line, once it has a sheet and a session" {
+test "only today's plan has the summary, once it has a sheet and a session" {
   play(() => {
     Club { ann, bo, point, .. } = club_at_noon()
     tab = ann.open_tab("/plan")
@@ -48,7 +48,7 @@ test "only today's plan has the line, once it has a sheet and a session" {
   })
 }
 
-test "a corrected sheet ends the warning, and the line counts retired breaks until midnight" {
+test "a corrected sheet ends the warning, and the summary counts retired breaks until midnight" {
   play(() => {
     Club { ann, bo, cap, point, reef, .. } = club_at_noon()
     _ = log_today(bo, point, "07:15", 1.0, :south)
@@ -75,7 +75,7 @@ test "a corrected sheet ends the warning, and the line counts retired breaks unt
   })
 }
 
-test "the line leaves out the sessions at a break that isn't open to its member" {
+test "the summary leaves out the sessions at a break that isn't open to its member" {
   play(() => {
     Club { ann, bo, cap, point, reef, .. } = club_at_noon()
     if each(true, false) { _ = log_session(cap, surf(point, date: "2026-03-02")) }
@@ -94,7 +94,7 @@ test "the line leaves out the sessions at a break that isn't open to its member"
   })
 }
 
-test "the line follows a correction, and puts each kind of wind into words" {
+test "the summary follows a correction, and puts each kind of wind into words" {
   play(() => {
     Club { ann, bo, point, .. } = club_at_noon()
     id = log_today(bo, point, "00:00", 0, :calm)
@@ -193,7 +193,7 @@ test "of two sessions that start together, the one logged later counts until it'
   })
 }
 
-test "on a phone the line and its warning are in view, between the picks and the plan" {
+test "on a phone the summary and its warning are in view, between the picks and the plan" {
   play(() => {
     Club { ann, bo, point, .. } = club_at_noon()
     _ = log_session(bo, surf(point, swell: 1.8, wind: :north_east, tide: :high))

@@ -56,7 +56,7 @@ test "a break's page lists whoever has read it with a session and taken that bac
   })
 }
 
-test "a line lasts through a restart, and until the club's midnight on its thirtieth day" {
+test "a listing lasts through a restart, and until the club's midnight on its thirtieth day" {
   set_time_limit(2m)
   play(() => {
     club = club_that_ann_has_surfed()
@@ -94,7 +94,7 @@ test "a member is left off while the break is open to them, and comes once with 
   })
 }
 
-test "a session that's about to run out only hides a line until it does" {
+test "a session that's about to run out only hides a listing until it does" {
   play(() => {
     club = club_that_ann_has_surfed()
     peek(club)
@@ -122,7 +122,7 @@ test "the newest is first, and ties go by their present names" {
   })
 }
 
-test "a new time zone doesn't hide a line or shorten its stay" {
+test "a new time zone doesn't hide a listing or shorten its stay" {
   play(() => {
     club = club_that_ann_has_surfed()
 
@@ -136,7 +136,7 @@ test "a new time zone doesn't hide a line or shorten its stay" {
   })
 }
 
-test "deleting the last two sessions at once still leaves a line" {
+test "deleting the last two sessions at once still leaves a listing" {
   play(() => {
     simulate(only: [], () => {
       club = club_that_ann_has_surfed()
@@ -233,7 +233,7 @@ test "only the last recent session brings a warning, and the member can back out
   })
 }
 
-test "a year that runs out by itself brings no warning and no line" with test_tabs {
+test "a year that runs out by itself brings no warning and no listing" with test_tabs {
   play(() => {
     club = club_that_ann_has_surfed()
     (ann, bo, point) = (club.ann, club.bo, club.point)
